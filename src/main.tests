@@ -1,0 +1,60 @@
+// These tests run the real main on a simulated network, disk and clock.
+import server/scenarios { checkpoint, power_loss, send_sigterm, set_disk_fault, start, write_bytes }
+
+with scenarios
+
+fn with_server(scenario: fn()) {
+  scenarios.run(main, settings: ["--listen", "127.0.0.1:8090"], scenario)
+}
+
+// Sends a request on the named connection, which stays open, and returns the lines that arrive.
+fn send(connection: Str, request: Str) -> Text {
+  write_bytes(connection, "{request}\n", 10s).bytes().utf8_lossy().trim_end()
+}
+
+test "the group shares its rules, and none can be replaced" {
+  with_server(() => {
+    expect send("ann", "RULE zero even(z)") == "OK"
+    expect send("bo", "RULE two even(s(s(?n))) IF even(?n)") == "OK"
+    expect send("bo", "RULE zero odd(z)") == "REFUSED exists the name zero is in use"
+    expect send("ann", "RULES") == "RULE two even(s(s(?n))) IF even(?n)\nRULE zero even(z)\nOK"
+  })
+}
+
+test "the deepest rule survives a power failure" {
+  with_server(() => {
+    deep = "{"s(".repeat(99)}?n{")".repeat(99)}"
+    expect send("ann", "RULE deep {deep} IF {deep}") == "OK"
+    power_loss()
+    start([])
+    expect send("bo", "RULES") == "RULE deep {deep} IF {deep}\nOK"
+  })
+}
+
+test "a typing mistake leaves the connection open, and a line that's too long closes it" {
+  with_server(() => {
+    expect send("ann", "RULE zero") == "REFUSED syntax expected a name, at column 10"
+    expect write_bytes("ann", [0xff, '\n'], 1s).bytes()
+      == "REFUSED syntax a request has to be UTF-8\n"
+    expect send("ann", "RULES") == "OK"
+    expect send("ann", "x".repeat(5_000)) == "BYE a line has at most 4096 bytes"
+  })
+}
+
+test "a change that can't be saved is refused" {
+  with_server(() => {
+    set_disk_fault(:full)
+    expect send("ann", "RULE zero even(z)") == "REFUSED down the server can't save changes just now"
+    expect send("ann", "RULES") == "OK"
+  })
+}
+
+test "a shutdown doesn't wait for an idle client" {
+  with_server(() => {
+    expect send("ann", "RULES") == "OK"
+    since = checkpoint()
+    send_sigterm()
+    expect since.exit_codes() == [0]
+    expect checkpoint().at - since.at < 1000
+  })
+}

@@ -1,0 +1,52 @@
+fn reprinted(rule: Str) -> Text {
+  :add_rule(parsed) = parse("RULE {rule}") else panic("not a rule")
+  "{parsed}"
+}
+
+fn fault(line: Str) -> Text {
+  _ = parse(line) catch e { return "{e.column}: {e.message}" }
+  "none"
+}
+
+test "a rule is printed in one form, however it was spaced" {
+  expect reprinted("  zero   even( z ) ") == "zero even(z)"
+  expect reprinted("trans ≤(?a,?c)IF ≤(?a,?b),≤(?b,?c)")
+    == "trans ≤(?a, ?c) IF ≤(?a, ?b), ≤(?b, ?c)"
+  expect reprinted("any ?p IF false") == "any ?p IF false"
+}
+
+test "a bad request is told where it went wrong" {
+  expect fault("") == "1: expected a name"
+  expect fault("rules") == "1: there's no such command"
+  expect fault("RULE r f()") == "10: expected a name"
+  expect fault("RULE r a IFFY b") == "10: expected IF"
+  expect fault("RULE r a IF") == "12: expected a name"
+  expect fault("RULE r a\u{1b}") == "9: expected IF"
+  expect fault("RULE r {"x".repeat(32)}") == "none"
+  expect fault("RULE r {"x".repeat(33)}") == "8: a name has at most 32 bytes"
+  for line in ["RULES now", "RULE r f(a", "RULE r ?f(a)", "RULE r ?x.1", "RULE r a IF b c"] {
+    expect parse(line) fails scan.ParseError { .. }
+  }
+}
+
+test "nesting is limited" {
+  expect fault("RULE r {"s(".repeat(99)}z{")".repeat(99)}") == "none"
+  expect fault("RULE r {"s(".repeat(100)}z{")".repeat(100)}")
+    == "208: an expression nests at most 100 deep"
+}
+
+type Piece = a | x | open | close | comma | premises
+
+table spelling(piece: Piece) -> Str {
+  :a        => "a"
+  :x        => "?x"
+  :open     => "f("
+  :close    => ")"
+  :comma    => ","
+  :premises => " IF "
+}
+
+test "whatever is accepted as a rule reads back from how it's printed" (pieces: List<Piece>) {
+  request = parse("RULE r {pieces.map(spelling).join("")}") catch _ { return }
+  expect request is :add_rule(rule) and parse("RULE {rule}") == request
+}

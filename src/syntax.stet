@@ -1,0 +1,55 @@
+// Reads names, expressions and rules from a request.
+import scan { Scanner }
+import ./terms { Rule, Term, Unknown }
+
+// These limits are this server's choices. The store can't save an expression that's much deeper.
+const max_name_size = 32
+const max_nesting = 100
+
+// Every character but these may be part of a name, so `≤` and `+` are symbols like any other.
+fn is_in_name(c: Char) -> Bool {
+  not (c is '(' | ')' | ',' | '?' | '.' or c.is_space() or c.is_unsafe_to_print())
+}
+
+pub fn read_name(edit input: Scanner) -> Text {
+  _ = input.skip_to_token()
+  start = input.offset()
+  name = input.eat_chars_while(is_in_name)
+  if name.is_empty() { fail input.error("expected a name") }
+  if name.size > max_name_size {
+    fail input.error_at(start, "a name has at most {max_name_size} bytes")
+  }
+
+  name
+}
+
+pub fn read_term(edit input: Scanner, depth: Int = 1) -> Term {
+  if depth > max_nesting {
+    fail input.error("an expression nests at most {max_nesting} deep")
+  }
+
+  if input.eat_token("?") { return :unknown(Unknown { name: read_name(edit input) }) }
+
+  name = read_name(edit input)
+  if not input.eat_token("(") { return :symbol(name, Frozen.of([])) }
+  arguments = read_terms(edit input, depth + 1)
+  input.expect_token(")")
+  :symbol(name, Frozen.of(arguments))
+}
+
+fn read_terms(edit input: Scanner, depth: Int) -> List<Term> {
+  var terms: List<Term> = [read_term(edit input, depth)]
+  while input.eat_token(",") { terms.push(read_term(edit input, depth)) }
+  terms
+}
+
+// Reads `NAME CONCLUSION` or `NAME CONCLUSION IF PREMISE, PREMISE`.
+pub fn read_rule(edit input: Scanner) -> Rule {
+  name = read_name(edit input)
+  conclusion = read_term(edit input)
+  if input.skip_to_token() is none { return Rule { name, conclusion, premises: [] } }
+
+  start = input.offset()
+  if input.eat_chars_while(is_in_name) != "IF" { fail input.error_at(start, "expected IF") }
+  Rule { name, conclusion, premises: read_terms(edit input, 1) }
+}
