@@ -1,15 +1,57 @@
 // These tests run the real main on a simulated network, disk and clock.
-import server/scenarios { checkpoint, power_loss, send_sigterm, set_disk_fault, start, write_bytes }
+import server/scenarios {
+  checkpoint, power_loss, send_sigterm, set_disk_fault, start, wait, write_bytes,
+}
 
 with scenarios
 
 fn with_server(scenario: fn()) {
-  scenarios.run(main, settings: ["--listen", "127.0.0.1:8090"], scenario)
+  members = ["ann", "bo", "cy"].map(name => "{name}:{token(name)}").join(",")
+  scenarios.run(main, settings: ["--listen", "127.0.0.1:8090", "MEMBERS={members}"], () => {
+    sign_in("ann")
+    sign_in("bo")
+    scenario()
+  })
+}
+
+fn token(member: Str) -> Text { "{member}-0123456789abcdef" }
+
+// Opens a connection that's named after the member.
+fn sign_in(member: Str) {
+  expect send(member, "HELLO {token(member)}") == "OK {member}"
 }
 
 // Sends a request on the named connection, which stays open, and returns the lines that arrive.
 fn send(connection: Str, request: Str) -> Text {
   write_bytes(connection, "{request}\n", 10s).bytes().utf8_lossy().trim_end()
+}
+
+test "a stranger is turned away, and none of their lines is run" {
+  with_server(() => {
+    for at, first_line in ["RULES", "HELLO", "HELLO ", "HELLO ann", "HELLO {token("eve")}"] {
+      reply = write_bytes("stranger-{at}", "{first_line}\nRULE cheat ?anything\n", 1s)
+      expect reply.bytes().starts_with("REFUSED stranger ")
+        and reply.bytes().count(byte => byte == '\n') == 1
+      expect reply.is_closed()
+    }
+
+    expect send("ann", "RULES") == "OK"
+  })
+}
+
+test "a member may be silent for hours" {
+  with_server(() => {
+    wait(3h, jumps: 3)
+    expect send("ann", "RULES") == "OK"
+  })
+}
+
+test "the server doesn't start with a member whose name isn't one word" {
+  scenarios.run(main, autostart: false, () => {
+    since = checkpoint()
+    start(["--listen", "127.0.0.1:8090", "MEMBERS=ann lee:{token("ann")}"])
+    expect since.exit_codes() == [2]
+  })
 }
 
 test "the group shares its rules, and none can be replaced" {
@@ -27,7 +69,8 @@ test "the deepest rule survives a power failure" {
     expect send("ann", "RULE deep {deep} IF {deep}") == "OK"
     power_loss()
     start([])
-    expect send("bo", "RULES") == "RULE deep {deep} IF {deep}\nOK"
+    sign_in("cy")
+    expect send("cy", "RULES") == "RULE deep {deep} IF {deep}\nOK"
   })
 }
 

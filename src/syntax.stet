@@ -11,6 +11,10 @@ fn is_in_name(c: Char) -> Bool {
   not (c is '(' | ')' | ',' | '?' | '.' or c.is_space() or c.is_unsafe_to_print())
 }
 
+pub fn is_name(text: Str) -> Bool {
+  1 <= text.size <= max_name_size and text.chars.all(is_in_name)
+}
+
 pub fn read_name(edit input: Scanner) -> Text {
   _ = input.skip_to_token()
   start = input.offset()

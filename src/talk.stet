@@ -2,6 +2,8 @@
 import error
 import net
 import scan
+import server/auth_throttle
+import server/config
 import server/listener { Connection }
 import server/rules
 import ./protocol { Request }
@@ -10,14 +12,40 @@ import ./state { database, State }
 
 const max_line_size = 4_096
 
-pub const options: listener.Options = listener.Options { shutdown_timeout: 4s }
+pub const options: listener.Options = listener.Options {
+  request_read_timeout: 60s,
+  shutdown_timeout: 4s,
+}
 
-pub fn handle_connection(edit connection: Connection) {
+pub fn handle_connection(edit connection: Connection, members: config.Tokens) {
+  member = sign_in(edit connection, members) else return
+  connection.send("OK {member}\n")
+
+  // A member may think for hours. TCP keepalive drops one whose machine has gone.
+  connection.idle_timeout = forever
   loop {
     connection.mark_idle()  // A shutdown doesn't wait for a connection that is between requests.
     line = connection.read_line(max_line_size)
     connection.send(respond(line))
   }
+}
+
+// Returns the member's name. Anyone else gets one refusal, and none of their later lines is read.
+fn sign_in(edit connection: Connection, members: config.Tokens) -> Text? {
+  connection.mark_idle()
+  line = connection.read_line(max_line_size)
+  token = line.utf8()?.strip_prefix("HELLO ") else {
+    connection.send("REFUSED stranger begin with HELLO and your token\n")
+    return none
+  }
+
+  match auth_throttle.verify_token_text(connection.socket, token, members) {
+    :valid(name) => return name
+    :invalid => connection.send("REFUSED stranger that isn't a member's token\n")
+    :try_later => connection.send("REFUSED later too many wrong tokens came from your address\n")
+  }
+
+  none
 }
 
 fn respond(line: [u8]) -> Text {
