@@ -3,14 +3,30 @@ import bytes { Bytes }
 
 pub data Unknown { name: Text }
 
+pub Unknown is Ordered
+
 // A constant is a symbol with no arguments. The arguments are shared, so a copy costs little.
 pub type Term = unknown(Unknown) | symbol(name: Text, arguments: Frozen<List<Term>>)
 
 // The premises together establish the conclusion. An axiom has none.
 pub data Rule { name: Text, conclusion: Term, premises: List<Term> }
 
+pub Unknown is Bytes
 pub Term is Bytes
 pub Rule is Bytes
+
+pub fn Term.mentions(self, unknown: Unknown) -> Bool {
+  match self {
+    :unknown(other) => other == unknown
+    :symbol(_, arguments) => arguments.any(argument => argument.mentions(unknown))
+  }
+}
+
+// ## Printing
+
+pub Unknown is Shown {
+  fn text(self) -> Text { "?{@name}" }
+}
 
 pub Term is Shown {
   fn text(self) -> Text {
@@ -22,7 +38,7 @@ pub Term is Shown {
 
 fn Term.write_to(self, edit text: Text) {
   match self {
-    :unknown(unknown) => text.add("?{unknown.name}")
+    :unknown(unknown) => text.add("{unknown}")
     :symbol(name, arguments) => {
       text.add(name)
       for at, argument in arguments {
