@@ -32,7 +32,9 @@ pub fn read_term(edit input: Scanner, depth: Int = 1) -> Term {
     fail input.error("an expression nests at most {max_nesting} deep")
   }
 
-  if input.eat_token("?") { return :unknown(Unknown { name: read_name(edit input) }) }
+  if input.eat_token("?") {
+    return :unknown(Unknown { step: 0, name: read_name(edit input) })
+  }
 
   name = read_name(edit input)
   if not input.eat_token("(") { return :symbol(name, Frozen.of([])) }

@@ -1,7 +1,9 @@
 // Expressions, such as `plus(s(?n), zero, ?sum)`, and the inference rules that are made of them.
 import bytes { Bytes }
 
-pub data Unknown { name: Text }
+// Each step gets its own copies of its rule's unknowns. `step` is 0 for one that's as a member
+// wrote it, in a rule or in a proof's statement. Older unknowns sort first.
+pub data Unknown { step: Int, name: Text }
 
 pub Unknown is Ordered
 
@@ -22,10 +24,37 @@ pub fn Term.mentions(self, unknown: Unknown) -> Bool {
   }
 }
 
+// The number of symbols and unknowns in it.
+pub fn Term.size(self) -> Int {
+  match self {
+    :unknown(_) => 1
+    :symbol(_, arguments) => 1 + arguments.sum(argument => argument.size())
+  }
+}
+
+fn Term.for_step(self, step: Int) -> Term {
+  match self {
+    :unknown(unknown) => :unknown(Unknown { step, name: unknown.name })
+    :symbol(name, arguments) =>
+      :symbol(name, Frozen.of(arguments.map(argument => argument.for_step(step))))
+  }
+}
+
+// Returns the rule with unknowns that belong to this step alone.
+pub fn Rule.for_step(self, step: Int) -> Rule {
+  Rule {
+    name: @name,
+    conclusion: @conclusion.for_step(step),
+    premises: @premises.map(premise => premise.for_step(step)),
+  }
+}
+
 // ## Printing
 
 pub Unknown is Shown {
-  fn text(self) -> Text { "?{@name}" }
+  fn text(self) -> Text {
+    if @step == 0 { "?{@name}" } else { "?{@name}.{@step}" }
+  }
 }
 
 pub Term is Shown {
