@@ -36,6 +36,11 @@ pub fn Board.of(proof: Proof) -> Board {
   Board { steps, open, values }
 }
 
+// For a proof that was checked before, or is part of one that was.
+pub fn Board.of_checked(proof: Proof) -> Board {
+  Board.of(proof) catch _ { panic("steps that checked together still do") }
+}
+
 // Returns the statement that has been proved, or none if the proof isn't finished.
 pub fn Board.theorem(self) -> Term? {
   if @open.is_empty() { @steps.first()?.statement } else { none }

@@ -101,3 +101,80 @@ test "a shutdown doesn't wait for an idle client" {
     expect checkpoint().at - since.at < 1000
   })
 }
+
+// Ann and Bo join a proof whose two branches, 1.1 and 1.2, share the unknown ?x.
+fn with_two_branches(scenario: fn()) {
+  with_server(() => {
+    for request in [
+      "RULE split and(?p, ?q) IF ?p, ?q",
+      "RULE even0 even(z)",
+      "RULE even2 even(s(s(?n))) IF even(?n)",
+      "RULE positive positive(s(?n))",
+      "PROVE demo and(even(?x), positive(?x))",
+    ] {
+      expect send("ann", request) == "OK"
+    }
+
+    expect send("ann", "JOIN demo")
+      == "BOARD demo 0\nGOAL root and(even(?x), positive(?x))\nOPEN 1\nOK"
+    expect send("ann", "APPLY root split").ends_with("OK 1")
+    expect send("bo", "JOIN demo").ends_with("OPEN 2\nOK")
+    scenario()
+  })
+}
+
+test "two members finish a proof, which is still there after a power failure" {
+  with_two_branches(() => {
+    expect send("bo", "APPLY 1.2 positive").ends_with("OK 2")
+    expect send("ann", "APPLY 1.1 even2").ends_with("OK 3")
+    expect send("bo", "JOIN demo").ends_with("GOAL 3.1 even(?n.3)\nOPEN 1\nOK")
+    expect send("ann", "APPLY 3.1 even0").ends_with("OK 4")
+
+    power_loss()
+    start([])
+    sign_in("cy")
+    expect send("cy", "PROOFS") == "PROOF demo\nOK"
+    expect send("cy", "JOIN demo") == """
+      BOARD demo 4
+      STEP 1 ann root split
+      STEP 2 bo 1.2 positive
+      STEP 3 ann 1.1 even2
+      STEP 4 ann 3.1 even0
+      SET ?x s(s(z))
+      SET ?p.1 even(s(s(z)))
+      SET ?q.1 positive(s(s(z)))
+      SET ?n.2 s(z)
+      SET ?n.3 z
+      FINISHED and(even(s(s(z))), positive(s(s(z))))
+      OK
+      """
+  })
+}
+
+test "a refused request is told why, and changes nothing" {
+  with_two_branches(() => {
+    board = send("ann", "JOIN demo")
+    for (request, reply) in [
+      ("PROVE demo true", "REFUSED exists the name demo is in use"),
+      ("JOIN other", "REFUSED missing there's no proof other"),
+      ("APPLY 1.1 odd1", "REFUSED missing there's no rule odd1"),
+      ("APPLY 1.3 even0", "REFUSED missing there's no goal 1.3"),
+      ("APPLY 0.0 split", "REFUSED syntax expected a number from 1 up, at column 7"),
+      (
+        "APPLY 99999999999999999999.1 split",
+        "REFUSED syntax expected a number from 1 up, at column 7",
+      ),
+      ("APPLY 1.2 even0", "REFUSED mismatch positive(_) would have to equal even(_)"),
+      (
+        "APPLY root split",
+        "BLOCKER 1 ann root split it closed that goal\nREFUSED taken the goal is closed",
+      ),
+    ] {
+      expect send("ann", request) == reply
+    }
+
+    expect send("ann", "JOIN demo") == board
+    sign_in("cy")
+    expect send("cy", "APPLY 1.1 even0") == "REFUSED unjoined JOIN a proof first"
+  })
+}

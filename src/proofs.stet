@@ -1,11 +1,12 @@
 // A proof's shape: its steps, and the goals that are still open. It holds no substitutions. Those
 // are worked out from the steps in board.stet, so none can outlive the steps that require it.
+import bytes { Bytes }
 import ./terms { Rule, Term }
 
 // The goal that is a premise of a step's rule. Both numbers count from 1.
 pub data GoalId { step: Int, premise: Int }
 
-pub GoalId is Ordered
+pub GoalId is Ordered, Bytes
 
 pub const root = GoalId { step: 0, premise: 0 }  // The proof's own statement.
 

@@ -1,15 +1,26 @@
 // Parses a line into a request. README.md lists the commands.
 import scan
-import ./syntax { read_name, read_rule }
-import ./terms { Rule }
+import ./proofs { GoalId }
+import ./syntax { read_goal, read_name, read_rule, read_term }
+import ./terms { Rule, Term }
 
-pub type Request = add_rule(Rule) | list_rules
+pub type Request =
+  | add_rule(Rule)
+  | list_rules
+  | add_proof(name: Text, statement: Term)
+  | list_proofs
+  | join(proof: Text)
+  | apply(goal: GoalId, rule: Text)
 
 pub fn parse(line: Str) -> Request {
   var input = scan.new(line)
   request: Request = match read_name(edit input) {
     "RULE" => :add_rule(read_rule(edit input))
     "RULES" => :list_rules
+    "PROVE" => :add_proof(read_name(edit input), read_term(edit input))
+    "PROOFS" => :list_proofs
+    "JOIN" => :join(read_name(edit input))
+    "APPLY" => :apply(read_goal(edit input), read_name(edit input))
     else => fail input.error_at(0, "there's no such command")
   }
 

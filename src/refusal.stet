@@ -1,11 +1,46 @@
 // Why a request was refused. A refused request changes nothing.
+import ./proofs { Step }
+import ./terms { Term }
+import ./unify { Conflict }
 
-pub type Refusal = name_in_use(Text) | full(what: Text, limit: Int)
+pub type Refusal =
+  | name_in_use(Text)
+  | full(what: Text, limit: Int)
+  | missing(what: Text)
+  | not_joined
+  | taken(Step)  // This step has already closed the goal.
+  | mismatch(Conflict)
 
 // The reply, whose last line is `REFUSED`, a word for programs, and a sentence for people.
 pub fn Refusal.reply(self) -> Text {
   match self {
     :name_in_use(name) => "REFUSED exists the name {name} is in use\n"
     :full(what, limit) => "REFUSED full there's only room for {limit} {what}\n"
+    :missing(what) => "REFUSED missing there's no {what}\n"
+    :not_joined => "REFUSED unjoined JOIN a proof first\n"
+    :taken(step) => blocker_line(step, "it closed that goal") + "REFUSED taken the goal is closed\n"
+    :mismatch(:too_large) => "REFUSED large the proof's expressions would grow too large\n"
+    :mismatch(conflict) => "REFUSED mismatch {describe(conflict)}\n"
   }
+}
+
+fn blocker_line(step: Step, reason: Str) -> Text {
+  "BLOCKER {step.choice.number} {step.choice.author} {step.choice.goal} {step.rule.name} {reason}\n"
+}
+
+fn describe(conflict: Conflict) -> Text {
+  match conflict {
+    :clash(left, right) => "{outline(left)} would have to equal {outline(right)}"
+    :circular(unknown, value) => "{unknown} would have to equal {value}, which contains it"
+    :too_large => "an expression would grow too large"
+  }
+}
+
+// A clash is between two outermost symbols, so this leaves out their arguments.
+fn outline(term: Term) -> Text {
+  if term is :symbol(name, arguments) and not arguments.is_empty() {
+    return "{name}({List.filled(arguments.size, "_").join(", ")})"
+  }
+
+  "{term}"
 }

@@ -1,13 +1,23 @@
 // The group's saved data. A change edits a draft, which is discarded if the change is refused.
 import server/saved_state
 import server/store
+import ./proofs { Choice, GoalId, Proof, Step }
 import ./refusal { Refusal }
-import ./terms { Rule }
+import ./terms { Rule, Term }
 
 // These limits are this server's choices.
 const max_rules = 2_000
+const max_proofs = 10_000
 
-pub type State { rules: store.Table<Text, Rule> = store.Table(max_rows: max_rules) }
+// `revision` counts the changes to a proof. A step's number is the revision that it made.
+data SavedProof { statement: Term, revision: Int = 0 }
+data SavedStep { author: Text, goal: GoalId, rule: Text }
+
+pub type State {
+  rules: store.Table<Text, Rule> = store.Table(max_rows: max_rules),
+  proofs: store.Table<Text, SavedProof> = store.Table(max_rows: max_proofs),
+  steps: store.Table<(Text, Int), SavedStep> = store.Table(),  // By proof and number.
+}
 
 pub State is store.Tables
 
@@ -17,6 +27,8 @@ pub State is saved_state.Stored {
 
 pub const database = saved_state.Database<State>.new()
 
+// ## Rules
+
 // A rule is never edited, since steps rely on what it said.
 pub fn State.add_rule(edit self, rule: Rule) {
   if @rules.has(rule.name) { fail Refusal.name_in_use(rule.name) }
@@ -25,3 +37,39 @@ pub fn State.add_rule(edit self, rule: Rule) {
 }
 
 pub fn State.all_rules(self) -> List<Rule> { @rules.all().values() }
+
+pub fn State.rule(self, name: Str) -> Rule {
+  @rules.get(name) else fail Refusal.missing("rule {name}")
+}
+
+// ## Proofs
+
+pub fn State.add_proof(edit self, name: Str, statement: Term) {
+  if @proofs.has(name) { fail Refusal.name_in_use(name) }
+  if @proofs.size() >= max_proofs { fail Refusal.full("proofs", max_proofs) }
+  @proofs.insert(name, SavedProof { statement })
+}
+
+pub fn State.proof_names(self) -> List<Text> { @proofs.all().keys() }
+
+pub fn State.proof(self, name: Str) -> Proof {
+  saved = @proofs.get(name) else fail Refusal.missing("proof {name}")
+  var proof = Proof(saved.statement)
+  for ((_, number), step) in @steps.all().under(name).to_list() {
+    choice = Choice { number, author: step.author, goal: step.goal }
+    rule = @rules.get(step.rule) else panic("a rule is kept while a step uses it")
+    proof.add(proof.step_for(choice, rule) else panic("a saved step's goal was open"))
+  }
+
+  proof
+}
+
+pub fn State.revision(self, name: Str) -> Int {
+  @proofs.get(name)?.revision else panic("a proof is never removed")
+}
+
+pub fn State.save_step(edit self, name: Str, step: Step) {
+  Choice { number, author, goal } = step.choice
+  @steps.insert((name, number), SavedStep { author, goal, rule: step.rule.name })
+  _ = @proofs.update(name, proof => { proof.revision = number })
+}

@@ -1,10 +1,13 @@
-// Reads names, expressions and rules from a request.
+// Reads names, expressions, rules and goals from a request.
 import scan { Scanner }
+import ./proofs { GoalId }
 import ./terms { Rule, Term, Unknown }
 
 // These limits are this server's choices. The store can't save an expression that's much deeper.
 const max_name_size = 32
 const max_nesting = 100
+
+const digits = ascii_set("0123456789")
 
 // Every character but these may be part of a name, so `≤` and `+` are symbols like any other.
 fn is_in_name(c: Char) -> Bool {
@@ -58,4 +61,19 @@ pub fn read_rule(edit input: Scanner) -> Rule {
   start = input.offset()
   if input.eat_chars_while(is_in_name) != "IF" { fail input.error_at(start, "expected IF") }
   Rule { name, conclusion, premises: read_terms(edit input, 1) }
+}
+
+pub fn read_number(edit input: Scanner) -> Int {
+  _ = input.skip_to_token()
+  start = input.offset()
+  if input.eat_while(digits).to_int() is some(number) and number >= 1 { return number }
+  fail input.error_at(start, "expected a number from 1 up")
+}
+
+// Reads `root`, or a step and a premise, as in `3.1`.
+pub fn read_goal(edit input: Scanner) -> GoalId {
+  if input.eat_token("root ") { return proofs.root }
+  step = read_number(edit input)
+  input.expect_token(".")
+  GoalId { step, premise: read_number(edit input) }
 }

@@ -1,14 +1,9 @@
-// Handles one connection. A change gets its reply only once it's safely on disk.
-import error
+// Handles one connection. It signs the member in, and then passes each line to their session.
 import net
-import scan
 import server/auth_throttle
 import server/config
 import server/listener { Connection }
-import server/rules
-import ./protocol { Request }
-import ./refusal { Refusal }
-import ./state { database, State }
+import ./session { Session }
 
 const max_line_size = 4_096
 
@@ -23,10 +18,11 @@ pub fn handle_connection(edit connection: Connection, members: config.Tokens) {
 
   // A member may think for hours. TCP keepalive drops one whose machine has gone.
   connection.idle_timeout = forever
+  var session = Session(member)
   loop {
     connection.mark_idle()  // A shutdown doesn't wait for a connection that is between requests.
     line = connection.read_line(max_line_size)
-    connection.send(respond(line))
+    connection.send(session.respond(line))
   }
 }
 
@@ -46,38 +42,6 @@ fn sign_in(edit connection: Connection, members: config.Tokens) -> Text? {
   }
 
   none
-}
-
-fn respond(line: [u8]) -> Text {
-  text = line.utf8() else return "REFUSED syntax a request has to be UTF-8\n"
-  run(protocol.parse(text)) catch e {
-    match e {
-      scan.ParseError(fault) => "REFUSED syntax {fault.message}, at column {fault.column}\n"
-      Refusal(refusal) => refusal.reply()
-      error.Error(failure) => {
-        Log.line("can't save a change: {failure}")
-        if failure.had_no_effect() {
-          "REFUSED down the server can't save changes just now\n"
-        } else {
-          "UNSURE the change may or may not have been saved\n"
-        }
-      }
-    }
-  }
-}
-
-fn run(request: Request) -> Text {
-  match request {
-    :add_rule(rule) => {
-      change(state => state.add_rule(rule))
-      "OK\n"
-    }
-    :list_rules => database.state().all_rules().map(rule => "RULE {rule}\n").join("") + "OK\n"
-  }
-}
-
-fn change<T: Copy + Owned>(apply: pure fn(edit State) -> T fails Refusal) -> T {
-  database.change(rules.no_caller(), (state, _) => apply(edit state))
 }
 
 // The listener calls this whenever a connection ends, unless handle_connection returned normally.
