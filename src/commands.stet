@@ -1,5 +1,6 @@
 // The commands that change a proof. Each one checks the whole proof again before it's saved.
 import ./board { Board }
+import ./display
 import ./proofs { Choice, GoalId, Proof }
 import ./refusal { Refusal }
 import ./state { State }
@@ -14,9 +15,11 @@ pub fn apply(edit state: State, name: Str, member: Str, goal: GoalId, rule_name:
   step = proof.step_for(choice, state.rule(rule_name)) else fail why_not_open(proof, goal)
   if proof.steps.size >= max_steps { fail Refusal.full("steps in a proof", max_steps) }
 
+  before = Board.of_checked(proof)
   proof.add(step)
-  _ = Board.of(proof) catch conflict { fail Refusal.mismatch(conflict) }
+  after = Board.of(proof) catch conflict { fail Refusal.mismatch(conflict) }
   state.save_step(name, step)
+  state.feed.publish(name, choice.number, display.update(choice.number, member, before, after))
   choice.number
 }
 

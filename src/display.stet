@@ -1,16 +1,43 @@
-// Writes a board as the lines that README.md describes.
+// Writes a board, or a change to one, as the lines that README.md describes.
 import ./board { Board, CheckedStep }
+import ./terms { Term }
 
 // Everything that a member who has just joined needs.
 pub fn whole(name: Str, revision: Int, board: Board) -> Text {
-  var text = "BOARD {name} {revision}\n"
-  for step in board.steps { text.add(step_line(step)) }
-  for unknown in board.values.keys().sorted() {
-    text.add("SET {unknown} {board.values[unknown]}\n")
-  }
+  "BOARD {name} {revision}\n"
+    + board.steps.map(step_line).join("")
+    + changed_lines("SET", Map(), board.values)
+    + changed_lines("GOAL", Map(), board.open)
+    + status_line(board)
+}
 
-  for goal in board.open.keys().sorted() { text.add("GOAL {goal} {board.open[goal]}\n") }
-  text + status_line(board)
+// What a member who has the earlier board needs to have the later one.
+pub fn update(revision: Int, member: Str, before: Board, after: Board) -> Text {
+  old_steps = Set.of(before.steps.map(step => step.choice.number))
+  "UPDATE {revision} {member}\n"
+    + after.steps.filter(step => not old_steps.has(step.choice.number)).map(step_line).join("")
+    + changed_lines("SET", before.values, after.values)
+    + removed_lines("UNGOAL", before.open, after.open)
+    + changed_lines("GOAL", before.open, after.open)
+    + status_line(after)
+}
+
+fn changed_lines<K: Key + Ordered + Shown + Copy>(
+  word: Str,
+  before: Map<K, Term>,
+  after: Map<K, Term>,
+) -> Text {
+  changed = after.keys().filter(key => before.get(key) != after[key])
+  changed.sorted().map(key => "{word} {key} {after[key]}\n").join("")
+}
+
+fn removed_lines<K: Key + Ordered + Shown + Copy>(
+  word: Str,
+  before: Map<K, Term>,
+  after: Map<K, Term>,
+) -> Text {
+  removed = before.keys().filter(key => not after.has(key))
+  removed.sorted().map(key => "{word} {key}\n").join("")
 }
 
 fn step_line(step: CheckedStep) -> Text {

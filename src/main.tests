@@ -1,4 +1,5 @@
 // These tests run the real main on a simulated network, disk and clock.
+import tasks
 import server/scenarios {
   checkpoint, power_loss, send_sigterm, set_disk_fault, start, wait, write_bytes,
 }
@@ -24,6 +25,10 @@ fn sign_in(member: Str) {
 // Sends a request on the named connection, which stays open, and returns the lines that arrive.
 fn send(connection: Str, request: Str) -> Text {
   write_bytes(connection, "{request}\n", 10s).bytes().utf8_lossy().trim_end()
+}
+
+fn receive(connection: Str) -> Text {
+  write_bytes(connection, "", 1s).bytes().utf8_lossy().trim_end()
 }
 
 test "a stranger is turned away, and none of their lines is run" {
@@ -127,7 +132,7 @@ test "two members finish a proof, which is still there after a power failure" {
   with_two_branches(() => {
     expect send("bo", "APPLY 1.2 positive").ends_with("OK 2")
     expect send("ann", "APPLY 1.1 even2").ends_with("OK 3")
-    expect send("bo", "JOIN demo").ends_with("GOAL 3.1 even(?n.3)\nOPEN 1\nOK")
+    expect receive("bo").ends_with("GOAL 3.1 even(?n.3)\nOPEN 1")
     expect send("ann", "APPLY 3.1 even0").ends_with("OK 4")
 
     power_loss()
@@ -176,5 +181,84 @@ test "a refused request is told why, and changes nothing" {
     expect send("ann", "JOIN demo") == board
     sign_in("cy")
     expect send("cy", "APPLY 1.1 even0") == "REFUSED unjoined JOIN a proof first"
+  })
+}
+
+test "everyone at a proof is sent a step's goals and substitutions, and nobody else is" {
+  with_two_branches(() => {
+    sign_in("cy")
+    expect send("cy", "PROVE other even(?x)") == "OK"
+    expect send("cy", "JOIN demo").ends_with("OK") and send("cy", "JOIN other").ends_with("OK")
+
+    update = """
+      UPDATE 2 bo
+      STEP 2 bo 1.2 positive
+      SET ?x s(?n.2)
+      SET ?p.1 even(s(?n.2))
+      SET ?q.1 positive(s(?n.2))
+      UNGOAL 1.2
+      GOAL 1.1 even(s(?n.2))
+      OPEN 1
+      """
+    expect send("bo", "APPLY 1.2 positive") == "{update}\nOK 2"
+    expect receive("ann") == update
+    expect receive("cy") == ""
+  })
+}
+
+test "of two members who take one goal at once, one is refused, after being sent the other's step" {
+  with_two_branches(() => {
+    members = ["ann", "bo"]
+    replies =
+      simulate(only: [], () => tasks.map(members, member => send(member, "APPLY 1.1 even0")))
+    winner = replies.find_where(reply => reply.ends_with("\nOK 2")) else panic("nobody won")
+    expect replies[1 - winner]
+      == replies[winner].trim_suffix("OK 2")
+        + "BLOCKER 2 {members[winner]} 1.1 even0 it closed that goal\nREFUSED taken the goal is closed"
+  })
+}
+
+test "a member who stops reading holds nobody up, and then gets the whole board" {
+  with_server(() => {
+    expect send("ann", "RULE again ?p IF ?p") == "OK"
+    expect send("ann", "PROVE long f({"abcdefghijklmnopqrstuvwxyz, ".repeat(140)}z)") == "OK"
+    for member in ["ann", "bo"] { expect send(member, "JOIN long").ends_with("OK") }
+    expect send("ann", "APPLY root again").ends_with("OK 1")
+    for step in 1..60 {
+      expect send("ann", "APPLY {step}.1 again").ends_with("OK {step + 1}")
+    }
+
+    backlog = receive("bo")
+    expect backlog.starts_with("UPDATE 1 ann\n")
+    expect backlog.ends_with(send("ann", "JOIN long").trim_suffix("\nOK"))
+  })
+}
+
+// This runs many times, with a crash, a power loss or a disk fault at each write in turn.
+test "whatever fails, a step that anyone was told of is kept, and a refused one isn't" {
+  with_two_branches(() => {
+    (reply, news) = simulate(() => (send("ann", "APPLY 1.1 even0"), receive("bo")))
+
+    sign_in("cy")
+    board = send("cy", "JOIN demo")
+    was_saved = board.starts_with("BOARD demo 2\n") and board.contains("SET ?x z\n")
+    was_dropped = board.starts_with("BOARD demo 1\n") and not board.contains("SET ?x")
+    was_told = reply.contains("STEP 2") or reply.contains("OK") or news.contains("STEP 2")
+    expect (was_saved and not reply.contains("REFUSED")) or (was_dropped and not was_told)
+  })
+}
+
+test "a refusal waits for the step that it names to be saved" {
+  with_two_branches(() => {
+    set_disk_fault(:slow(1s))
+    (_, reply) = tasks.all(
+      () => send("ann", "APPLY 1.1 even0"),
+      () => {
+        wait(200ms)
+        send("bo", "APPLY 1.1 even2")
+      },
+    )
+    expect reply.starts_with("UPDATE 2 ann\n")
+      and reply.ends_with("REFUSED taken the goal is closed")
   })
 }

@@ -3,6 +3,7 @@
 import error
 import scan
 import server/rules
+import server/saved_state { Watch }
 import ./board { Board }
 import ./commands
 import ./display
@@ -10,7 +11,10 @@ import ./protocol { Request }
 import ./refusal { Refusal }
 import ./state { database, State }
 
-pub type Session { member: Text, proof: Text? = none }
+// The proof that a member has joined, and the last revision that they were sent, if any.
+data Seat { proof: Text, seen: Int? = none }
+
+pub type Session { member: Text, seat: Seat? = none }
 
 pub fn Session.new(member: Text) -> Session { Session { member } }
 
@@ -44,7 +48,11 @@ fn Session.run(edit self, request: Request) -> Text {
       "OK\n"
     }
     :list_proofs => listing(database.state().proof_names().map(name => "PROOF {name}"))
-    :join(name) => @join(name) + "OK\n"
+    :join(proof) => {
+      if not database.state().has_proof(proof) { fail Refusal.missing("proof {proof}") }
+      @seat = Seat { proof }
+      "OK\n"
+    }
     :apply(goal, rule) => {
       name = @joined_proof()
       number = change(state => commands.apply(edit state, name, @member, goal, rule))
@@ -53,18 +61,31 @@ fn Session.run(edit self, request: Request) -> Text {
   }
 }
 
-// Returns the whole board.
-fn Session.join(edit self, name: Str) -> Text {
-  state = database.state()
-  board = Board.of_checked(state.proof(name))
-  @proof = name
-  display.whole(name, state.revision(name), board)
-}
-
-fn Session.joined_proof(self) -> Text { @proof else fail Refusal.not_joined }
+fn Session.joined_proof(self) -> Text { @seat?.proof else fail Refusal.not_joined }
 
 fn listing(lines: [Text]) -> Text { lines.map(line => "{line}\n").join("") + "OK\n" }
 
 fn change<T: Copy + Owned>(apply: pure fn(edit State) -> T fails Refusal) -> T {
   database.change(rules.no_caller(), (state, _) => apply(edit state))
+}
+
+// ## News
+
+// Returns the lines that bring the member up to date, and counts them as sent.
+pub fn Session.take_news(edit self) -> Text {
+  edit seat = @seat else return ""
+  state = database.state()
+  latest = state.revision(seat.proof)
+  if replace(edit seat.seen, latest) is some(seen)
+      and state.feed.between(seat.proof, seen, latest) is some(updates) {
+    return updates
+  }
+
+  proof = state.proof(seat.proof) catch _ { panic("a proof is never removed") }
+  display.whole(seat.proof, latest, Board.of_checked(proof))
+}
+
+// The Watch is due once there's news to take.
+pub fn Session.watch(self) -> Watch {
+  database.watch(state => @seat is some(seat) and seat.seen != state.revision(seat.proof))
 }

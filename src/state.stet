@@ -1,6 +1,7 @@
 // The group's saved data. A change edits a draft, which is discarded if the change is refused.
 import server/saved_state
 import server/store
+import ./feed { Feed }
 import ./proofs { Choice, GoalId, Proof, Step }
 import ./refusal { Refusal }
 import ./terms { Rule, Term }
@@ -17,6 +18,7 @@ pub type State {
   rules: store.Table<Text, Rule> = store.Table(max_rows: max_rules),
   proofs: store.Table<Text, SavedProof> = store.Table(max_rows: max_proofs),
   steps: store.Table<(Text, Int), SavedStep> = store.Table(),  // By proof and number.
+  pub feed: Feed = Feed.new(),
 }
 
 pub State is store.Tables
@@ -49,6 +51,8 @@ pub fn State.add_proof(edit self, name: Str, statement: Term) {
   if @proofs.size() >= max_proofs { fail Refusal.full("proofs", max_proofs) }
   @proofs.insert(name, SavedProof { statement })
 }
+
+pub fn State.has_proof(self, name: Str) -> Bool { @proofs.has(name) }
 
 pub fn State.proof_names(self) -> List<Text> { @proofs.all().keys() }
 

@@ -20,9 +20,18 @@ pub fn handle_connection(edit connection: Connection, members: config.Tokens) {
   connection.idle_timeout = forever
   var session = Session(member)
   loop {
+    connection.send(session.take_news())
+    news = session.watch() catch e {
+      Log.line("can't watch a proof: {e}")
+      fail listener.EndReason.aborted
+    }
+
     connection.mark_idle()  // A shutdown doesn't wait for a connection that is between requests.
-    line = connection.read_line(max_line_size)
-    connection.send(session.respond(line))
+    line = connection.read_line_or(max_line_size, news.key, () => news.is_due()) else continue
+
+    // The news goes first, so a member has seen every step that their reply speaks of.
+    reply = session.respond(line)
+    connection.send(session.take_news() + reply)
   }
 }
 
