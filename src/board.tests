@@ -51,3 +51,15 @@ test "a board's size is limited, even if each term is within its limit" {
   expect Board.of(proof_of(wide, [fan + ", ?p".repeat(197)])).open.size == 198
   expect Board.of(proof_of(wide, [fan + ", ?p".repeat(198)])) fails :too_large
 }
+
+test "a substitution stays for as long as any step requires it" {
+  proof = proof_of("and(p(?x), q(?x, ?y))", [split, "1.1 pa p(a)", "1.2 qa q(a, b)"])
+  expect value_lines(Board.of(proof.without(2))) == ["?p.1 p(a)", "?q.1 q(a, b)", "?x a", "?y b"]
+  expect value_lines(Board.of(proof.without(3))) == ["?p.1 p(a)", "?q.1 q(a, ?y)", "?x a"]
+  expect value_lines(Board.of(proof.without(2).without(3))) == ["?p.1 p(?x)", "?q.1 q(?x, ?y)"]
+}
+
+test "a step that had nothing to set when it was made still holds its unknowns together" {
+  proof = proof_of("and(p(?x, ?y), eq(?x, ?y))", [split, "1.1 paa p(a, a)", "1.2 refl eq(?a, ?a)"])
+  expect open_goals(Board.of(proof.without(2))) == ["1.1 p(?x, ?x)"]
+}

@@ -2,7 +2,7 @@
 import ./board { Board }
 import ./display
 import ./proofs { Choice, GoalId, Proof }
-import ./refusal { Refusal }
+import ./refusal { Refusal, Retraction }
 import ./state { State }
 
 // This server's choice.
@@ -12,7 +12,8 @@ const max_steps = 1_000
 pub fn apply(edit state: State, name: Str, member: Str, goal: GoalId, rule_name: Str) -> Int {
   var proof = state.proof(name)
   choice = Choice { number: state.revision(name) + 1, author: member, goal }
-  step = proof.step_for(choice, state.rule(rule_name)) else fail why_not_open(proof, goal)
+  step =
+    proof.step_for(choice, state.rule(rule_name)) else fail why_not_open(state, name, proof, goal)
   if proof.steps.size >= max_steps { fail Refusal.full("steps in a proof", max_steps) }
 
   before = Board.of_checked(proof)
@@ -23,8 +24,23 @@ pub fn apply(edit state: State, name: Str, member: Str, goal: GoalId, rule_name:
   choice.number
 }
 
-fn why_not_open(proof: Proof, goal: GoalId) -> Refusal {
-  step =
-    proof.steps.first_where(step => step.choice.goal == goal) else return :missing("goal {goal}")
-  :taken(step)
+pub fn retract(edit state: State, name: Str, member: Str, number: Int) {
+  proof = state.proof(name)
+  if proof.step(number) is none { fail why_gone(state, name, number, "step {number}") }
+
+  rest = proof.without(number)
+  revision = state.save_retraction(name, rest, Retraction { member, step: number })
+  update = display.update(revision, member, Board.of_checked(proof), Board.of_checked(rest))
+  state.feed.publish(name, revision, update)
+}
+
+fn why_not_open(state: State, name: Str, proof: Proof, goal: GoalId) -> Refusal {
+  if proof.steps.first_where(step => step.choice.goal == goal) is some(step) { return :taken(step) }
+  why_gone(state, name, goal.step, "goal {goal}")
+}
+
+// `what` is the step with this number, or one of its goals.
+fn why_gone(state: State, name: Str, number: Int, what: Text) -> Refusal {
+  retraction = state.retraction_of(name, number) else return :missing(what)
+  :retracted(what, retraction)
 }

@@ -14,8 +14,11 @@ pub fn whole(name: Str, revision: Int, board: Board) -> Text {
 // What a member who has the earlier board needs to have the later one.
 pub fn update(revision: Int, member: Str, before: Board, after: Board) -> Text {
   old_steps = Set.of(before.steps.map(step => step.choice.number))
+  new_steps = Set.of(after.steps.map(step => step.choice.number))
   "UPDATE {revision} {member}\n"
+    + old_steps.difference(new_steps).keys().sorted().map(number => "UNSTEP {number}\n").join("")
     + after.steps.filter(step => not old_steps.has(step.choice.number)).map(step_line).join("")
+    + removed_lines("UNSET", before.values, after.values)
     + changed_lines("SET", before.values, after.values)
     + removed_lines("UNGOAL", before.open, after.open)
     + changed_lines("GOAL", before.open, after.open)

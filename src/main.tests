@@ -262,3 +262,52 @@ test "a refusal waits for the step that it names to be saved" {
       and reply.ends_with("REFUSED taken the goal is closed")
   })
 }
+
+test "a retraction takes the steps that stood on it, and the substitutions that only they required" {
+  with_two_branches(() => {
+    expect send("ann", "APPLY 1.1 even2").ends_with("OK 2")
+    expect send("ann", "APPLY 2.1 even0").ends_with("OK 3")
+    expect send("ann", "APPLY 1.2 positive")
+      .ends_with("FINISHED and(even(s(s(z))), positive(s(s(z))))\nOK 4")
+    _ = receive("bo")
+
+    update = """
+      UPDATE 5 bo
+      UNSTEP 2
+      UNSTEP 3
+      UNSET ?n.2
+      UNSET ?n.4
+      SET ?x s(?n.4)
+      SET ?p.1 even(s(?n.4))
+      SET ?q.1 positive(s(?n.4))
+      GOAL 1.1 even(s(?n.4))
+      OPEN 1
+      """
+    expect send("bo", "RETRACT 2") == "{update}\nOK"
+    expect send("ann", "APPLY 2.1 even2")
+      == "{update}\nREFUSED retracted goal 2.1 went when bo retracted step 2"
+    expect send("ann", "RETRACT 3") == "REFUSED retracted step 3 went when bo retracted step 2"
+    expect send("ann", "RETRACT 5") == "REFUSED missing there's no step 5"
+
+    board = send("ann", "JOIN demo")
+    power_loss()
+    start([])
+    sign_in("cy")
+    expect send("cy", "JOIN demo") == board
+    expect send("cy", "APPLY 1.1 even2").ends_with("OK 6")
+  })
+}
+
+test "a step that races with the retraction of its branch is never left behind" {
+  with_two_branches(() => {
+    (step, retraction) = simulate(
+      only: [],
+      () => tasks.all(() => send("ann", "APPLY 1.1 even0"), () => send("bo", "RETRACT 1")),
+    )
+    expect retraction.ends_with("\nOK")
+    expect step.contains("\nOK 2") or step.ends_with("went when bo retracted step 1")
+    revision = if step.contains("\nOK 2") { 3 } else { 2 }
+    expect send("ann", "JOIN demo")
+      .ends_with("BOARD demo {revision}\nGOAL root and(even(?x), positive(?x))\nOPEN 1\nOK")
+  })
+}

@@ -44,6 +44,20 @@ pub fn Proof.add(edit self, step: Step) {
   @steps.push(step)
 }
 
+// Returns the proof without that step, and without those that stand on it, whose goals go with it.
+pub fn Proof.without(self, number: Int) -> Proof {
+  var rest = Proof(@statement)
+  for step in @steps {
+    if step.choice.number != number and rest.open.has(step.choice.goal) { rest.add(step) }
+  }
+
+  rest
+}
+
+pub fn Proof.step(self, number: Int) -> read Step? {
+  @steps.first_where(step => step.choice.number == number)
+}
+
 pub GoalId is Shown {
   fn text(self) -> Text {
     if self == root { "root" } else { "{@step}.{@premise}" }

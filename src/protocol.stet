@@ -1,7 +1,7 @@
 // Parses a line into a request. README.md lists the commands.
 import scan
 import ./proofs { GoalId }
-import ./syntax { read_goal, read_name, read_rule, read_term }
+import ./syntax { read_goal, read_name, read_number, read_rule, read_term }
 import ./terms { Rule, Term }
 
 pub type Request =
@@ -11,6 +11,7 @@ pub type Request =
   | list_proofs
   | join(proof: Text)
   | apply(goal: GoalId, rule: Text)
+  | retract(step: Int)
 
 pub fn parse(line: Str) -> Request {
   var input = scan.new(line)
@@ -21,6 +22,7 @@ pub fn parse(line: Str) -> Request {
     "PROOFS" => :list_proofs
     "JOIN" => :join(read_name(edit input))
     "APPLY" => :apply(read_goal(edit input), read_name(edit input))
+    "RETRACT" => :retract(read_number(edit input))
     else => fail input.error_at(0, "there's no such command")
   }
 

@@ -3,12 +3,16 @@ import ./proofs { Step }
 import ./terms { Term }
 import ./unify { Conflict }
 
+// A member retracted this step, and so removed it and those that stood on it.
+pub data Retraction { member: Text, step: Int }
+
 pub type Refusal =
   | name_in_use(Text)
   | full(what: Text, limit: Int)
   | missing(what: Text)
   | not_joined
   | taken(Step)  // This step has already closed the goal.
+  | retracted(what: Text, Retraction)
   | mismatch(Conflict)
 
 // The reply, whose last line is `REFUSED`, a word for programs, and a sentence for people.
@@ -19,6 +23,8 @@ pub fn Refusal.reply(self) -> Text {
     :missing(what) => "REFUSED missing there's no {what}\n"
     :not_joined => "REFUSED unjoined JOIN a proof first\n"
     :taken(step) => blocker_line(step, "it closed that goal") + "REFUSED taken the goal is closed\n"
+    :retracted(what, Retraction { member, step }) =>
+      "REFUSED retracted {what} went when {member} retracted step {step}\n"
     :mismatch(:too_large) => "REFUSED large the proof's expressions would grow too large\n"
     :mismatch(conflict) => "REFUSED mismatch {describe(conflict)}\n"
   }

@@ -58,6 +58,11 @@ fn Session.run(edit self, request: Request) -> Text {
       number = change(state => commands.apply(edit state, name, @member, goal, rule))
       "OK {number}\n"
     }
+    :retract(step) => {
+      name = @joined_proof()
+      change(state => commands.retract(edit state, name, @member, step))
+      "OK\n"
+    }
   }
 }
 

@@ -3,12 +3,13 @@ import server/saved_state
 import server/store
 import ./feed { Feed }
 import ./proofs { Choice, GoalId, Proof, Step }
-import ./refusal { Refusal }
+import ./refusal { Refusal, Retraction }
 import ./terms { Rule, Term }
 
 // These limits are this server's choices.
 const max_rules = 2_000
 const max_proofs = 10_000
+const max_remembered_steps = 2_000  // For each proof, of the steps that were retracted.
 
 // `revision` counts the changes to a proof. A step's number is the revision that it made.
 data SavedProof { statement: Term, revision: Int = 0 }
@@ -17,7 +18,8 @@ data SavedStep { author: Text, goal: GoalId, rule: Text }
 pub type State {
   rules: store.Table<Text, Rule> = store.Table(max_rows: max_rules),
   proofs: store.Table<Text, SavedProof> = store.Table(max_rows: max_proofs),
-  steps: store.Table<(Text, Int), SavedStep> = store.Table(),  // By proof and number.
+  steps: store.Table<(Text, Int), SavedStep> = store.Table(),         // By proof and number.
+  retractions: store.Table<(Text, Int), Retraction> = store.Table(),  // By the step that went.
   pub feed: Feed = Feed.new(),
 }
 
@@ -28,6 +30,8 @@ pub State is saved_state.Stored {
 }
 
 pub const database = saved_state.Database<State>.new()
+
+pub fn State.new() -> State { State {} }
 
 // ## Rules
 
@@ -76,4 +80,24 @@ pub fn State.save_step(edit self, name: Str, step: Step) {
   Choice { number, author, goal } = step.choice
   @steps.insert((name, number), SavedStep { author, goal, rule: step.rule.name })
   _ = @proofs.update(name, proof => { proof.revision = number })
+}
+
+// Removes the saved steps that aren't in `rest`, and returns the proof's new revision.
+pub fn State.save_retraction(edit self, name: Str, rest: Proof, retraction: Retraction) -> Int {
+  gone = @steps.all().under(name).keys().filter(((_, number)) => rest.step(number) is none)
+
+  // Steps with the lowest numbers are forgotten first, but never those that are going now.
+  excess = max(@retractions.count_under(name) + gone.size - max_remembered_steps, 0)
+  for key in @retractions.all().under(name).limit(excess).keys() { @retractions.remove(key) }
+  for key in gone {
+    @steps.remove(key)
+    @retractions.insert(key, retraction)
+  }
+
+  _ = @proofs.update(name, proof => { proof.revision += 1 })
+  @revision(name)
+}
+
+pub fn State.retraction_of(self, name: Str, step: Int) -> Retraction? {
+  @retractions.get((name, step))
 }
