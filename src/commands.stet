@@ -1,6 +1,7 @@
 // The commands that change a proof. Each one checks the whole proof again before it's saved.
 import ./board { Board }
 import ./display
+import ./obstacles
 import ./proofs { Choice, GoalId, Proof }
 import ./refusal { Refusal, Retraction }
 import ./state { State }
@@ -10,15 +11,20 @@ const max_steps = 1_000
 
 // Returns the new step's number.
 pub fn apply(edit state: State, name: Str, member: Str, goal: GoalId, rule_name: Str) -> Int {
-  var proof = state.proof(name)
+  proof = state.proof(name)
   choice = Choice { number: state.revision(name) + 1, author: member, goal }
   step =
     proof.step_for(choice, state.rule(rule_name)) else fail why_not_open(state, name, proof, goal)
   if proof.steps.size >= max_steps { fail Refusal.full("steps in a proof", max_steps) }
 
+  var extended = copy proof
+  extended.add(step)
+  after = Board.of(extended) catch conflict {
+    if conflict is :too_large { fail Refusal.too_large }
+    fail Refusal.conflict(obstacles.find(proof, step))
+  }
+
   before = Board.of_checked(proof)
-  proof.add(step)
-  after = Board.of(proof) catch conflict { fail Refusal.mismatch(conflict) }
   state.save_step(name, step)
   state.feed.publish(name, choice.number, display.update(choice.number, member, before, after))
   choice.number

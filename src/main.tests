@@ -169,7 +169,10 @@ test "a refused request is told why, and changes nothing" {
         "APPLY 99999999999999999999.1 split",
         "REFUSED syntax expected a number from 1 up, at column 7",
       ),
-      ("APPLY 1.2 even0", "REFUSED mismatch positive(_) would have to equal even(_)"),
+      (
+        "APPLY 1.2 even0",
+        "BLOCKER 1 ann root split positive(_) would have to equal even(_)\nREFUSED mismatch the rule doesn't fit the goal that its own branch led to",
+      ),
       (
         "APPLY root split",
         "BLOCKER 1 ann root split it closed that goal\nREFUSED taken the goal is closed",
@@ -309,5 +312,34 @@ test "a step that races with the retraction of its branch is never left behind" 
     revision = if step.contains("\nOK 2") { 3 } else { 2 }
     expect send("ann", "JOIN demo")
       .ends_with("BOARD demo {revision}\nGOAL root and(even(?x), positive(?x))\nOPEN 1\nOK")
+  })
+}
+
+test "of two steps in flight that can't both stand, the second is refused and names the first" {
+  with_two_branches(() => {
+    (zero, positive) = simulate(
+      only: [],
+      () => tasks.all(() => send("ann", "APPLY 1.1 even0"), () => send("bo", "APPLY 1.2 positive")),
+    )
+    (accepted, refused, blocker) = if zero.ends_with("OK 2") {
+      (zero, positive, "2 ann 1.1 even0 s(_) would have to equal z")
+    } else {
+      (positive, zero, "2 bo 1.2 positive z would have to equal s(_)")
+    }
+
+    expect accepted.ends_with("\nOK 2")
+    expect refused
+      == accepted.trim_suffix("OK 2")
+        + "BLOCKER {blocker}\nREFUSED conflict the rule doesn't fit what was chosen on another branch"
+  })
+}
+
+test "a step that would set an unknown to an expression containing itself is refused" {
+  with_server(() => {
+    expect send("ann", "RULE refl eq(?a, ?a)") == "OK"
+    expect send("ann", "PROVE loop eq(?x, s(?x))") == "OK"
+    expect send("ann", "JOIN loop").ends_with("OK")
+    expect send("ann", "APPLY root refl")
+      == "REFUSED mismatch ?x would have to equal s(?x), which contains it"
   })
 }

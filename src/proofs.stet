@@ -58,6 +58,19 @@ pub fn Proof.step(self, number: Int) -> read Step? {
   @steps.first_where(step => step.choice.number == number)
 }
 
+// Returns the steps that led to a goal, starting with the one that opened it.
+pub fn Proof.path_to_root(self, goal: GoalId) -> List<Step> {
+  var path = List<Step>(), opener = goal.step
+  for step in reverse @steps {
+    if step.choice.number == opener {
+      path.push(step)
+      opener = step.choice.goal.step
+    }
+  }
+
+  path
+}
+
 pub GoalId is Shown {
   fn text(self) -> Text {
     if self == root { "root" } else { "{@step}.{@premise}" }

@@ -1,4 +1,5 @@
 // Why a request was refused. A refused request changes nothing.
+import ./obstacles { Obstacle }
 import ./proofs { Step }
 import ./terms { Term }
 import ./unify { Conflict }
@@ -13,7 +14,8 @@ pub type Refusal =
   | not_joined
   | taken(Step)  // This step has already closed the goal.
   | retracted(what: Text, Retraction)
-  | mismatch(Conflict)
+  | too_large
+  | conflict(Obstacle)
 
 // The reply, whose last line is `REFUSED`, a word for programs, and a sentence for people.
 pub fn Refusal.reply(self) -> Text {
@@ -25,8 +27,15 @@ pub fn Refusal.reply(self) -> Text {
     :taken(step) => blocker_line(step, "it closed that goal") + "REFUSED taken the goal is closed\n"
     :retracted(what, Retraction { member, step }) =>
       "REFUSED retracted {what} went when {member} retracted step {step}\n"
-    :mismatch(:too_large) => "REFUSED large the proof's expressions would grow too large\n"
-    :mismatch(conflict) => "REFUSED mismatch {describe(conflict)}\n"
+    :too_large | :conflict(:own_branch(:too_large, _)) =>
+      "REFUSED large the proof's expressions would grow too large\n"
+    :conflict(:own_branch(conflict, none)) => "REFUSED mismatch {describe(conflict)}\n"
+    :conflict(:own_branch(conflict, some(source))) => blocker_line(source, describe(conflict))
+      + "REFUSED mismatch the rule doesn't fit the goal that its own branch led to\n"
+    :conflict(:other_branches(blockers)) => blockers
+        .map(blocker => blocker_line(blocker.step, describe(blocker.conflict)))
+        .join("")
+      + "REFUSED conflict the rule doesn't fit what was chosen on another branch\n"
   }
 }
 
