@@ -1,4 +1,7 @@
+import random
 import ./helpers { rule, term }
+import ./model { Expression, Model, Move }
+import ./protocol
 
 test "only so many retracted steps are remembered" {
   var state = State.new()
@@ -13,4 +16,113 @@ test "only so many retracted steps are remembered" {
     member: "bo",
     step: 3,
   })
+}
+
+// ## Against the model
+
+fn random_expression(edit rng: random.Rng, depth: Int) -> Expression {
+  if depth > 0 and rng.below(3) == 0 {
+    return random_call(edit rng, "f", 1 + rng.below(2), depth - 1)
+  }
+
+  Expression { name: ["?x", "?y", "?z", "?x", "?y", "a", "b"][rng.below(7)] }
+}
+
+fn random_call(edit rng: random.Rng, name: Str, count: Int, depth: Int) -> Expression {
+  var arguments = List<Expression>()
+  for _ in 0..count { arguments.push(random_expression(edit rng, depth)) }
+  Expression { name, arguments }
+}
+
+// What a client knows from the lines that it has been sent, by each line's first two words.
+type Mirror { lines: Map<Text, Text> = Map() }
+
+fn Mirror.read(edit self, text: Str) {
+  for line in text.lines() {
+    match line.words().list() {
+      ["BOARD" | "UPDATE", ..] => {}
+      ["OPEN" | "FINISHED", ..] => @lines["status"] = line
+      [word, key] if word.starts_with("UN") =>
+        expect @lines.swap_remove("{word[2..]} {key}") is not none
+      [word, key, ..] => @lines["{word} {key}"] = line
+      else => panic("a line has one word")
+    }
+  }
+}
+
+fn whole_board(state: State) -> Text {
+  display.whole("demo", state.revision("demo"), Board.of_checked(state.proof("demo")))
+}
+
+fn expect_fair(refusal: Refusal, model: Model, move: Move) {
+  expect model.with_move(move).values() is none
+  branch = model.branch(move.goal)
+  others = model.moves.map(it => it.number).filter(number => not branch.has(number))
+  match refusal {
+    :conflict(:own_branch(_, source)) => {
+      expect model.without(others).with_move(move).values() is none
+      expect if source is some(step) { branch.has(step.choice.number) } else { branch.is_empty() }
+    }
+    :conflict(:other_branches(blockers)) => {
+      named = blockers.map(blocker => blocker.step.choice.number)
+      expect named.all(number => others.has(number))
+      expect model.without(named).with_move(move).values() is not none
+      for kept in named {
+        expect model.without(named.filter(it => it != kept)).with_move(move).values() is none
+      }
+    }
+    else => panic("the wrong refusal: {refusal.reply()}")
+  }
+}
+
+// Makes up a rule, and applies it to one of the open goals.
+fn try_a_move(edit rng: random.Rng, edit state: State, edit model: Model, rule_name: Text) {
+  open = model.open_goals()
+  goal = open[rng.below(open.size)]
+  conclusion = random_call(edit rng, "p", 2, 2)
+  var premises = List<Expression>()
+  for _ in 0..rng.below(4) { premises.push(random_call(edit rng, "p", 2, rng.below(2))) }
+
+  condition: Text = if premises.is_empty() {
+    ""
+  } else {
+    "IF {premises.map(it => it.written()).join(", ")}"
+  }
+
+  state.add_rule(rule("{rule_name} {conclusion.written()} {condition}"))
+  :apply(goal_id, _) = protocol.parse("APPLY {goal} {rule_name}") else panic("it's an APPLY")
+  move = Move { number: state.revision("demo") + 1, goal, rule: rule_name, conclusion, premises }
+  number = apply(edit state, "demo", "ann", goal_id, rule_name) catch refusal {
+    return expect_fair(refusal, model, move)
+  }
+
+  expect number == move.number
+  model = model.with_move(move)
+}
+
+fn play_a_session(seed: u64) {
+  var rng = random.new(seed), state = State.new(), mirror = Mirror {}
+  var model = Model { statement: random_call(edit rng, "p", 2, 1) }
+  state.add_proof("demo", term(model.statement.written()))
+  mirror.read(whole_board(state))
+
+  for turn in 0..40 {
+    seen = state.revision("demo")
+    if model.open_goals().is_empty() or (model.moves.size > 1 and rng.below(7) == 0) {
+      number = model.moves[rng.below(model.moves.size)].number
+      retract(edit state, "demo", "bo", number)
+      model = model.without([number])
+    } else {
+      try_a_move(edit rng, edit state, edit model, "rule{turn}")
+    }
+
+    mirror.read(state.feed.between("demo", seen, state.revision("demo")) else panic("no update"))
+    expect mirror.lines.values().sorted() == model.lines()
+    expect whole_board(state).lines()[1..].sorted().join("\n") == model.lines().join("\n")
+  }
+}
+
+test "boards, updates and refusals agree with the model" {
+  set_time_limit(120s)
+  for seed in 0..500 { play_a_session(u64(seed)) }
 }
