@@ -31,19 +31,15 @@ pub fn find(proof: Proof, step: Step) -> Obstacle {
   :other_branches(blockers_among(others, solution))
 }
 
-// Older steps are tried first, so where two only conflict together, the later one is named.
+// Older steps are tried first, so where two only conflict together, the later one is named. The
+// steps that stand on a blocker never conflict, since only its match ties their unknowns to the
+// rest.
 fn blockers_among(steps: [Step], take solution: Solution) -> List<Blocker> {
-  var blockers = List<Blocker>(), dropped = Set<Int>()
+  var blockers = List<Blocker>()
   for step in steps {
-    if dropped.has(step.choice.goal.step) {
-      dropped.add(step.choice.number)
-      continue
-    }
-
     var trial = copy solution
     trial.unify(step.target, step.rule.conclusion) catch conflict {
       blockers.push(Blocker { step, conflict })
-      dropped.add(step.choice.number)
       continue
     }
 
