@@ -1,5 +1,6 @@
 // Writes a board, or a change to one, as the lines that README.md describes.
 import ./board { Board, CheckedStep }
+import ./proofs { GoalId }
 import ./terms { Term }
 
 // Everything that a member who has just joined needs.
@@ -49,4 +50,36 @@ fn step_line(step: CheckedStep) -> Text {
 
 fn status_line(board: Board) -> Text {
   if board.theorem() is some(theorem) { "FINISHED {theorem}\n" } else { "OPEN {board.open.size}\n" }
+}
+
+// ## For people
+
+// The derivation, with each step's premises indented below it.
+pub fn tree(board: Board) -> Text {
+  var notes = Map<GoalId, Text>(), closers = Map<GoalId, Int>()
+  for goal, statement in board.open { notes[goal] = "{statement}  [open: {goal}]" }
+  for CheckedStep { choice, rule, statement } in board.steps {
+    notes[choice.goal] = "{statement}  [step {choice.number}: {rule}, by {choice.author}]"
+    closers[choice.goal] = choice.number
+  }
+
+  var text = ""
+  add_branch(edit text, notes, closers, proofs.root, "")
+  text
+}
+
+fn add_branch(
+  edit text: Text,
+  notes: Map<GoalId, Text>,
+  closers: Map<GoalId, Int>,
+  goal: GoalId,
+  indent: Str,
+) {
+  text.add("TREE {indent}{notes[goal]}\n")
+  step = closers.get(goal) else return
+  var premise = GoalId { step, premise: 1 }
+  while notes.has(premise) {
+    add_branch(edit text, notes, closers, premise, "{indent}  ")
+    premise.premise += 1
+  }
 }

@@ -343,3 +343,16 @@ test "a step that would set an unknown to an expression containing itself is ref
       == "REFUSED mismatch ?x would have to equal s(?x), which contains it"
   })
 }
+
+test "a proof is shown as a tree" {
+  with_two_branches(() => {
+    expect send("bo", "APPLY 1.1 even2").ends_with("OK 2")
+    expect send("bo", "SHOW") == """
+      TREE and(even(s(s(?n.2))), positive(s(s(?n.2))))  [step 1: split, by ann]
+      TREE   even(s(s(?n.2)))  [step 2: even2, by bo]
+      TREE     even(?n.2)  [open: 2.1]
+      TREE   positive(s(s(?n.2)))  [open: 1.2]
+      OK
+      """
+  })
+}

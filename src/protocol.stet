@@ -10,6 +10,7 @@ pub type Request =
   | add_proof(name: Text, statement: Term)
   | list_proofs
   | join(proof: Text)
+  | show
   | apply(goal: GoalId, rule: Text)
   | retract(step: Int)
 
@@ -21,6 +22,7 @@ pub fn parse(line: Str) -> Request {
     "PROVE" => :add_proof(read_name(edit input), read_term(edit input))
     "PROOFS" => :list_proofs
     "JOIN" => :join(read_name(edit input))
+    "SHOW" => :show
     "APPLY" => :apply(read_goal(edit input), read_name(edit input))
     "RETRACT" => :retract(read_number(edit input))
     else => fail input.error_at(0, "there's no such command")

@@ -53,6 +53,7 @@ fn Session.run(edit self, request: Request) -> Text {
       @seat = Seat { proof }
       "OK\n"
     }
+    :show => display.tree(Board.of_checked(database.state().proof(@joined_proof()))) + "OK\n"
     :apply(goal, rule) => {
       name = @joined_proof()
       number = change(state => commands.apply(edit state, name, @member, goal, rule))
