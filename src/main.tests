@@ -356,3 +356,27 @@ test "a proof is shown as a tree" {
       """
   })
 }
+
+test "a rule can be withdrawn, but not while a step uses it" {
+  with_two_branches(() => {
+    expect send("ann", "WITHDRAW split") == "REFUSED used step 1 of demo uses that rule"
+    expect send("ann", "RETRACT 1").ends_with("OK")
+    expect send("ann", "WITHDRAW split") == "OK"
+    expect send("ann", "WITHDRAW split") == "REFUSED missing there's no rule split"
+    expect send("ann", "APPLY root split") == "REFUSED missing there's no rule split"
+  })
+}
+
+test "a rule is either used or withdrawn, when two members try both at once" {
+  with_two_branches(() => {
+    (step, withdrawal) = simulate(
+      only: [],
+      () => tasks.all(() => send("ann", "APPLY 1.1 even0"), () => send("bo", "WITHDRAW even0")),
+    )
+    if step.ends_with("OK 2") {
+      expect withdrawal.ends_with("REFUSED used step 2 of demo uses that rule")
+    } else {
+      expect step == "REFUSED missing there's no rule even0" and withdrawal == "OK"
+    }
+  })
+}

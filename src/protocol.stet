@@ -6,6 +6,7 @@ import ./terms { Rule, Term }
 
 pub type Request =
   | add_rule(Rule)
+  | withdraw_rule(Text)
   | list_rules
   | add_proof(name: Text, statement: Term)
   | list_proofs
@@ -18,6 +19,7 @@ pub fn parse(line: Str) -> Request {
   var input = scan.new(line)
   request: Request = match read_name(edit input) {
     "RULE" => :add_rule(read_rule(edit input))
+    "WITHDRAW" => :withdraw_rule(read_name(edit input))
     "RULES" => :list_rules
     "PROVE" => :add_proof(read_name(edit input), read_term(edit input))
     "PROOFS" => :list_proofs

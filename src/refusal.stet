@@ -9,6 +9,7 @@ pub data Retraction { member: Text, step: Int }
 
 pub type Refusal =
   | name_in_use(Text)
+  | rule_in_use(proof: Text, step: Int)
   | full(what: Text, limit: Int)
   | missing(what: Text)
   | not_joined
@@ -21,6 +22,7 @@ pub type Refusal =
 pub fn Refusal.reply(self) -> Text {
   match self {
     :name_in_use(name) => "REFUSED exists the name {name} is in use\n"
+    :rule_in_use(proof, step) => "REFUSED used step {step} of {proof} uses that rule\n"
     :full(what, limit) => "REFUSED full there's only room for {limit} {what}\n"
     :missing(what) => "REFUSED missing there's no {what}\n"
     :not_joined => "REFUSED unjoined JOIN a proof first\n"

@@ -42,6 +42,10 @@ fn Session.run(edit self, request: Request) -> Text {
       change(state => state.add_rule(rule))
       "OK\n"
     }
+    :withdraw_rule(name) => {
+      change(state => state.withdraw_rule(name))
+      "OK\n"
+    }
     :list_rules => listing(database.state().all_rules().map(rule => "RULE {rule}"))
     :add_proof(name, statement) => {
       change(state => state.add_proof(name, statement))

@@ -15,11 +15,18 @@ const max_remembered_steps = 2_000  // For each proof, of the steps that were re
 data SavedProof { statement: Term, revision: Int = 0 }
 data SavedStep { author: Text, goal: GoalId, rule: Text }
 
+data StepIndexes { rule: store.Index<Text> }
+
+StepIndexes is store.Indexes<(Text, Int), SavedStep> {
+  fn add_keys(edit self, _key: (Text, Int), step: SavedStep) { @rule.add(step.rule) }
+}
+
+// The keys of `steps` and `retractions` are a proof's name and the number of a step.
 pub type State {
   rules: store.Table<Text, Rule> = store.Table(max_rows: max_rules),
   proofs: store.Table<Text, SavedProof> = store.Table(max_rows: max_proofs),
-  steps: store.Table<(Text, Int), SavedStep> = store.Table(),         // By proof and number.
-  retractions: store.Table<(Text, Int), Retraction> = store.Table(),  // By the step that went.
+  steps: store.Table<(Text, Int), SavedStep, store.InMemory, StepIndexes> = store.Table(),
+  retractions: store.Table<(Text, Int), Retraction> = store.Table(),
   pub feed: Feed = Feed.new(),
 }
 
@@ -35,11 +42,20 @@ pub fn State.new() -> State { State {} }
 
 // ## Rules
 
-// A rule is never edited, since steps rely on what it said.
+// A rule is never edited, or withdrawn while in use, since steps rely on what it said.
 pub fn State.add_rule(edit self, rule: Rule) {
   if @rules.has(rule.name) { fail Refusal.name_in_use(rule.name) }
   if @rules.size() >= max_rules { fail Refusal.full("rules", max_rules) }
   @rules.insert(rule.name, rule)
+}
+
+pub fn State.withdraw_rule(edit self, name: Str) {
+  if not @rules.has(name) { fail Refusal.missing("rule {name}") }
+  if @steps.all_with_key(it => it.rule, name).limit(1).keys() is [(proof, step)] {
+    fail Refusal.rule_in_use(proof, step)
+  }
+
+  @rules.remove(name)
 }
 
 pub fn State.all_rules(self) -> List<Rule> { @rules.all().values() }
