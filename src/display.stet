@@ -68,6 +68,7 @@ pub fn tree(board: Board) -> Text {
   text
 }
 
+// allow(may-not-terminate): each level is a later step, and a proof has a limited number.
 fn add_branch(
   edit text: Text,
   notes: Map<GoalId, Text>,

@@ -30,6 +30,7 @@ pub fn read_name(edit input: Scanner) -> Text {
   name
 }
 
+// allow(may-not-terminate): `depth` is limited here, where the error can give a column.
 pub fn read_term(edit input: Scanner, depth: Int = 1) -> Term {
   if depth > max_nesting {
     fail input.error("an expression nests at most {max_nesting} deep")

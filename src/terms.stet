@@ -1,5 +1,6 @@
 // Expressions, such as `plus(s(?n), zero, ?sum)`, and the inference rules that are made of them.
 import bytes { Bytes }
+import ./fillings { occurs }
 
 // Each step gets its own copies of its rule's unknowns. `step` is 0 for one that's as a member
 // wrote it, in a rule or in a proof's statement. Older unknowns sort first.
@@ -18,6 +19,8 @@ pub Term is Bytes
 pub Rule is Bytes
 
 pub fn Term.mentions(self, unknown: Unknown) -> Bool {
+  claim result == occurs(unknown, self)
+
   match self {
     :unknown(other) => other == unknown
     :symbol(_, arguments) => arguments.any(argument => argument.mentions(unknown))

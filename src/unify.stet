@@ -1,4 +1,5 @@
 // Unification: finds the most general values for unknowns that make pairs of expressions equal.
+import ./fillings { equates, extends, filled, Filling, occurs }
 import ./terms { Term, Unknown }
 
 // A few equations can double an expression's size many times over, so the work needs a limit. These
@@ -14,7 +15,33 @@ pub type Conflict =
   | too_large
 
 // A binding may mention other unknowns that are set, so read one through `resolve`.
-pub type Solution { bindings: Map<Unknown, Term> = Map() }
+// `filling` is what the bindings amount to.
+pub type Solution {
+  pub readonly bindings: Map<Unknown, Term> = Map(),
+  pub readonly filling: ProofOnly<Filling> = proof_only(:nothing),
+}
+  claim every unknown, value in @bindings { equates(@filling, :unknown(unknown), value) }
+  claim every unknown: Unknown {
+    @bindings.has(unknown) or filled(:unknown(unknown), @filling) == :unknown(unknown)
+  }
+  claim extends(@filling, @filling)
+
+spec fn means_the_same(after: Solution, before: Solution) -> Bool {
+  after.filling == before.filling
+    and every unknown: Unknown { after.bindings.has(unknown) == before.bindings.has(unknown) }
+}
+
+// The fillings that agree with `after` are exactly those that agree with `before` and make the two
+// terms equal. So the equation is solved, and nothing was chosen that it doesn't require.
+pub spec fn adds_equation(after: Filling, before: Filling, left: Term, right: Term) -> Bool {
+  every other: Filling {
+    extends(other, after) == (extends(other, before) and equates(other, left, right))
+  }
+}
+
+pub spec fn rules_out(before: Filling, left: Term, right: Term) -> Bool {
+  every other: Filling { not (extends(other, before) and equates(other, left, right)) }
+}
 
 pub fn Solution.new() -> Solution { Solution {} }
 
@@ -22,47 +49,140 @@ pub fn Solution.set_unknowns(self) -> List<Unknown> { @bindings.keys() }
 
 // Returns the term with every unknown that's set replaced by its value.
 pub fn Solution.resolve(edit self, term: Term) -> Term {
+  claim means_the_same(self, old self)
+  claim if succeeds { result == filled(term, @filling) }
+  claim if succeeds {
+    every unknown, _ in @bindings { not occurs(unknown, result) }
+  }
+
+  claim if fails conflict { conflict is :too_large }
+
   var room = max_term_size
   @expand(term, edit room)
 }
 
 // If this fails, discard the Solution, which may have part of the equation in it.
 pub fn Solution.unify(edit self, left: Term, right: Term) {
+  claim if succeeds { adds_equation(@filling, old @filling, left, right) }
+  claim if fails conflict {
+    conflict is :too_large or rules_out(old @filling, left, right)
+  }
+
   var room = max_term_size
   @unify_parts(left, right, edit room)
 }
 
+// allow(may-not-terminate): each level uses up room.
 fn Solution.unify_parts(edit self, left: Term, right: Term, edit room: Int) {
+  claim if succeeds { adds_equation(@filling, old @filling, left, right) }
+  claim if fails conflict {
+    conflict is :too_large or rules_out(old @filling, left, right)
+  }
+
   left_head = @follow(left)
   right_head = @follow(right)
+  spec before = @filling
+  prove every other: Filling {
+    if extends(other, before) {
+      equates(other, left, left_head) and equates(other, right, right_head)
+    }
+  } by {
+    fillings.absorbs(other, before, left)
+    fillings.absorbs(other, before, left_head)
+    fillings.absorbs(other, before, right)
+    fillings.absorbs(other, before, right_head)
+  }
+
   match (left_head, right_head) {
     (:symbol(left_name, left_parts), :symbol(right_name, right_parts)) => {
+      prove every other: Filling {
+        equates(other, left_head, right_head)
+          == (left_name == right_name
+            and left_parts.size == right_parts.size
+            and every at in 0..left_parts.size { equates(other, left_parts[at], right_parts[at]) })
+      } by {
+        fillings.equates_by_parts(other, left_head, right_head)
+      }
+
       if left_name != right_name or left_parts.size != right_parts.size {
         fail Conflict.clash(left_head, right_head)
       }
 
       use_room(edit room)
-      for at in 0..left_parts.size { @unify_parts(left_parts[at], right_parts[at], edit room) }
+      for at in 0..left_parts.size {
+        invariant every other: Filling {
+          extends(other, @filling)
+            == (extends(other, before)
+              and every done in 0..at { equates(other, left_parts[done], right_parts[done]) })
+        }
+
+        @unify_parts(left_parts[at], right_parts[at], edit room)
+      }
     }
     // The older unknown stays, so the answer doesn't depend on the order of the equations.
     (:unknown(first), :unknown(second)) => {
       use_room(edit room)
       if first != second { @bind(max(first, second), :unknown(min(first, second))) }
     }
-    (:unknown(unknown), _) => @bind(unknown, @expand(right_head, edit room))
-    (_, :unknown(unknown)) => @bind(unknown, @expand(left_head, edit room))
+    (:unknown(unknown), _) => @bind_to_symbol(unknown, right_head, edit room)
+    (_, :unknown(unknown)) => @bind_to_symbol(unknown, left_head, edit room)
   }
 }
 
+fn Solution.bind_to_symbol(edit self, unknown: Unknown, term: Term, edit room: Int) {
+  proved require not @bindings.has(unknown) and term is :symbol(_, _)
+  claim if succeeds {
+    adds_equation(@filling, old @filling, :unknown(unknown), term)
+  }
+
+  claim if fails conflict {
+    conflict is :too_large or rules_out(old @filling, :unknown(unknown), term)
+  }
+
+  value = @expand(term, edit room)
+  proof fillings.fills_parts(term, @filling)
+  prove every other: Filling {
+    if extends(other, @filling) { equates(other, value, term) }
+  } by {
+    fillings.absorbs(other, @filling, term)
+  }
+
+  @bind(unknown, value)
+}
+
 fn Solution.bind(edit self, unknown: Unknown, value: Term) {
-  if value.mentions(unknown) { fail Conflict.circular(unknown, value) }
+  proved require not @bindings.has(unknown) and value != :unknown(unknown)
+  proved require filled(value, @filling) == value
+  claim if succeeds {
+    adds_equation(@filling, old @filling, :unknown(unknown), value)
+  }
+
+  claim if fails conflict {
+    conflict is :too_large or rules_out(old @filling, :unknown(unknown), value)
+  }
+
+  if value.mentions(unknown) {
+    prove every other: Filling { not equates(other, :unknown(unknown), value) } by {
+      fillings.never_equals_its_container(other, unknown, value)
+    }
+
+    fail Conflict.circular(unknown, value)
+  }
+
   if @bindings.size >= max_set_unknowns { fail Conflict.too_large }
+  proof fillings.replacing_the_absent(value, unknown, value)
+  proof fillings.still_extends(@filling, @filling, unknown, value)
   @bindings[unknown] = value
+  @filling = proof_only(:then(@filling, unknown, value))
 }
 
 // Follows bindings to a symbol or to an unknown that isn't set. It shortens the chain that it
 // walked, or a long one would be walked again for each mention.
+// allow(may-not-terminate): a chain only leads to older unknowns, and only so many are set.
 fn Solution.follow(edit self, term: Term) -> Term {
+  claim means_the_same(self, old self) and equates(@filling, term, result)
+  claim if result is :unknown(unknown) { not @bindings.has(unknown) }
+
   :unknown(unknown) = term else return term
   next = @bindings.get(unknown) else return term
   end = @follow(next)
@@ -70,14 +190,33 @@ fn Solution.follow(edit self, term: Term) -> Term {
   end
 }
 
+// allow(may-not-terminate): each level uses up room.
 fn Solution.expand(edit self, term: Term, edit room: Int) -> Term {
+  claim means_the_same(self, old self)
+  claim if succeeds { result == filled(term, @filling) }
+  claim if succeeds {
+    every unknown, _ in @bindings { not occurs(unknown, result) }
+  }
+
+  claim if fails conflict { conflict is :too_large }
+
   use_room(edit room)
   head = @follow(term)
   :symbol(name, arguments) = head else return head
+  proof fillings.fills_parts(head, @filling)
   if arguments.is_empty() { return head }
 
   var parts = List<Term>()
-  for argument in arguments { parts.push(@expand(argument, edit room)) }
+  for at, argument in arguments {
+    invariant means_the_same(self, old self) and parts.size == at
+    invariant every done in 0..at { parts[done] == filled(arguments[done], @filling) }
+    invariant every unknown, _ in @bindings {
+      every part in parts { not occurs(unknown, part) }
+    }
+
+    parts.push(@expand(argument, edit room))
+  }
+
   :symbol(name, Frozen.of(parts))
 }
 
