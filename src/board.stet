@@ -1,7 +1,8 @@
 // What members see of a proof. The only way to get a Board is to check every one of the steps.
-import ./proofs { Choice, GoalId, Proof, Step }
+import ./fillings { equates, extends, filled, Filling, occurs }
+import ./proofs { all_check, Choice, GoalId, Proof, Step }
 import ./terms { Term, Unknown }
-import ./unify { Conflict, Solution }
+import ./unify { Conflict, means_the_same, Solution }
 
 // This server's choice, in symbols and unknowns. It covers every goal, open or not, and every
 // value.
@@ -14,26 +15,90 @@ pub type Board {
   pub readonly steps: List<CheckedStep>,
   pub readonly open: Map<GoalId, Term>,
   pub readonly values: Map<Unknown, Term>,
+  pub readonly filling: ProofOnly<Filling>,
 }
+  // `values` has every substitution that the board makes, and no others.
+  claim every unknown: Unknown {
+    filled(:unknown(unknown), @filling) == (@values.get(unknown) else :unknown(unknown))
+  }
+
+  // No unknown is set to an expression that contains itself, or any other unknown that's set.
+  claim every _, value in @values {
+    every unknown, _ in @values { not occurs(unknown, value) }
+  }
 
 pub fn Board.of(proof: Proof) -> Board {
+  // The substitutions make every step check, and the steps require each one of them.
+  claim if succeeds { all_check(result.filling, proof.steps) }
+  claim if succeeds {
+    every other: Filling {
+      if all_check(other, proof.steps) {
+        every unknown, value in result.values { equates(other, :unknown(unknown), value) }
+      }
+    }
+  }
+
+  // Steps that could check together are only refused for their size.
+  claim if fails conflict {
+    conflict is :too_large or every other: Filling { not all_check(other, proof.steps) }
+  }
+
+  // The substitutions reach every open goal.
+  claim if succeeds {
+    every goal: GoalId { result.open.has(goal) == proof.open.has(goal) }
+  }
+
+  claim if succeeds {
+    every goal, statement in result.open { statement == filled(proof.open[goal], result.filling) }
+  }
+
   var solution = solve(proof.steps), room = max_board_size
+  spec solved = solution
 
   var steps = List<CheckedStep>()
   for step in proof.steps {
+    invariant means_the_same(solution, solved)
+
     statement = fill_in(edit solution, step.target, edit room)
     steps.push(CheckedStep { choice: step.choice, rule: step.rule.name, statement })
   }
 
   var open = Map<GoalId, Term>()
-  for goal, statement in proof.open { open[goal] = fill_in(edit solution, statement, edit room) }
+  for goal, statement in proof.open {
+    invariant means_the_same(solution, solved)
+    invariant every id: GoalId { open.has(id) == (proof.open.has(id) and not _rest.has(id)) }
+    invariant every id, shown in open { shown == filled(proof.open[id], solved.filling) }
+
+    open[goal] = fill_in(edit solution, statement, edit room)
+  }
 
   var values = Map<Unknown, Term>()
-  for unknown in solution.set_unknowns() {
+  unknowns = solution.set_unknowns()
+  for at, unknown in unknowns {
+    invariant means_the_same(solution, solved)
+    invariant every done in 0..at { values.has(unknowns[done]) }
+    invariant every set, value in values {
+      solved.bindings.has(set) and value == filled(:unknown(set), solved.filling)
+    }
+
+    invariant every _, value in values {
+      every set, _ in solved.bindings { not occurs(set, value) }
+    }
+
     values[unknown] = fill_in(edit solution, :unknown(unknown), edit room)
   }
 
-  Board { steps, open, values }
+  prove every other: Filling {
+    if extends(other, solution.filling) {
+      every unknown, value in values { equates(other, :unknown(unknown), value) }
+    }
+  } by {
+    prove every unknown, value in values { equates(other, :unknown(unknown), value) } by {
+      fillings.absorbs(other, solution.filling, :unknown(unknown))
+    }
+  }
+
+  Board { steps, open, values, filling: solution.filling }
 }
 
 // For a proof that was checked before, or is part of one that was.
@@ -47,8 +112,23 @@ pub fn Board.theorem(self) -> Term? {
 }
 
 fn solve(steps: [Step]) -> Solution {
+  claim if succeeds {
+    every other: Filling { extends(other, result.filling) == all_check(other, steps) }
+  }
+
+  claim if fails conflict {
+    conflict is :too_large or every other: Filling { not all_check(other, steps) }
+  }
+
   var solution = Solution.new()
-  for step in steps { solution.unify(step.target, step.rule.conclusion) }
+  for at, step in steps {
+    invariant every other: Filling {
+      extends(other, solution.filling) == all_check(other, steps[..at])
+    }
+
+    solution.unify(step.target, step.rule.conclusion)
+  }
+
   solution
 }
 

@@ -1,6 +1,7 @@
 // A proof's shape: its steps, and the goals that are still open. It holds no substitutions. Those
 // are worked out from the steps in board.stet, so none can outlive the steps that require it.
 import bytes { Bytes }
+import ./fillings { equates, Filling }
 import ./terms { Rule, Term }
 
 // The goal that is a premise of a step's rule. Both numbers count from 1.
@@ -15,6 +16,14 @@ pub data Choice { number: Int, author: Text, goal: GoalId }
 
 // A step checks if the goal's statement, `target`, can be made equal to the rule's conclusion.
 pub data Step { choice: Choice, target: Term, rule: Rule }
+
+pub spec fn checks(filling: Filling, step: Step) -> Bool {
+  equates(filling, step.target, step.rule.conclusion)
+}
+
+pub spec fn all_check(filling: Filling, steps: [Step]) -> Bool {
+  every step in steps { checks(filling, step) }
+}
 
 pub type Proof {
   pub readonly statement: Term,

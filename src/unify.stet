@@ -26,7 +26,7 @@ pub type Solution {
   }
   claim extends(@filling, @filling)
 
-spec fn means_the_same(after: Solution, before: Solution) -> Bool {
+pub spec fn means_the_same(after: Solution, before: Solution) -> Bool {
   after.filling == before.filling
     and every unknown: Unknown { after.bindings.has(unknown) == before.bindings.has(unknown) }
 }
