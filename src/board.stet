@@ -1,6 +1,6 @@
 // What members see of a proof. The only way to get a Board is to check every one of the steps.
 import ./fillings { equates, extends, filled, Filling, occurs }
-import ./proofs { all_check, Choice, GoalId, Proof, Step }
+import ./proofs { all_check, Choice, follows, GoalId, Proof, Step }
 import ./terms { Term, Unknown }
 import ./unify { Conflict, means_the_same, Solution }
 
@@ -28,6 +28,13 @@ pub type Board {
   }
 
 pub fn Board.of(proof: Proof) -> Board {
+  // It's finished exactly when no goal remains, and then its statement follows from the rules.
+  claim if succeeds { (result.theorem() is not none) == proof.open.is_empty() }
+  claim if succeeds and result.theorem() is some(theorem) {
+    theorem == filled(proof.statement, result.filling)
+      and follows(theorem, proof.steps, 0, result.filling)
+  }
+
   // The substitutions make every step check, and the steps require each one of them.
   claim if succeeds { all_check(result.filling, proof.steps) }
   claim if succeeds {
@@ -54,10 +61,14 @@ pub fn Board.of(proof: Proof) -> Board {
 
   var solution = solve(proof.steps), room = max_board_size
   spec solved = solution
+  proof proofs.follows_when_no_goal_remains(proof, solved.filling)
 
   var steps = List<CheckedStep>()
-  for step in proof.steps {
-    invariant means_the_same(solution, solved)
+  for at, step in proof.steps {
+    invariant means_the_same(solution, solved) and steps.size == at
+    invariant if at > 0 {
+      steps[0].statement == filled(proof.statement, solved.filling)
+    }
 
     statement = fill_in(edit solution, step.target, edit room)
     steps.push(CheckedStep { choice: step.choice, rule: step.rule.name, statement })

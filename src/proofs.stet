@@ -1,7 +1,7 @@
 // A proof's shape: its steps, and the goals that are still open. It holds no substitutions. Those
 // are worked out from the steps in board.stet, so none can outlive the steps that require it.
 import bytes { Bytes }
-import ./fillings { equates, Filling }
+import ./fillings { equates, filled, Filling }
 import ./terms { Rule, Term }
 
 // The goal that is a premise of a step's rule. Both numbers count from 1.
@@ -30,6 +30,26 @@ pub type Proof {
   pub readonly steps: List<Step>,  // In the order that they were made.
   pub readonly open: Map<GoalId, Term>,
 }
+  // No goal is ever lost. It's open, or else a later step has closed it.
+  claim if @steps.is_empty() {
+    @open.get(root) == @statement and every goal, _ in @open { goal == root }
+  } else {
+    @steps[0].target == @statement
+  }
+  claim every at, step in @steps {
+    every place, premise in step.rule.premises {
+      @open.get(GoalId { step: step.choice.number, premise: place + 1 }) == premise
+        or is_closed(premise, @steps, at + 1)
+    }
+  }
+
+  claim every step in @steps { step.choice.number <= last_number(@steps) }
+
+spec fn last_number(steps: [Step]) -> Int { steps.last()?.choice.number else 0 }
+
+spec fn is_closed(statement: Term, steps: [Step], from: Int) -> Bool {
+  any at in max(from, 0)..steps.size { steps[at].target == statement }
+}
 
 pub fn Proof.new(statement: Term) -> Proof {
   Proof { statement, steps: [], open: Map.of_pairs([(root, statement)]) }
@@ -46,7 +66,16 @@ pub fn Proof.add(edit self, step: Step) {
   require step.choice.number > (@steps.last()?.choice.number else 0)
 
   @open.swap_remove(step.choice.goal)
+  spec others = @open
   for at, premise in step.rule.premises {
+    invariant every goal, statement in others {
+      goal.step == step.choice.number or @open.get(goal) == statement
+    }
+
+    invariant every done in 0..at {
+      @open.get(GoalId { step: step.choice.number, premise: done + 1 }) == step.rule.premises[done]
+    }
+
     @open[GoalId { step: step.choice.number, premise: at + 1 }] = premise
   }
 
@@ -78,6 +107,45 @@ pub fn Proof.path_to_root(self, goal: GoalId) -> List<Step> {
   }
 
   path
+}
+
+// ## What it is to be proved
+
+// One of the steps from `from` on concludes the statement, and its premises follow from the steps
+// after that one. So the argument isn't circular, and it ends in axioms.
+pub spec fn follows(statement: Term, steps: [Step], from: Int, filling: Filling) -> Bool {
+  decreases max(steps.size - from, 0)
+
+  0 <= from and any at in from..steps.size {
+    filled(steps[at].rule.conclusion, filling) == statement
+      and every premise in steps[at].rule.premises {
+        follows(filled(premise, filling), steps, at + 1, filling)
+      }
+  }
+}
+
+proof fn closed_goals_follow(proof: Proof, filling: Filling, statement: Term, from: Int) {
+  require proof.open.is_empty(), all_check(filling, proof.steps)
+  require from >= 0, is_closed(statement, proof.steps, from)
+  decreases max(proof.steps.size - from, 0)
+  claim follows(filled(statement, filling), proof.steps, from, filling)
+
+  prove every at in from..proof.steps.size {
+    every premise in proof.steps[at].rule.premises {
+      follows(filled(premise, filling), proof.steps, at + 1, filling)
+    }
+  } by {
+    closed_goals_follow(proof, filling, premise, at + 1)
+  }
+}
+
+pub proof fn follows_when_no_goal_remains(proof: Proof, filling: Filling) {
+  require all_check(filling, proof.steps)
+  claim if proof.open.is_empty() {
+    follows(filled(proof.statement, filling), proof.steps, 0, filling)
+  }
+
+  if proof.open.is_empty() { closed_goals_follow(proof, filling, proof.statement, 0) }
 }
 
 pub GoalId is Shown {
