@@ -43,7 +43,29 @@ pub type Proof {
     }
   }
 
-  claim every step in @steps { step.choice.number <= last_number(@steps) }
+  // The open goals are those that exist and that no step has closed.
+  claim every goal: GoalId {
+    @open.has(goal) == (exists(goal, @steps) and every step in @steps { step.choice.goal != goal })
+  }
+
+  // Steps are numbered in order, each after the one that it stands on, and no two close one goal.
+  claim every step in @steps {
+    0 <= step.choice.goal.step < step.choice.number <= last_number(@steps)
+  }
+  claim every at, later in @steps {
+    every before in 0..at {
+      @steps[before].choice.number < later.choice.number
+        and @steps[before].choice.goal != later.choice.goal
+    }
+  }
+
+spec fn exists(goal: GoalId, steps: [Step]) -> Bool {
+  goal == root or any step in steps { opens(step, goal) }
+}
+
+spec fn opens(step: Step, goal: GoalId) -> Bool {
+  goal.step == step.choice.number and 1 <= goal.premise <= step.rule.premises.size
+}
 
 spec fn last_number(steps: [Step]) -> Int { steps.last()?.choice.number else 0 }
 
@@ -65,9 +87,16 @@ pub fn Proof.add(edit self, step: Step) {
   require @open.get(step.choice.goal) == step.target
   require step.choice.number > (@steps.last()?.choice.number else 0)
 
+  claim @steps == old @steps + [step] and @statement == old @statement
+
   @open.swap_remove(step.choice.goal)
   spec others = @open
   for at, premise in step.rule.premises {
+    invariant every goal: GoalId {
+      @open.has(goal)
+        == (others.has(goal) or (goal.step == step.choice.number and 1 <= goal.premise <= at))
+    }
+
     invariant every goal, statement in others {
       goal.step == step.choice.number or @open.get(goal) == statement
     }
@@ -84,8 +113,24 @@ pub fn Proof.add(edit self, step: Step) {
 
 // Returns the proof without that step, and without those that stand on it, whose goals go with it.
 pub fn Proof.without(self, number: Int) -> Proof {
+  claim result.statement == @statement and every step in result.steps { @steps.has(step) }
+  claim every step in @steps {
+    result.steps.has(step)
+      == (step.choice.number != number and exists(step.choice.goal, result.steps))
+  }
+
   var rest = Proof(@statement)
-  for step in @steps {
+  for at, step in @steps {
+    invariant rest.statement == @statement
+    invariant every kept in rest.steps {
+      any done in 0..at { @steps[done] == kept }
+    }
+
+    invariant every done in 0..at {
+      rest.steps.has(@steps[done])
+        == (@steps[done].choice.number != number and exists(@steps[done].choice.goal, rest.steps))
+    }
+
     if step.choice.number != number and rest.open.has(step.choice.goal) { rest.add(step) }
   }
 
