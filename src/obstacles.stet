@@ -1,5 +1,6 @@
 // Finds the earlier choices that keep a step from fitting.
-import ./proofs { Proof, Step }
+import ./fillings { extends, Filling }
+import ./proofs { all_check, checks, Proof, Step }
 import ./unify { Conflict, Solution }
 
 pub data Blocker { step: Step, conflict: Conflict }
@@ -11,32 +12,105 @@ pub type Obstacle =
   // Retracting all of these would remove the conflict, and keeping any one of them wouldn't.
   | other_branches(List<Blocker>)
 
+// The filling makes each of these steps check, apart from the blockers.
+spec fn keeps_the_rest(filling: Filling, steps: [Step], blockers: [Blocker]) -> Bool {
+  every step in steps {
+    checks(filling, step) or any blocker in blockers { blocker.step == step }
+  }
+}
+
 // A binding doesn't say who is responsible for it, since several steps may each require it, or only
 // require it together. So this starts from the new step, and sees which of the others it can keep.
 pub fn find(proof: Proof, step: Step) -> Obstacle {
+  // The step fits once the blockers are out of the way.
+  claim if result is :other_branches(blockers) {
+    any filling: Filling {
+      checks(filling, step) and keeps_the_rest(filling, proof.steps, blockers)
+    }
+  }
+
+  // Nobody is blamed for nothing: with any one blocker left in, the step doesn't fit.
+  claim if result is :other_branches(blockers) {
+    every blocker in blockers {
+      blocker.conflict is :too_large or every other: Filling {
+        not (checks(other, step)
+          and checks(other, blocker.step)
+          and keeps_the_rest(other, proof.steps, blockers))
+      }
+    }
+  }
+
+  // If no other branch is blamed, then the step doesn't fit its own.
+  claim if result is :own_branch(conflict, _) {
+    conflict is :too_large or every other: Filling {
+      not (checks(other, step) and all_check(other, proof.path_to_root(step.choice.goal)))
+    }
+  }
+
   path = proof.path_to_root(step.choice.goal)
   var solution = Solution.new()
   solution.unify(step.target, step.rule.conclusion) catch conflict {
     return :own_branch(conflict, path.first())
   }
 
-  for earlier in path {
+  for at, earlier in path {
+    invariant every other: Filling {
+      extends(other, solution.filling) == (checks(other, step) and all_check(other, path[..at]))
+    }
+
     solution.unify(earlier.target, earlier.rule.conclusion) catch conflict {
       return :own_branch(conflict, earlier)
     }
   }
 
-  on_path = Set.of(path.map(earlier => earlier.choice.number))
-  others = proof.steps.filter(other => not on_path.has(other.choice.number))
-  :other_branches(blockers_among(others, solution))
+  others = proof.steps.filter(other => not path.has(other))
+  blockers = blockers_among(others, edit solution)
+  prove checks(solution.filling, step) and keeps_the_rest(solution.filling, proof.steps, blockers)
+  prove every other: Filling {
+    if keeps_the_rest(other, proof.steps, blockers) {
+      all_check(other, path) and keeps_the_rest(other, others, blockers)
+    }
+  }
+
+  :other_branches(blockers)
 }
 
 // Older steps are tried first, so where two only conflict together, the later one is named. The
 // steps that stand on a blocker never conflict, since only its match ties their unknowns to the
 // rest.
-fn blockers_among(steps: [Step], take solution: Solution) -> List<Blocker> {
+fn blockers_among(steps: [Step], edit solution: Solution) -> List<Blocker> {
+  proved require every at, later in steps {
+    every before in 0..at { steps[before] != later }
+  }
+
+  claim every blocker in result { steps.has(blocker.step) }
+  claim extends(solution.filling, old solution.filling)
+    and keeps_the_rest(solution.filling, steps, result)
+  claim every blocker in result {
+    blocker.conflict is :too_large or every other: Filling {
+      not (extends(other, old solution.filling)
+        and checks(other, blocker.step)
+        and keeps_the_rest(other, steps, result))
+    }
+  }
+
   var blockers = List<Blocker>()
-  for step in steps {
+  for at, step in steps {
+    invariant every blocker in blockers {
+      any done in 0..at { steps[done] == blocker.step }
+    }
+
+    invariant every other: Filling {
+      extends(other, solution.filling)
+        == (extends(other, old solution.filling) and keeps_the_rest(other, steps[..at], blockers))
+    }
+
+    invariant every blocker in blockers {
+      blocker.conflict is :too_large or every other: Filling {
+        not (extends(other, solution.filling) and checks(other, blocker.step))
+      }
+    }
+
     var trial = copy solution
     trial.unify(step.target, step.rule.conclusion) catch conflict {
       blockers.push(Blocker { step, conflict })

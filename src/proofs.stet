@@ -143,6 +143,8 @@ pub fn Proof.step(self, number: Int) -> read Step? {
 
 // Returns the steps that led to a goal, starting with the one that opened it.
 pub fn Proof.path_to_root(self, goal: GoalId) -> List<Step> {
+  claim every step in result { @steps.has(step) }
+
   var path = List<Step>(), opener = goal.step
   for step in reverse @steps {
     if step.choice.number == opener {
