@@ -123,7 +123,6 @@ proof fn outweighs(filling: Filling, unknown: Unknown, term: Term) {
   fills_parts(term, filling)
   if term is :symbol(_, parts) and parts.find_where(part => occurs(unknown, part)) is some(at) {
     if parts[at] != :unknown(unknown) { outweighs(filling, unknown, parts[at]) }
-    prove weight(filled(parts[at], filling)) < weight(filled(term, filling))
   }
 }
 

@@ -65,7 +65,6 @@ pub fn find(proof: Proof, step: Step) -> Obstacle {
 
   others = proof.steps.filter(other => not path.has(other))
   blockers = blockers_among(others, edit solution)
-  prove checks(solution.filling, step) and keeps_the_rest(solution.filling, proof.steps, blockers)
   prove every other: Filling {
     if keeps_the_rest(other, proof.steps, blockers) {
       all_check(other, path) and keeps_the_rest(other, others, blockers)

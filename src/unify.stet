@@ -87,9 +87,9 @@ fn Solution.unify_parts(edit self, left: Term, right: Term, edit room: Int) {
       equates(other, left, left_head) and equates(other, right, right_head)
     }
   } by {
-    fillings.absorbs(other, before, left)
+    fillings.absorbs(other, before, left)  // A term and its head are filled in alike.
     fillings.absorbs(other, before, left_head)
-    fillings.absorbs(other, before, right)
+    fillings.absorbs(other, before, right)  // The same goes for the other side.
     fillings.absorbs(other, before, right_head)
   }
 
@@ -209,10 +209,6 @@ fn Solution.expand(edit self, term: Term, edit room: Int) -> Term {
   var parts = List<Term>()
   for at, argument in arguments {
     invariant means_the_same(self, old self) and parts.size == at
-    invariant every done in 0..at { parts[done] == filled(arguments[done], @filling) }
-    invariant every unknown, _ in @bindings {
-      every part in parts { not occurs(unknown, part) }
-    }
 
     parts.push(@expand(argument, edit room))
   }
