@@ -14,3 +14,15 @@
 5. Everyone at a proof sees the same goals and substitutions, changing in the same order.
 6. A step that was confirmed is never lost, even in a crash.
 7. Only the group's members can read or change anything.
+
+## Other rules
+- A step is judged against the board as it is when the step arrives. If its goal has changed since the member saw it, and the rule still fits, it's accepted.
+- A member is sent every update that came before their request's reply, and then the reply.
+- A step's number is the revision that it made. So numbers skip after a retraction, and are never used twice.
+- Of two unknowns that are made equal, the newer is set to the older. Within one step or statement, the name that sorts first counts as older.
+- Of steps that are only in the way together, the latest is named.
+- A member who falls more than 64 updates or 256 KB behind is sent the whole board in their place. One who reads nothing for a minute while output waits is disconnected.
+- A proof remembers who removed 2,000 of its retracted steps, and forgets the lowest numbers first. A goal of a forgotten step is `missing`.
+- A rule is never edited. A proof is never removed or restated, and a finished one can be reopened by a retraction.
+- A member may be silent for any length of time, and may have several connections. Their mistakes don't close the connection, apart from a line that's too long.
+- The members are read at startup, so removing one takes a restart.
