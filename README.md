@@ -97,12 +97,12 @@ These are about the code that works out a board from a proof's steps, and say no
 - A board's substitutions make every step check, and each one is required: any other way of making the steps check agrees with it. They're applied to every open goal.
 - A retraction removes that step and those that stand on it, and no others. The board is worked out afresh from the rest, so the line above holds of them.
 - Steps that could check together are refused only as too large.
-- In a `conflict`, the new step checks together with all the steps but the blockers, and doesn't if any one blocker is put back, unless that one was named for size. In a `mismatch`, it doesn't check with the steps that were found to lead to its goal. Finding those is only tested.
+- In a `conflict`, the new step checks together with all the steps but the blockers, and doesn't if any one blocker is put back, unless that one was named for size. In a `mismatch`, it doesn't check with the steps that lead from the root to its goal, and the nearest one that it contradicts is named. None of those steps is ever a blocker in a `conflict`.
 
 ## What's only tested
 - Against a plain model, on random sessions: that the commands use that code rightly, that each step gets fresh unknowns, that a client who applies the updates has the right board, and that retracting the blockers works.
 - On a simulated network and disk: signing in, members who act at the same time, slow readers, and that a confirmed step survives a crash or a power loss.
-- By examples: parsing, printing, and which step a `mismatch` or a `taken` names.
+- By examples: parsing, printing, and which step a `taken` names.
 - On the built server: 100 members at once, and that the largest proofs within the limits are accepted and can be retracted.
 
 ## The code

@@ -19,9 +19,23 @@ spec fn keeps_the_rest(filling: Filling, steps: [Step], blockers: [Blocker]) -> 
   }
 }
 
+spec fn can_check(step: Step, others: [Step]) -> Bool {
+  any filling: Filling { checks(filling, step) and all_check(filling, others) }
+}
+
 // A binding doesn't say who is responsible for it, since several steps may each require it, or only
 // require it together. So this starts from the new step, and sees which of the others it can keep.
 pub fn find(proof: Proof, step: Step) -> Obstacle {
+  proved require proof.open.has(step.choice.goal)
+  spec branch = proof.path_to_root(step.choice.goal)
+
+  // Only steps on other branches are blockers, so the goal is still there once they've gone.
+  claim if result is :other_branches(blockers) {
+    every blocker in blockers {
+      proof.steps.has(blocker.step) and not branch.has(blocker.step)
+    }
+  }
+
   // The step fits once the blockers are out of the way.
   claim if result is :other_branches(blockers) {
     any filling: Filling {
@@ -42,8 +56,17 @@ pub fn find(proof: Proof, step: Step) -> Obstacle {
 
   // If no other branch is blamed, then the step doesn't fit its own.
   claim if result is :own_branch(conflict, _) {
-    conflict is :too_large or every other: Filling {
-      not (checks(other, step) and all_check(other, proof.path_to_root(step.choice.goal)))
+    conflict is :too_large
+      or every other: Filling { not (checks(other, step) and all_check(other, branch)) }
+  }
+
+  // The step that's named is the nearest that it doesn't fit with. If it doesn't even fit the goal
+  // as written, that's the one that opened the goal.
+  claim if result is :own_branch(conflict, source) {
+    conflict is :too_large or any count in 0..=branch.size {
+      source == branch.get(max(count - 1, 0))
+        and not can_check(step, branch[..count])
+        and (count == 0 or can_check(step, branch[..count - 1]))
     }
   }
 

@@ -48,6 +48,10 @@ pub type Proof {
     @open.has(goal) == (exists(goal, @steps) and every step in @steps { step.choice.goal != goal })
   }
 
+  // Each step and each open goal has the statement that its goal was given.
+  claim every step in @steps { states(step.choice.goal, step.target, @statement, @steps) }
+  claim every goal, term in @open { states(goal, term, @statement, @steps) }
+
   // Steps are numbered in order, each after the one that it stands on, and no two close one goal.
   claim every step in @steps {
     0 <= step.choice.goal.step < step.choice.number <= last_number(@steps)
@@ -61,6 +65,13 @@ pub type Proof {
 
 spec fn exists(goal: GoalId, steps: [Step]) -> Bool {
   goal == root or any step in steps { opens(step, goal) }
+}
+
+// The goal exists, and says `term`: it's the proof's statement, or a premise of one of the steps.
+spec fn states(goal: GoalId, term: Term, statement: Term, steps: [Step]) -> Bool {
+  (goal == root and term == statement) or any step in steps {
+    opens(step, goal) and term == step.rule.premises[goal.premise - 1]
+  }
 }
 
 spec fn opens(step: Step, goal: GoalId) -> Bool {
@@ -141,12 +152,28 @@ pub fn Proof.step(self, number: Int) -> read Step? {
   @steps.first_where(step => step.choice.number == number)
 }
 
+// Each step opened the goal that the one before it closed, and the last one closed the root.
+spec fn leads_to(path: [Step], goal: GoalId) -> Bool {
+  (every at, step in path { opens(step, next_goal(path[..at], goal)) })
+    and next_goal(path, goal) == root
+}
+
+// Where a walk from the goal toward the root has got to.
+spec fn next_goal(path: [Step], goal: GoalId) -> GoalId { path.last()?.choice.goal else goal }
+
 // Returns the steps that led to a goal, starting with the one that opened it.
 pub fn Proof.path_to_root(self, goal: GoalId) -> List<Step> {
   claim every step in result { @steps.has(step) }
+  claim if exists(goal, @steps) { leads_to(result, goal) }
 
   var path = List<Step>(), opener = goal.step
-  for step in reverse @steps {
+  for at, step in reverse @steps {
+    invariant opener == next_goal(path, goal).step
+    invariant if exists(goal, @steps) { exists(next_goal(path, goal), @steps[..at]) }
+    invariant if exists(goal, @steps) {
+      every place, earlier in path { opens(earlier, next_goal(path[..place], goal)) }
+    }
+
     if step.choice.number == opener {
       path.push(step)
       opener = step.choice.goal.step
