@@ -1,8 +1,9 @@
 // A proof's shape: its steps, and the goals that are still open. It holds no substitutions. Those
 // are worked out from the steps in board.stet, so none can outlive the steps that require it.
 import bytes { Bytes }
-import ./fillings { equates, filled, Filling }
-import ./terms { Rule, Term }
+import ./copies { belongs_to, is_copy, rule_belongs_to }
+import ./fillings { equates, filled, Filling, occurs }
+import ./terms { Rule, Term, Unknown }
 
 // The goal that is a premise of a step's rule. Both numbers count from 1.
 pub data GoalId { step: Int, premise: Int }
@@ -52,6 +53,9 @@ pub type Proof {
   claim every step in @steps { states(step.choice.goal, step.target, @statement, @steps) }
   claim every goal, term in @open { states(goal, term, @statement, @steps) }
 
+  // The unknowns in a step's rule are its own.
+  claim every step in @steps { rule_belongs_to(step.rule, step.choice.number) }
+
   // Steps are numbered in order, each after the one that it stands on, and no two close one goal.
   claim every step in @steps {
     0 <= step.choice.goal.step < step.choice.number <= last_number(@steps)
@@ -90,6 +94,13 @@ pub fn Proof.new(statement: Term) -> Proof {
 
 // Returns the step that the choice would make, or none if its goal isn't open.
 pub fn Proof.step_for(self, choice: Choice, rule: Rule) -> Step? {
+  claim (result is not none) == @open.has(choice.goal)
+  claim if result is some(step) {
+    step.choice == choice
+      and step.target == @open[choice.goal]
+      and is_copy(step.rule, rule, choice.number)
+  }
+
   Step { choice, target: try @open.get(choice.goal), rule: rule.for_step(choice.number) }
 }
 
@@ -97,6 +108,7 @@ pub fn Proof.step_for(self, choice: Choice, rule: Rule) -> Step? {
 pub fn Proof.add(edit self, step: Step) {
   require @open.get(step.choice.goal) == step.target
   require step.choice.number > (@steps.last()?.choice.number else 0)
+  proved require rule_belongs_to(step.rule, step.choice.number)
 
   claim @steps == old @steps + [step] and @statement == old @statement
 
@@ -220,6 +232,18 @@ pub proof fn follows_when_no_goal_remains(proof: Proof, filling: Filling) {
   }
 
   if proof.open.is_empty() { closed_goals_follow(proof, filling, proof.statement, 0) }
+}
+
+spec fn is_in_rule(unknown: Unknown, rule: Rule) -> Bool {
+  occurs(unknown, rule.conclusion) or any premise in rule.premises { occurs(unknown, premise) }
+}
+
+// An unknown in a step's rule is new. It isn't in the statement, or in any other step's rule.
+pub proof fn unknowns_are_new(proof: Proof, at: Int, unknown: Unknown) {
+  require belongs_to(proof.statement, 0)
+  require 0 <= at < proof.steps.size, is_in_rule(unknown, proof.steps[at].rule)
+  claim not occurs(unknown, proof.statement)
+  claim every other, step in proof.steps { other == at or not is_in_rule(unknown, step.rule) }
 }
 
 pub GoalId is Shown {

@@ -1,5 +1,6 @@
 // Parses a line into a request. README.md lists the commands.
 import scan
+import ./copies { belongs_to, rule_belongs_to }
 import ./proofs { GoalId }
 import ./syntax { read_goal, read_name, read_number, read_rule, read_term }
 import ./terms { Rule, Term }
@@ -15,7 +16,18 @@ pub type Request =
   | apply(goal: GoalId, rule: Text)
   | retract(step: Int)
 
+// It names none of a step's own unknowns.
+pub spec fn Request.is_as_written(self) -> Bool {
+  match self {
+    :add_rule(rule) => rule_belongs_to(rule, 0)
+    :add_proof(_, statement) => belongs_to(statement, 0)
+    else => true
+  }
+}
+
 pub fn parse(line: Str) -> Request {
+  claim if succeeds { result.is_as_written() }
+
   var input = scan.new(line)
   request: Request = match read_name(edit input) {
     "RULE" => :add_rule(read_rule(edit input))

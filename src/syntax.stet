@@ -1,5 +1,6 @@
 // Reads names, expressions, rules and goals from a request.
 import scan { Scanner }
+import ./copies { belongs_to }
 import ./proofs { GoalId }
 import ./terms { Rule, Term, Unknown }
 
@@ -32,6 +33,8 @@ pub fn read_name(edit input: Scanner) -> Text {
 
 // allow(may-not-terminate): `depth` is limited here, where the error can give a column.
 pub fn read_term(edit input: Scanner, depth: Int = 1) -> Term {
+  claim if succeeds { belongs_to(result, 0) }
+
   if depth > max_nesting {
     fail input.error("an expression nests at most {max_nesting} deep")
   }
@@ -48,6 +51,10 @@ pub fn read_term(edit input: Scanner, depth: Int = 1) -> Term {
 }
 
 fn read_terms(edit input: Scanner, depth: Int) -> List<Term> {
+  claim if succeeds {
+    every term in result { belongs_to(term, 0) }
+  }
+
   var terms: List<Term> = [read_term(edit input, depth)]
   while input.eat_token(",") { terms.push(read_term(edit input, depth)) }
   terms

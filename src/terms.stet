@@ -1,5 +1,6 @@
 // Expressions, such as `plus(s(?n), zero, ?sum)`, and the inference rules that are made of them.
 import bytes { Bytes }
+import ./copies { is_copy, renamed }
 import ./fillings { occurs }
 
 // Each step gets its own copies of its rule's unknowns. `step` is 0 for one that's as a member
@@ -36,6 +37,8 @@ pub fn Term.size(self) -> Int {
 }
 
 fn Term.for_step(self, step: Int) -> Term {
+  claim result == renamed(self, step)
+
   match self {
     :unknown(unknown) => :unknown(Unknown { step, name: unknown.name })
     :symbol(name, arguments) =>
@@ -45,6 +48,8 @@ fn Term.for_step(self, step: Int) -> Term {
 
 // Returns the rule with unknowns that belong to this step alone.
 pub fn Rule.for_step(self, step: Int) -> Rule {
+  claim is_copy(result, self, step)
+
   Rule {
     name: @name,
     conclusion: @conclusion.for_step(step),

@@ -1,0 +1,47 @@
+// What it means for a step to have its own copy of a rule. Only claims use this.
+import ./fillings { occurs }
+import ./terms { Rule, Term, Unknown }
+
+// Every unknown in the term is this step's. Those that a member wrote belong to step 0.
+pub spec fn belongs_to(term: Term, step: Int) -> Bool {
+  match term {
+    :unknown(unknown) => unknown.step == step
+    :symbol(_, parts) => every part in parts { belongs_to(part, step) }
+  }
+}
+
+pub spec fn rule_belongs_to(rule: Rule, step: Int) -> Bool {
+  belongs_to(rule.conclusion, step) and every premise in rule.premises { belongs_to(premise, step) }
+}
+
+pub spec fn renamed(term: Term, step: Int) -> Term {
+  claim belongs_to(result, step)
+
+  match term {
+    :unknown(unknown) => :unknown(Unknown { step, name: unknown.name })
+    :symbol(name, parts) => :symbol(name, Frozen.of(parts.map(part => renamed(part, step))))
+  }
+}
+
+pub spec fn is_copy(own: Rule, rule: Rule, step: Int) -> Bool {
+  own.name == rule.name
+    and own.conclusion == renamed(rule.conclusion, step)
+    and own.premises == rule.premises.map(premise => renamed(premise, step))
+}
+
+// The original can be had back, so a copy changes no symbol, and never merges two unknowns.
+pub proof fn renaming_loses_nothing(term: Term, step: Int) {
+  require belongs_to(term, 0)
+  claim renamed(renamed(term, step), 0) == term
+
+  if term is :symbol(_, parts) {
+    prove every part in parts { renamed(renamed(part, step), 0) == part } by {
+      renaming_loses_nothing(part, step)
+    }
+  }
+}
+
+pub proof fn has_only_its_own(term: Term, step: Int, unknown: Unknown) {
+  about belongs_to(term, step), occurs(unknown, term)
+  claim if belongs_to(term, step) and occurs(unknown, term) { unknown.step == step }
+}
