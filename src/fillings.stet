@@ -107,7 +107,8 @@ pub proof fn still_extends(other: Filling, filling: Filling, unknown: Unknown, v
   if filling is :then(earlier, _, _) { still_extends(other, earlier, unknown, value) }
 }
 
-spec fn weight(term: Term) -> Int {
+// The number of symbols and unknowns in it.
+pub spec fn weight(term: Term) -> Int {
   claim result >= 1
 
   match term {

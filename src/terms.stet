@@ -1,7 +1,7 @@
 // Expressions, such as `plus(s(?n), zero, ?sum)`, and the inference rules that are made of them.
 import bytes { Bytes }
 import ./copies { is_copy, renamed }
-import ./fillings { occurs }
+import ./fillings { occurs, weight }
 
 // Each step gets its own copies of its rule's unknowns. `step` is 0 for one that's as a member
 // wrote it, in a rule or in a proof's statement. Older unknowns sort first.
@@ -30,6 +30,8 @@ pub fn Term.mentions(self, unknown: Unknown) -> Bool {
 
 // The number of symbols and unknowns in it.
 pub fn Term.size(self) -> Int {
+  claim result == weight(self)
+
   match self {
     :unknown(_) => 1
     :symbol(_, arguments) => 1 + arguments.sum(argument => argument.size())

@@ -1,5 +1,6 @@
 // Unification: finds the most general values for unknowns that make pairs of expressions equal.
 import ./fillings { equates, extends, filled, Filling, occurs }
+import ./limits { displaces, filled_size, keeps_older, set_by, sets_few, term_fits }
 import ./terms { Term, Unknown }
 
 // A few equations can double an expression's size many times over, so the work needs a limit. These
@@ -25,6 +26,8 @@ pub type Solution {
     @bindings.has(unknown) or filled(:unknown(unknown), @filling) == :unknown(unknown)
   }
   claim extends(@filling, @filling)
+  claim @bindings.keys() == set_by(@filling) and sets_few(@filling)
+  claim every unknown, value in @bindings { displaces(value, unknown) }
 
 pub spec fn means_the_same(after: Solution, before: Solution) -> Bool {
   after.filling == before.filling
@@ -43,6 +46,11 @@ pub spec fn rules_out(before: Filling, left: Term, right: Term) -> Bool {
   every other: Filling { not (extends(other, before) and equates(other, left, right)) }
 }
 
+// `other` agrees with `before`, and makes the two terms equal without setting too many unknowns.
+pub spec fn is_answer(other: Filling, before: Filling, left: Term, right: Term) -> Bool {
+  extends(other, before) and equates(other, left, right) and sets_few(other)
+}
+
 pub fn Solution.new() -> Solution { Solution {} }
 
 pub fn Solution.set_unknowns(self) -> List<Unknown> { @bindings.keys() }
@@ -56,6 +64,7 @@ pub fn Solution.resolve(edit self, term: Term) -> Term {
   }
 
   claim if fails conflict { conflict is :too_large }
+  claim succeeds == term_fits(term, @filling)
 
   var room = max_term_size
   @expand(term, edit room)
@@ -68,6 +77,11 @@ pub fn Solution.unify(edit self, left: Term, right: Term) {
     conflict is :too_large or rules_out(old @filling, left, right)
   }
 
+  // It's only too large if every answer is.
+  claim every other: Filling {
+    if is_answer(other, old @filling, left, right) and term_fits(left, other) { succeeds }
+  }
+
   var room = max_term_size
   @unify_parts(left, right, edit room)
 }
@@ -77,6 +91,12 @@ fn Solution.unify_parts(edit self, left: Term, right: Term, edit room: Int) {
   claim if succeeds { adds_equation(@filling, old @filling, left, right) }
   claim if fails conflict {
     conflict is :too_large or rules_out(old @filling, left, right)
+  }
+
+  claim every other: Filling {
+    if is_answer(other, old @filling, left, right) and filled_size(left, other) <= old room {
+      succeeds and room >= old room - filled_size(left, other)
+    }
   }
 
   left_head = @follow(left)
@@ -108,12 +128,24 @@ fn Solution.unify_parts(edit self, left: Term, right: Term, edit room: Int) {
         fail Conflict.clash(left_head, right_head)
       }
 
+      prove every other: Filling {
+        filled_size(left_head, other) == 1 + left_parts.sum(part => filled_size(part, other))
+      } by {
+        limits.adds_up_parts(left_head, other)
+      }
+
       use_room(edit room)
       for at in 0..left_parts.size {
         invariant every other: Filling {
           extends(other, @filling)
             == (extends(other, before)
               and every done in 0..at { equates(other, left_parts[done], right_parts[done]) })
+        }
+
+        invariant every other: Filling {
+          if is_answer(other, before, left, right) and filled_size(left, other) <= old room {
+            room >= old room - 1 - left_parts[..at].sum(part => filled_size(part, other))
+          }
         }
 
         @unify_parts(left_parts[at], right_parts[at], edit room)
@@ -139,6 +171,19 @@ fn Solution.bind_to_symbol(edit self, unknown: Unknown, term: Term, edit room: I
     conflict is :too_large or rules_out(old @filling, :unknown(unknown), term)
   }
 
+  claim every other: Filling {
+    if is_answer(other, old @filling, :unknown(unknown), term)
+        and filled_size(term, other) <= old room {
+      succeeds and room >= old room - filled_size(term, other)
+    }
+  }
+
+  prove every other: Filling {
+    if extends(other, @filling) { filled_size(term, @filling) <= filled_size(term, other) }
+  } by {
+    limits.grows_with_choices(other, @filling, term)
+  }
+
   value = @expand(term, edit room)
   proof fillings.fills_parts(term, @filling)
   prove every other: Filling {
@@ -151,7 +196,7 @@ fn Solution.bind_to_symbol(edit self, unknown: Unknown, term: Term, edit room: I
 }
 
 fn Solution.bind(edit self, unknown: Unknown, value: Term) {
-  proved require not @bindings.has(unknown) and value != :unknown(unknown)
+  proved require not @bindings.has(unknown) and displaces(value, unknown)
   proved require filled(value, @filling) == value
   claim if succeeds {
     adds_equation(@filling, old @filling, :unknown(unknown), value)
@@ -161,12 +206,25 @@ fn Solution.bind(edit self, unknown: Unknown, value: Term) {
     conflict is :too_large or rules_out(old @filling, :unknown(unknown), value)
   }
 
+  claim every other: Filling {
+    if is_answer(other, old @filling, :unknown(unknown), value) { succeeds }
+  }
+
   if value.mentions(unknown) {
     prove every other: Filling { not equates(other, :unknown(unknown), value) } by {
       fillings.never_equals_its_container(other, unknown, value)
     }
 
     fail Conflict.circular(unknown, value)
+  }
+
+  // Any answer sets all the unknowns that are set here, and this one too.
+  prove every other: Filling {
+    if is_answer(other, @filling, :unknown(unknown), value) { @bindings.size < set_by(other).size }
+  } by {
+    sets_no_more(self, other)
+    limits.sets_the_displaced(other, unknown, value)
+    pigeonhole(@bindings.keys() + [unknown], each => each, set_by(other))
   }
 
   if @bindings.size >= max_set_unknowns { fail Conflict.too_large }
@@ -182,6 +240,11 @@ fn Solution.bind(edit self, unknown: Unknown, value: Term) {
 fn Solution.follow(edit self, term: Term) -> Term {
   claim means_the_same(self, old self) and equates(@filling, term, result)
   claim if result is :unknown(unknown) { not @bindings.has(unknown) }
+  claim if term is :unknown(unknown) {
+    result == term or displaces(result, unknown)
+  } else {
+    result == term
+  }
 
   :unknown(unknown) = term else return term
   next = @bindings.get(unknown) else return term
@@ -199,16 +262,21 @@ fn Solution.expand(edit self, term: Term, edit room: Int) -> Term {
   }
 
   claim if fails conflict { conflict is :too_large }
+  claim succeeds == (filled_size(term, @filling) <= old room)
+  claim if succeeds { room == old room - filled_size(term, @filling) }
 
   use_room(edit room)
   head = @follow(term)
   :symbol(name, arguments) = head else return head
   proof fillings.fills_parts(head, @filling)
+  proof limits.adds_up_parts(head, @filling)
   if arguments.is_empty() { return head }
 
   var parts = List<Term>()
   for at, argument in arguments {
     invariant means_the_same(self, old self) and parts.size == at
+    invariant room >= 0
+    invariant room == old room - 1 - arguments[..at].sum(part => filled_size(part, old @filling))
 
     parts.push(@expand(argument, edit room))
   }
@@ -219,4 +287,16 @@ fn Solution.expand(edit self, term: Term, edit room: Int) -> Term {
 fn use_room(edit room: Int) {
   if room <= 0 { fail Conflict.too_large }
   room -= 1
+}
+
+// A filling that agrees with a solution sets every unknown that the solution does.
+pub proof fn sets_no_more(solution: Solution, other: Filling) {
+  require extends(other, solution.filling), keeps_older(other)
+  claim every unknown in set_by(solution.filling) { set_by(other).has(unknown) }
+
+  prove every unknown, value in solution.bindings { set_by(other).has(unknown) } by {
+    fillings.absorbs(other, solution.filling, :unknown(unknown))
+    fillings.absorbs(other, solution.filling, value)
+    limits.sets_the_displaced(other, unknown, value)
+  }
 }
