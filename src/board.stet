@@ -1,6 +1,10 @@
 // What members see of a proof. The only way to get a Board is to check every one of the steps.
 import ./fillings { equates, extends, filled, Filling, occurs }
-import ./proofs { all_check, Choice, follows, GoalId, Proof, Step }
+import ./limits {
+  board_fits, checks_within_limits, filled_size, has_board, set_by, sets_few, term_fits,
+  values_size,
+}
+import ./proofs { all_check, Choice, follows, GoalId, open_size, Proof, Step, targets_size }
 import ./terms { Term, Unknown }
 import ./unify { Conflict, means_the_same, Solution }
 
@@ -27,6 +31,19 @@ pub type Board {
     every unknown, _ in @values { not occurs(unknown, value) }
   }
 
+spec fn lists_steps(checked: [CheckedStep], steps: [Step], filling: Filling) -> Bool {
+  checked.size == steps.size and every at, step in steps {
+    checked[at].choice == step.choice
+      and checked[at].rule == step.rule.name
+      and checked[at].statement == filled(step.target, filling)
+  }
+}
+
+spec fn lists_goals(shown: Map<GoalId, Term>, open: Map<GoalId, Term>, filling: Filling) -> Bool {
+  (every goal: GoalId { shown.has(goal) == open.has(goal) })
+    and every goal, statement in shown { statement == filled(open[goal], filling) }
+}
+
 pub fn Board.of(proof: Proof) -> Board {
   // It's finished exactly when no goal remains, and then its statement follows from the rules.
   claim if succeeds { (result.theorem() is not none) == proof.open.is_empty() }
@@ -50,6 +67,10 @@ pub fn Board.of(proof: Proof) -> Board {
     conflict is :too_large or every other: Filling { not all_check(other, proof.steps) }
   }
 
+  // There's a board exactly when the steps can check together within the limits.
+  claim succeeds == has_board(proof.statement, proof.steps)
+  claim if succeeds { board_fits(result.filling, proof.statement, proof.steps) }
+
   // The substitutions reach every open goal.
   claim if succeeds {
     every goal: GoalId { result.open.has(goal) == proof.open.has(goal) }
@@ -60,44 +81,14 @@ pub fn Board.of(proof: Proof) -> Board {
   }
 
   var solution = solve(proof.steps), room = max_board_size
-  spec solved = solution
-  proof proofs.follows_when_no_goal_remains(proof, solved.filling)
+  spec filling = solution.filling
+  proof solution_is_smallest(solution, proof.statement, proof.steps)
+  proof proofs.follows_when_no_goal_remains(proof, filling)
+  proof proofs.counts_every_goal(proof, filling)
 
-  var steps = List<CheckedStep>()
-  for at, step in proof.steps {
-    invariant means_the_same(solution, solved) and steps.size == at
-    invariant if at > 0 {
-      steps[0].statement == filled(proof.statement, solved.filling)
-    }
-
-    statement = fill_in(edit solution, step.target, edit room)
-    steps.push(CheckedStep { choice: step.choice, rule: step.rule.name, statement })
-  }
-
-  var open = Map<GoalId, Term>()
-  for goal, statement in proof.open {
-    invariant means_the_same(solution, solved)
-    invariant every id: GoalId { open.has(id) == (proof.open.has(id) and not _rest.has(id)) }
-    invariant every id, shown in open { shown == filled(proof.open[id], solved.filling) }
-
-    open[goal] = fill_in(edit solution, statement, edit room)
-  }
-
-  var values = Map<Unknown, Term>()
-  unknowns = solution.set_unknowns()
-  for at, unknown in unknowns {
-    invariant means_the_same(solution, solved)
-    invariant every done in 0..at { values.has(unknowns[done]) }
-    invariant every set, value in values {
-      solved.bindings.has(set) and value == filled(:unknown(set), solved.filling)
-    }
-
-    invariant every _, value in values {
-      every set, _ in solved.bindings { not occurs(set, value) }
-    }
-
-    values[unknown] = fill_in(edit solution, :unknown(unknown), edit room)
-  }
+  steps = fill_in_steps(edit solution, proof.steps, edit room)
+  open = fill_in_goals(edit solution, proof.open, edit room)
+  values = fill_in_values(edit solution, edit room)
 
   prove every other: Filling {
     if extends(other, solution.filling) {
@@ -131,6 +122,10 @@ fn solve(steps: [Step]) -> Solution {
     conflict is :too_large or every other: Filling { not all_check(other, steps) }
   }
 
+  claim every other: Filling {
+    if checks_within_limits(other, steps) { succeeds }
+  }
+
   var solution = Solution.new()
   for at, step in steps {
     invariant every other: Filling {
@@ -143,9 +138,122 @@ fn solve(steps: [Step]) -> Solution {
   solution
 }
 
+// ## Filling in
+// Each of these takes the size of what it returns out of `room`, and fails if that doesn't fit.
+
+fn fill_in_steps(edit solution: Solution, steps: [Step], edit room: Int) -> List<CheckedStep> {
+  proved require room >= 0
+  spec filling = (old solution).filling
+  claim means_the_same(solution, old solution)
+  claim if fails conflict { conflict is :too_large }
+  claim succeeds
+    == (targets_size(steps, filling) <= old room
+      and every step in steps { term_fits(step.target, filling) })
+  claim if succeeds {
+    room == old room - targets_size(steps, filling) and lists_steps(result, steps, filling)
+  }
+
+  var checked = List<CheckedStep>()
+  for at, step in steps {
+    invariant means_the_same(solution, old solution) and lists_steps(checked, steps[..at], filling)
+    invariant every done in 0..at { term_fits(steps[done].target, filling) }
+    invariant 0 <= room == old room - targets_size(steps[..at], filling)
+
+    statement = fill_in(edit solution, step.target, edit room)
+    checked.push(CheckedStep { choice: step.choice, rule: step.rule.name, statement })
+  }
+
+  checked
+}
+
+fn fill_in_goals(
+  edit solution: Solution,
+  open: Map<GoalId, Term>,
+  edit room: Int,
+) -> Map<GoalId, Term> {
+  proved require room >= 0
+  spec filling = (old solution).filling
+  claim means_the_same(solution, old solution)
+  claim if fails conflict { conflict is :too_large }
+  claim succeeds
+    == (open_size(open, filling) <= old room and every _, term in open { term_fits(term, filling) })
+  claim if succeeds {
+    room == old room - open_size(open, filling) and lists_goals(result, open, filling)
+  }
+
+  var shown = Map<GoalId, Term>()
+  goals = open.entry_list()
+  for at, goal in goals {
+    invariant means_the_same(solution, old solution)
+    invariant every done in 0..at {
+      shown.has(goals[done].key) and term_fits(goals[done].value, filling)
+    }
+
+    invariant every id, term in shown { open.has(id) and term == filled(open[id], filling) }
+    invariant 0 <= room == old room - goals[..at].sum(done => filled_size(done.value, filling))
+
+    shown[goal.key] = fill_in(edit solution, goal.value, edit room)
+  }
+
+  shown
+}
+
+fn fill_in_values(edit solution: Solution, edit room: Int) -> Map<Unknown, Term> {
+  proved require room >= 0
+  spec filling = (old solution).filling
+  claim means_the_same(solution, old solution)
+  claim if fails conflict { conflict is :too_large }
+  claim succeeds
+    == (values_size(set_by(filling), filling) <= old room
+      and every unknown in set_by(filling) { term_fits(:unknown(unknown), filling) })
+  claim if succeeds {
+    (every unknown: Unknown { result.has(unknown) == solution.bindings.has(unknown) })
+      and (every unknown, value in result { value == filled(:unknown(unknown), filling) })
+      and every _, value in result {
+        every unknown, _ in result { not occurs(unknown, value) }
+      }
+  }
+
+  var values = Map<Unknown, Term>()
+  unknowns = solution.set_unknowns()
+  for at, unknown in unknowns {
+    invariant means_the_same(solution, old solution)
+    invariant every done in 0..at {
+      values.has(unknowns[done]) and term_fits(:unknown(unknowns[done]), filling)
+    }
+
+    invariant every set, value in values {
+      solution.bindings.has(set) and value == filled(:unknown(set), filling)
+    }
+
+    invariant every _, value in values {
+      every set, _ in (old solution).bindings { not occurs(set, value) }
+    }
+
+    invariant 0 <= room == old room - values_size(unknowns[..at], filling)
+
+    values[unknown] = fill_in(edit solution, :unknown(unknown), edit room)
+  }
+
+  values
+}
+
 fn fill_in(edit solution: Solution, term: Term, edit room: Int) -> Term {
   filled_in = solution.resolve(term)
   room -= filled_in.size()
   if room < 0 { fail Conflict.too_large }
   filled_in
+}
+
+// No way of making the steps check gives a smaller board than the one that they require.
+proof fn solution_is_smallest(solution: Solution, statement: Term, steps: [Step]) {
+  require every other: Filling { extends(other, solution.filling) == all_check(other, steps) }
+  claim if has_board(statement, steps) { board_fits(solution.filling, statement, steps) }
+
+  prove every other: Filling {
+    if board_fits(other, statement, steps) { board_fits(solution.filling, statement, steps) }
+  } by {
+    unify.sets_no_more(solution, other)
+    limits.fewer_choices_fit(other, solution.filling, statement, steps)
+  }
 }

@@ -1,6 +1,7 @@
 // What it means to be within the limits. Only claims use this. It has the numbers that README.md
 // gives, and not the code's constants, so that a slip in one of those is noticed.
 import ./fillings { equates, extends, filled, Filling, weight }
+import ./proofs { all_check, Step }
 import ./terms { Term, Unknown }
 
 pub spec fn filled_size(term: Term, filling: Filling) -> Int { weight(filled(term, filling)) }
@@ -23,6 +24,47 @@ pub spec fn keeps_older(filling: Filling) -> Bool {
 
 pub spec fn sets_few(filling: Filling) -> Bool {
   keeps_older(filling) and set_by(filling).size <= 10_000
+}
+
+// The filling makes the steps check, with no goal of theirs too large and few enough unknowns set.
+pub spec fn checks_within_limits(filling: Filling, steps: [Step]) -> Bool {
+  all_check(filling, steps)
+    and sets_few(filling)
+    and every step in steps { term_fits(step.target, filling) }
+}
+
+pub spec fn goals_fit(statement: Term, steps: [Step], filling: Filling) -> Bool {
+  term_fits(statement, filling) and every step in steps {
+    every premise in step.rule.premises { term_fits(premise, filling) }
+  }
+}
+
+// The size of all the goals that there have been, open or closed.
+pub spec fn goals_size(statement: Term, steps: [Step], filling: Filling) -> Int {
+  filled_size(statement, filling) + steps.sum(step => total_size(step.rule.premises, filling))
+}
+
+pub spec fn total_size(terms: [Term], filling: Filling) -> Int {
+  claim result >= 0
+
+  terms.sum(term => filled_size(term, filling))
+}
+
+pub spec fn values_size(unknowns: [Unknown], filling: Filling) -> Int {
+  unknowns.sum(unknown => filled_size(:unknown(unknown), filling))
+}
+
+// The filling makes the steps check, and keeps the whole board within every limit.
+pub spec fn board_fits(filling: Filling, statement: Term, steps: [Step]) -> Bool {
+  all_check(filling, steps)
+    and sets_few(filling)
+    and goals_fit(statement, steps, filling)
+    and (every unknown in set_by(filling) { term_fits(:unknown(unknown), filling) })
+    and goals_size(statement, steps, filling) + values_size(set_by(filling), filling) <= 200_000
+}
+
+pub spec fn has_board(statement: Term, steps: [Step]) -> Bool {
+  any filling: Filling { board_fits(filling, statement, steps) }
 }
 
 // The unknown can't stay as it is, since it has to equal a symbol or an older unknown.
@@ -73,4 +115,54 @@ pub proof fn grows_with_choices(other: Filling, filling: Filling, term: Term) {
 
   fillings.absorbs(other, filling, term)
   filling_never_shrinks(filled(term, filling), other)
+}
+
+pub proof fn part_sums_to_less<T: Exact>(part: [T], whole: [T], size: fn(T) -> Int) {
+  require part.all_distinct(item => item), every item in part { whole.has(item) }
+  require every item in whole { size(item) >= 0 }
+  decreases part.size
+  claim part.sum(size) <= whole.sum(size)
+
+  if part.last() is some(last) and whole.find(last) is some(at) {
+    part_sums_to_less(part[..part.size - 1], whole.without(at), size)
+    sum_without(whole, at, size)
+  }
+}
+
+// Leaving steps out never makes a board too large.
+pub proof fn fewer_steps_fit(statement: Term, steps: [Step], rest: [Step]) {
+  require rest.all_distinct(step => step), every step in rest { steps.has(step) }
+  claim if has_board(statement, steps) { has_board(statement, rest) }
+
+  prove every filling: Filling {
+    if board_fits(filling, statement, steps) { board_fits(filling, statement, rest) }
+  } by {
+    part_sums_to_less(rest, steps, step => total_size(step.rule.premises, filling))
+  }
+}
+
+// Nor does leaving choices out, if the steps still check.
+pub proof fn fewer_choices_fit(other: Filling, filling: Filling, statement: Term, steps: [Step]) {
+  require board_fits(other, statement, steps), extends(other, filling)
+  require all_check(filling, steps), sets_few(filling)
+  require set_by(filling).all_distinct(unknown => unknown)
+  require every unknown in set_by(filling) { set_by(other).has(unknown) }
+  claim board_fits(filling, statement, steps)
+
+  prove every term: Term { filled_size(term, filling) <= filled_size(term, other) } by {
+    grows_with_choices(other, filling, term)
+  }
+
+  prove every step in steps {
+    total_size(step.rule.premises, filling) <= total_size(step.rule.premises, other)
+  }
+
+  prove goals_size(statement, steps, filling) <= goals_size(statement, steps, other)
+  prove values_size(set_by(filling), filling) <= values_size(set_by(filling), other)
+
+  part_sums_to_less(
+    set_by(filling),
+    set_by(other),
+    unknown => filled_size(:unknown(unknown), other),
+  )
 }

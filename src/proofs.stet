@@ -3,6 +3,7 @@
 import bytes { Bytes }
 import ./copies { belongs_to, is_copy, rule_belongs_to }
 import ./fillings { equates, filled, Filling, occurs }
+import ./limits { filled_size, goals_fit, goals_size, has_board, term_fits, total_size }
 import ./terms { Rule, Term, Unknown }
 
 // The goal that is a premise of a step's rule. Both numbers count from 1.
@@ -53,6 +54,12 @@ pub type Proof {
   claim every step in @steps { states(step.choice.goal, step.target, @statement, @steps) }
   claim every goal, term in @open { states(goal, term, @statement, @steps) }
 
+  // No goal is counted twice, or left out, in adding up the closed ones and the open ones.
+  claim every filling: Filling {
+    targets_size(@steps, filling) + open_size(@open, filling)
+      == goals_size(@statement, @steps, filling)
+  }
+
   // The unknowns in a step's rule are its own.
   claim every step in @steps { rule_belongs_to(step.rule, step.choice.number) }
 
@@ -80,6 +87,14 @@ spec fn states(goal: GoalId, term: Term, statement: Term, steps: [Step]) -> Bool
 
 spec fn opens(step: Step, goal: GoalId) -> Bool {
   goal.step == step.choice.number and 1 <= goal.premise <= step.rule.premises.size
+}
+
+pub spec fn targets_size(steps: [Step], filling: Filling) -> Int {
+  steps.sum(step => filled_size(step.target, filling))
+}
+
+pub spec fn open_size(open: Map<GoalId, Term>, filling: Filling) -> Int {
+  open.values().sum(term => filled_size(term, filling))
 }
 
 spec fn last_number(steps: [Step]) -> Int { steps.last()?.choice.number else 0 }
@@ -114,6 +129,10 @@ pub fn Proof.add(edit self, step: Step) {
 
   @open.swap_remove(step.choice.goal)
   spec others = @open
+  prove every filling: Filling {
+    open_size(others, filling) == open_size(old @open, filling) - filled_size(step.target, filling)
+  }
+
   for at, premise in step.rule.premises {
     invariant every goal: GoalId {
       @open.has(goal)
@@ -128,10 +147,34 @@ pub fn Proof.add(edit self, step: Step) {
       @open.get(GoalId { step: step.choice.number, premise: done + 1 }) == step.rule.premises[done]
     }
 
+    invariant every filling: Filling {
+      open_size(@open, filling)
+        == open_size(others, filling) + total_size(step.rule.premises[..at], filling)
+    }
+
     @open[GoalId { step: step.choice.number, premise: at + 1 }] = premise
   }
 
+  prove every filling: Filling {
+    open_size(@open, filling)
+      == open_size(others, filling) + total_size(step.rule.premises, filling)
+  }
+
+  prove every filling: Filling {
+    targets_size(@steps, filling) + open_size(old @open, filling)
+      == goals_size(@statement, @steps, filling)
+  }
+
   @steps.push(step)
+  prove every filling: Filling {
+    targets_size(@steps, filling)
+      == targets_size(old @steps, filling) + filled_size(step.target, filling)
+  }
+
+  prove every filling: Filling {
+    goals_size(@statement, @steps, filling)
+      == goals_size(@statement, old @steps, filling) + total_size(step.rule.premises, filling)
+  }
 }
 
 // Returns the proof without that step, and without those that stand on it, whose goals go with it.
@@ -141,6 +184,8 @@ pub fn Proof.without(self, number: Int) -> Proof {
     result.steps.has(step)
       == (step.choice.number != number and exists(step.choice.goal, result.steps))
   }
+
+  claim if has_board(@statement, @steps) { has_board(@statement, result.steps) }
 
   var rest = Proof(@statement)
   for at, step in @steps {
@@ -157,6 +202,7 @@ pub fn Proof.without(self, number: Int) -> Proof {
     if step.choice.number != number and rest.open.has(step.choice.goal) { rest.add(step) }
   }
 
+  proof limits.fewer_steps_fit(@statement, @steps, rest.steps)
   rest
 }
 
@@ -232,6 +278,15 @@ pub proof fn follows_when_no_goal_remains(proof: Proof, filling: Filling) {
   }
 
   if proof.open.is_empty() { closed_goals_follow(proof, filling, proof.statement, 0) }
+}
+
+// The goals that there have been are the closed ones and the open ones.
+pub proof fn counts_every_goal(proof: Proof, filling: Filling) {
+  claim targets_size(proof.steps, filling) + open_size(proof.open, filling)
+    == goals_size(proof.statement, proof.steps, filling)
+  claim goals_fit(proof.statement, proof.steps, filling)
+    == ((every step in proof.steps { term_fits(step.target, filling) })
+      and every _, term in proof.open { term_fits(term, filling) })
 }
 
 spec fn is_in_rule(unknown: Unknown, rule: Rule) -> Bool {
