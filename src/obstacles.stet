@@ -1,5 +1,6 @@
 // Finds the earlier choices that keep a step from fitting.
 import ./fillings { extends, Filling }
+import ./limits { checks_within_limits, sets_few, term_fits }
 import ./proofs { all_check, checks, Proof, Step }
 import ./unify { Conflict, Solution }
 
@@ -17,6 +18,11 @@ spec fn keeps_the_rest(filling: Filling, steps: [Step], blockers: [Blocker]) -> 
   every step in steps {
     checks(filling, step) or any blocker in blockers { blocker.step == step }
   }
+}
+
+// The filling makes the step check, without making its goal too large or setting too many unknowns.
+spec fn has_room_for(filling: Filling, step: Step) -> Bool {
+  checks(filling, step) and sets_few(filling) and term_fits(step.target, filling)
 }
 
 spec fn can_check(step: Step, others: [Step]) -> Bool {
@@ -54,10 +60,27 @@ pub fn find(proof: Proof, step: Step) -> Obstacle {
     }
   }
 
+  // One that's named for size is in the way too: every answer that keeps it is over a limit.
+  claim if result is :other_branches(blockers) {
+    every blocker in blockers {
+      every other: Filling {
+        not (checks(other, step)
+          and has_room_for(other, blocker.step)
+          and keeps_the_rest(other, proof.steps, blockers))
+      }
+    }
+  }
+
   // If no other branch is blamed, then the step doesn't fit its own.
   claim if result is :own_branch(conflict, _) {
     conflict is :too_large
       or every other: Filling { not (checks(other, step) and all_check(other, branch)) }
+  }
+
+  claim if result is :own_branch(_, _) {
+    every other: Filling {
+      not (has_room_for(other, step) and checks_within_limits(other, branch))
+    }
   }
 
   // The step that's named is the nearest that it doesn't fit with. If it doesn't even fit the goal
@@ -116,6 +139,14 @@ fn blockers_among(steps: [Step], edit solution: Solution) -> List<Blocker> {
     }
   }
 
+  claim every blocker in result {
+    every other: Filling {
+      not (extends(other, old solution.filling)
+        and has_room_for(other, blocker.step)
+        and keeps_the_rest(other, steps, result))
+    }
+  }
+
   var blockers = List<Blocker>()
   for at, step in steps {
     invariant every blocker in blockers {
@@ -130,6 +161,12 @@ fn blockers_among(steps: [Step], edit solution: Solution) -> List<Blocker> {
     invariant every blocker in blockers {
       blocker.conflict is :too_large or every other: Filling {
         not (extends(other, solution.filling) and checks(other, blocker.step))
+      }
+    }
+
+    invariant every blocker in blockers {
+      every other: Filling {
+        not (extends(other, solution.filling) and has_room_for(other, blocker.step))
       }
     }
 

@@ -41,3 +41,17 @@ test "on its own branch, a step is told which one opened its goal, or set the un
   expect blamed(moves, "4.1 r w(b)") == "own 3"
   expect blamed([], "root r other") == "own 0"
 }
+
+test "a step that would make an expression too large is named, beside one that clashes" {
+  // With step 3, ?y has a hundred copies of ?x, and the new step makes each of those 101 symbols.
+  hundred = "f({"?u, ".repeat(99)}?u)"
+  proof = proof_of("all(p(?x), q(?x, ?y), r(?x), t(?y))", [
+    "root split all(?a, ?b, ?c, ?d) IF ?a, ?b, ?c, ?d",
+    "1.3 r r(a)",
+    "1.2 r q(?u, {hundred})",
+  ])
+  obstacle = find(proof, next_step(proof, "1.1 r p({hundred})"))
+  :other_branches([first, second]) = obstacle else panic("two steps are in the way")
+  expect first.step.choice.number == 2 and first.conflict is :clash(_, _)
+  expect second.step.choice.number == 3 and second.conflict is :too_large
+}
