@@ -119,10 +119,14 @@ pub fn Proof.step_for(self, choice: Choice, rule: Rule) -> Step? {
   Step { choice, target: try @open.get(choice.goal), rule: rule.for_step(choice.number) }
 }
 
+pub fn Proof.can_add(self, step: Step) -> Bool {
+  @open.get(step.choice.goal) == step.target
+    and step.choice.number > (@steps.last()?.choice.number else 0)
+}
+
 // Closes the step's goal and opens its premises. It takes a Board to tell whether the step checks.
 pub fn Proof.add(edit self, step: Step) {
-  require @open.get(step.choice.goal) == step.target
-  require step.choice.number > (@steps.last()?.choice.number else 0)
+  require @can_add(step)
   proved require rule_belongs_to(step.rule, step.choice.number)
 
   claim @steps == old @steps + [step] and @statement == old @statement
@@ -278,6 +282,15 @@ pub proof fn follows_when_no_goal_remains(proof: Proof, filling: Filling) {
   }
 
   if proof.open.is_empty() { closed_goals_follow(proof, filling, proof.statement, 0) }
+}
+
+// A proof can be built again from its steps.
+pub proof fn next_goal_is_open(start: Proof, whole: Proof) {
+  require start.statement == whole.statement
+  require start.steps.size < whole.steps.size, start.steps == whole.steps[..start.steps.size]
+
+  spec next = whole.steps[start.steps.size]
+  claim start.open.get(next.choice.goal) == next.target
 }
 
 // The goals that there have been are the closed ones and the open ones.

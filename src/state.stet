@@ -1,7 +1,11 @@
 // The group's saved data. A change edits a draft, which is discarded if the change is refused.
+part validity
+
 import server/saved_state
 import server/store
+import ./copies { belongs_to, is_copy, rule_belongs_to }
 import ./feed { Feed }
+import ./limits { has_board }
 import ./proofs { Choice, GoalId, Proof, Step }
 import ./refusal { Refusal, Retraction }
 import ./terms { Rule, Term }
@@ -77,16 +81,58 @@ pub fn State.has_proof(self, name: Str) -> Bool { @proofs.has(name) }
 pub fn State.proof_names(self) -> List<Text> { @proofs.all().keys() }
 
 pub fn State.proof(self, name: Str) -> Proof {
-  saved = @proofs.get(name) else fail Refusal.missing("proof {name}")
-  var proof = Proof(saved.statement)
-  for ((_, number), step) in @steps.all().under(name).to_list() {
+  claim fails == (@proofs.row(name) is none)
+  claim if @is_valid() and succeeds { @holds(name, result) and is_sound(result) }
+  claim every saved: Proof {
+    if @holds(name, saved) {
+      succeeds and result.statement == saved.statement and result.steps == saved.steps
+    }
+  }
+
+  // Reading it back never finds a step that can't be added.
+  claim before damaged(_) { not @is_valid() }
+  claim before Proof.add(so_far, step) { so_far.can_add(step) or not @is_valid() }
+
+  statement = @proofs.get(name)?.statement else fail Refusal.missing("proof {name}")
+  rows = @step_rows(name)
+  prove every saved: Proof {
+    if @holds(name, saved) {
+      rows.size == saved.steps.size
+        and every at, row in rows { row.0.1 == saved.steps[at].choice.number }
+    }
+  } by {
+    rows_line_up(self, name, saved, rows)
+  }
+
+  var proof = Proof(statement)
+  for at, ((_, number), step) in rows {
+    invariant proof.statement == statement
+    invariant every saved: Proof {
+      if @holds(name, saved) { proof.steps == saved.steps[..at] }
+    }
+
+    prove every saved: Proof {
+      if @holds(name, saved) { proof.open.get(step.goal) == saved.steps[at].target }
+    } by {
+      proofs.next_goal_is_open(proof, saved)
+    }
+
     choice = Choice { number, author: step.author, goal: step.goal }
-    rule = @rules.get(step.rule) else panic("a rule is kept while a step uses it")
-    proof.add(proof.step_for(choice, rule) else panic("a saved step's goal was open"))
+    rule = @rules.get(step.rule) else damaged("a saved step's rule is missing")
+    proof.add(proof.step_for(choice, rule) else damaged("a saved step's goal isn't open"))
   }
 
   proof
 }
+
+fn State.step_rows(self, name: Str) -> List<((Text, Int), SavedStep)> {
+  claim @lists_steps(name, result)
+
+  @steps.all().under(name).to_list()
+}
+
+// Nothing that this server saves can lead here.
+fn damaged(why: Str) -> never { panic("the saved data is damaged: {why}") }
 
 pub fn State.revision(self, name: Str) -> Int {
   @proofs.get(name)?.revision else panic("a proof is never removed")
