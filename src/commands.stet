@@ -4,13 +4,16 @@ import ./display
 import ./obstacles
 import ./proofs { Choice, GoalId, Proof }
 import ./refusal { Refusal, Retraction }
-import ./state { State }
+import ./state { State, stays_valid }
 
 // This server's choice.
 const max_steps = 1_000
 
 // Returns the new step's number.
 pub fn apply(edit state: State, name: Str, member: Str, goal: GoalId, rule_name: Str) -> Int {
+  claim if (old state).is_valid() { state.is_valid() }
+
+  spec start = state
   proof = state.proof(name)
   choice = Choice { number: state.revision(name) + 1, author: member, goal }
   step =
@@ -27,10 +30,14 @@ pub fn apply(edit state: State, name: Str, member: Str, goal: GoalId, rule_name:
   before = Board.of_checked(proof)
   state.save_step(name, step)
   state.feed.publish(name, choice.number, display.update(choice.number, member, before, after))
+  proof stays_valid(start, state, name, extended)
   choice.number
 }
 
 pub fn retract(edit state: State, name: Str, member: Str, number: Int) {
+  claim if (old state).is_valid() { state.is_valid() }
+
+  spec start = state
   proof = state.proof(name)
   if proof.step(number) is none { fail why_gone(state, name, number, "step {number}") }
 
@@ -38,6 +45,7 @@ pub fn retract(edit state: State, name: Str, member: Str, number: Int) {
   revision = state.save_retraction(name, rest, Retraction { member, step: number })
   update = display.update(revision, member, Board.of_checked(proof), Board.of_checked(rest))
   state.feed.publish(name, revision, update)
+  proof stays_valid(start, state, name, rest)
 }
 
 fn why_not_open(state: State, name: Str, proof: Proof, goal: GoalId) -> Refusal {

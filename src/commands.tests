@@ -18,6 +18,13 @@ test "only so many retracted steps are remembered" {
   })
 }
 
+test "a statement that's too large for a board isn't saved, whatever a line may hold" {
+  var state = State.new()
+  state.add_proof("largest", term("f({"a, ".repeat(3_998)}a)"))
+  expect Board.of(state.proof("largest")) succeeds
+  expect state.add_proof("larger", term("f({"a, ".repeat(3_999)}a)")) fails Refusal.too_large
+}
+
 // ## Against the model
 
 fn random_expression(edit rng: random.Rng, depth: Int) -> Expression {

@@ -129,6 +129,13 @@ pub proof fn part_sums_to_less<T: Exact>(part: [T], whole: [T], size: fn(T) -> I
   }
 }
 
+pub proof fn statement_has_board(statement: Term) {
+  require weight(statement) <= 4_000
+  claim has_board(statement, [])
+
+  prove board_fits(:nothing, statement, [])
+}
+
 // Leaving steps out never makes a board too large.
 pub proof fn fewer_steps_fit(statement: Term, steps: [Step], rest: [Step]) {
   require rest.all_distinct(step => step), every step in rest { steps.has(step) }

@@ -37,6 +37,8 @@ pub fn Session.respond(edit self, line: [u8]) -> Text {
 }
 
 fn Session.run(edit self, request: Request) -> Text {
+  proved require request.is_as_written()
+
   match request {
     :add_rule(rule) => {
       change(state => state.add_rule(rule))

@@ -9,6 +9,7 @@ import ./limits { has_board }
 import ./proofs { Choice, GoalId, Proof, Step }
 import ./refusal { Refusal, Retraction }
 import ./terms { Rule, Term }
+import ./unify { max_term_size }
 
 // These limits are this server's choices.
 const max_rules = 2_000
@@ -37,7 +38,10 @@ pub type State {
 pub State is store.Tables
 
 pub State is saved_state.Stored {
-  fn rules(_before: State, _after: State, edit _tx: saved_state.Tx) {}
+  fn rules(before: State, after: State, edit _tx: saved_state.Tx) {
+    // This is proved of every change that the server makes, and costs nothing as it runs.
+    proved require if before.is_valid() { after.is_valid() }
+  }
 }
 
 pub const database = saved_state.Database<State>.new()
@@ -48,18 +52,39 @@ pub fn State.new() -> State { State {} }
 
 // A rule is never edited, or withdrawn while in use, since steps rely on what it said.
 pub fn State.add_rule(edit self, rule: Rule) {
+  proved require rule_belongs_to(rule, 0)
+  claim if (old self).is_valid() { @is_valid() }
+  claim succeeds == ((old self).group_rule(rule.name) is none and old @rules.size() < max_rules)
+  claim if succeeds {
+    @group_rule(rule.name) == rule and @rules.differs_only_at(old @rules, rule.name)
+  }
+
+  claim identical(self, State { ..old self, rules: @rules })
+
+  spec before = self
   if @rules.has(rule.name) { fail Refusal.name_in_use(rule.name) }
   if @rules.size() >= max_rules { fail Refusal.full("rules", max_rules) }
   @rules.insert(rule.name, rule)
+  proof keeps_proofs(before, self)
 }
 
 pub fn State.withdraw_rule(edit self, name: Str) {
+  claim if (old self).is_valid() { @is_valid() }
+  claim succeeds == ((old self).group_rule(name) is not none and not (old self).uses_rule(name))
+  claim if succeeds {
+    @group_rule(name) is none and @rules.differs_only_at(old @rules, name)
+  }
+
+  claim identical(self, State { ..old self, rules: @rules })
+
+  spec before = self
   if not @rules.has(name) { fail Refusal.missing("rule {name}") }
   if @steps.all_with_key(it => it.rule, name).limit(1).keys() is [(proof, step)] {
     fail Refusal.rule_in_use(proof, step)
   }
 
   @rules.remove(name)
+  proof keeps_proofs(before, self)
 }
 
 pub fn State.all_rules(self) -> List<Rule> { @rules.all().values() }
@@ -71,9 +96,16 @@ pub fn State.rule(self, name: Str) -> Rule {
 // ## Proofs
 
 pub fn State.add_proof(edit self, name: Str, statement: Term) {
+  proved require belongs_to(statement, 0)
+  claim if (old self).is_valid() { @is_valid() }
+
+  spec before = self
   if @proofs.has(name) { fail Refusal.name_in_use(name) }
   if @proofs.size() >= max_proofs { fail Refusal.full("proofs", max_proofs) }
+  if statement.size() > max_term_size { fail Refusal.too_large }
   @proofs.insert(name, SavedProof { statement })
+  proof limits.statement_has_board(statement)
+  proof stays_valid(before, self, name, Proof(statement))
 }
 
 pub fn State.has_proof(self, name: Str) -> Bool { @proofs.has(name) }
@@ -139,6 +171,17 @@ pub fn State.revision(self, name: Str) -> Int {
 }
 
 pub fn State.save_step(edit self, name: Str, step: Step) {
+  claim @differs_only_in(old self, name)
+  claim if (old self).has_proof(name) { @saved_revision(name) == step.choice.number }
+  claim every before: Proof, after: Proof {
+    if (old self).holds(name, before)
+        and after.statement == before.statement
+        and after.steps == before.steps + [step]
+        and (old self).supplies_rule(step) {
+      @holds(name, after)
+    }
+  }
+
   Choice { number, author, goal } = step.choice
   @steps.insert((name, number), SavedStep { author, goal, rule: step.rule.name })
   _ = @proofs.update(name, proof => { proof.revision = number })
@@ -146,18 +189,49 @@ pub fn State.save_step(edit self, name: Str, step: Step) {
 
 // Removes the saved steps that aren't in `rest`, and returns the proof's new revision.
 pub fn State.save_retraction(edit self, name: Str, rest: Proof, retraction: Retraction) -> Int {
-  gone = @steps.all().under(name).keys().filter(((_, number)) => rest.step(number) is none)
+  claim @differs_only_in(old self, name)
+  claim result == (old self).saved_revision(name) + 1 and @saved_revision(name) == result
+  claim every before: Proof {
+    if (old self).holds(name, before)
+        and rest.statement == before.statement
+        and every step in rest.steps { before.steps.has(step) } {
+      @holds(name, rest)
+    }
+  }
 
-  // Steps with the lowest numbers are forgotten first, but never those that are going now.
-  excess = max(@retractions.count_under(name) + gone.size - max_remembered_steps, 0)
-  for key in @retractions.all().under(name).limit(excess).keys() { @retractions.remove(key) }
-  for key in gone {
+  gone = @steps.all().under(name).keys().filter(((_, number)) => rest.step(number) is none)
+  remember(edit @retractions, name, gone, retraction)
+  for at, key in gone {
+    invariant every other: (Text, Int) {
+      @steps.row(other) == if gone[..at].has(other) { none } else { (old @steps).row(other) }
+    }
+
     @steps.remove(key)
-    @retractions.insert(key, retraction)
+  }
+
+  prove every other: (Text, Int) {
+    @steps.row(other)
+      == if other.0 == name and not rest.steps.any(step => step.choice.number == other.1) {
+        none
+      } else {
+        (old @steps).row(other)
+      }
   }
 
   _ = @proofs.update(name, proof => { proof.revision += 1 })
   @revision(name)
+}
+
+// Steps with the lowest numbers are forgotten first, but never those that are going now.
+fn remember(
+  edit retractions: store.Table<(Text, Int), Retraction>,
+  name: Str,
+  gone: [(Text, Int)],
+  retraction: Retraction,
+) {
+  excess = max(retractions.count_under(name) + gone.size - max_remembered_steps, 0)
+  for key in retractions.all().under(name).limit(excess).keys() { retractions.remove(key) }
+  for key in gone { retractions.insert(key, retraction) }
 }
 
 pub fn State.retraction_of(self, name: Str, step: Int) -> Retraction? {

@@ -51,7 +51,55 @@ pub spec fn State.supplies_rule(self, step: Step) -> Bool {
   @rules.row(step.rule.name) is some(rule) and is_copy(step.rule, rule, step.choice.number)
 }
 
+pub spec fn State.group_rule(self, name: Text) -> Rule? { @rules.row(name) }
+
+pub spec fn State.saved_revision(self, name: Text) -> Int { @proofs.row(name)?.revision else 0 }
+
+spec fn State.uses_rule(self, name: Text) -> Bool {
+  any key: (Text, Int) { @steps.row(key)?.rule == name }
+}
+
+// The rules and all the other proofs are as they were.
+pub spec fn State.differs_only_in(self, before: State, name: Text) -> Bool {
+  identical(@rules, before.rules)
+    and (every other: Text {
+      other == name or @proofs.row(other) == before.proofs.row(other)
+    })
+    and every key: (Text, Int) { key.0 == name or @steps.row(key) == before.steps.row(key) }
+}
+
 // ## Lemmas
+
+pub proof fn new_state_is_valid() { claim State {}.is_valid() }
+
+pub proof fn stays_valid(before: State, after: State, name: Text, proof: Proof) {
+  claim if before.is_valid()
+      and after.differs_only_in(before, name)
+      and after.holds(name, proof)
+      and is_sound(proof) {
+    after.is_valid()
+  }
+
+  prove every other: Text, saved: Proof {
+    if after.differs_only_in(before, name) and other != name and before.holds(other, saved) {
+      after.holds(other, saved)
+    }
+  }
+}
+
+// A change to the rules that no step uses changes no proof.
+proof fn keeps_proofs(before: State, after: State) {
+  require identical(after.proofs, before.proofs), identical(after.steps, before.steps)
+  claim if every key: (Text, Int) {
+    if before.steps.row(key) is some(step) and before.rules.row(step.rule) is some(rule) {
+      after.rules.row(step.rule) == rule
+    }
+  } {
+    every name: Text, proof: Proof {
+      if before.holds(name, proof) { after.holds(name, proof) }
+    }
+  }
+}
 
 proof fn rows_line_up(state: State, name: Text, proof: Proof, rows: [((Text, Int), SavedStep)]) {
   require state.holds(name, proof), state.lists_steps(name, rows)
