@@ -1,4 +1,5 @@
 // What members see of a proof. The only way to get a Board is to check every one of the steps.
+import ./damage { damaged }
 import ./fillings { equates, extends, filled, Filling, occurs }
 import ./limits {
   board_fits, checks_within_limits, filled_size, has_board, set_by, sets_few, term_fits,
@@ -105,7 +106,7 @@ pub fn Board.of(proof: Proof) -> Board {
 
 // For a proof that was checked before, or is part of one that was.
 pub fn Board.of_checked(proof: Proof) -> Board {
-  Board.of(proof) catch _ { panic("steps that checked together still do") }
+  Board.of(proof) catch _ { damaged("a saved proof has no board") }
 }
 
 // Returns the statement that has been proved, or none if the proof isn't finished.

@@ -1,8 +1,11 @@
 // The commands that change a proof. Each one checks the whole proof again before it's saved.
 import ./board { Board }
+import ./damage { damaged }
 import ./display
+import ./fillings { Filling }
+import ./limits { has_board }
 import ./obstacles
-import ./proofs { Choice, GoalId, Proof }
+import ./proofs { all_check, Choice, GoalId, Proof, Step }
 import ./refusal { Refusal, Retraction }
 import ./state { State, stays_valid }
 
@@ -11,9 +14,57 @@ const max_steps = 1_000
 
 // Returns the new step's number.
 pub fn apply(edit state: State, name: Str, member: Str, goal: GoalId, rule_name: Str) -> Int {
-  claim if (old state).is_valid() { state.is_valid() }
+  spec start = old state
+  claim if start.is_valid() { state.is_valid() }
+  claim before damaged(_) { not start.is_valid() }
+  claim if fails { identical(state, start) }
+  claim if succeeds {
+    state.differs_only_in(start, name)
+      and result == start.saved_revision(name) + 1
+      and result == state.saved_revision(name)
+  }
 
-  spec start = state
+  // What's read back is the same proof with one more step: this member's use of the group's rule.
+  claim if succeeds
+      and start.is_valid()
+      and start.proof(name) returns before
+      and state.proof(name) returns after {
+    after.statement == before.statement
+      and after.steps.last() is some(step)
+      and after.steps == before.steps + [step]
+      and step.choice == Choice { number: result, author: member, goal }
+      and start.group_rule(rule_name) is some(rule)
+      and before.step_for(step.choice, rule) == step
+  }
+
+  // A rule on an open goal is accepted exactly when the steps can then check within the limits.
+  // It's only called a conflict if they can't check at any size, and only too large if it is.
+  claim every step: Step {
+    if start.is_valid()
+        and start.proof(name) returns before
+        and start.group_rule(rule_name) is some(rule)
+        and step.choice.number == start.saved_revision(name) + 1
+        and step.choice.author == member
+        and step.choice.goal == goal
+        and before.step_for(step.choice, rule) == step
+        and before.steps.size < 1_000 {
+      succeeds == has_board(before.statement, before.steps + [step])
+        and if fails refusal {
+          refusal is :too_large
+            or (refusal is :conflict(obstacle)
+              and obstacle == obstacles.find(before, step)
+              and every filling: Filling { not all_check(filling, before.steps + [step]) })
+        }
+    }
+  }
+
+  // If the goal is closed, the step that closed it is named.
+  claim if start.proof(name) returns before and start.group_rule(rule_name) is not none {
+    every step in before.steps {
+      if step.choice.goal == goal { fails refusal and refusal == :taken(step) }
+    }
+  }
+
   proof = state.proof(name)
   choice = Choice { number: state.revision(name) + 1, author: member, goal }
   step =
@@ -30,14 +81,39 @@ pub fn apply(edit state: State, name: Str, member: Str, goal: GoalId, rule_name:
   before = Board.of_checked(proof)
   state.save_step(name, step)
   state.feed.publish(name, choice.number, display.update(choice.number, member, before, after))
+  prove if start.is_valid() { state.holds(name, extended) }
+  prove if start.is_valid() and state.proof(name) returns read_back {
+    read_back.statement == proof.statement and read_back.steps == proof.steps + [step]
+  }
+
+  prove extended.steps.last() == step
+  prove start.group_rule(rule_name) is some(rule) and proof.step_for(step.choice, rule) == step
   proof stays_valid(start, state, name, extended)
   choice.number
 }
 
 pub fn retract(edit state: State, name: Str, member: Str, number: Int) {
-  claim if (old state).is_valid() { state.is_valid() }
+  spec start = old state
+  claim if start.is_valid() { state.is_valid() }
+  claim before damaged(_) { not start.is_valid() }
+  claim if fails { identical(state, start) }
+  claim if succeeds {
+    state.differs_only_in(start, name)
+      and state.saved_revision(name) == start.saved_revision(name) + 1
+  }
 
-  spec start = state
+  // Any step can be retracted, and what's read back is the proof without it.
+  claim if start.proof(name) returns before {
+    succeeds == any step in before.steps { step.choice.number == number }
+  }
+
+  claim if succeeds
+      and start.is_valid()
+      and start.proof(name) returns before
+      and state.proof(name) returns after {
+    after.statement == before.statement and after.steps == before.without(number).steps
+  }
+
   proof = state.proof(name)
   if proof.step(number) is none { fail why_gone(state, name, number, "step {number}") }
 

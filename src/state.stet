@@ -4,6 +4,7 @@ part validity
 import server/saved_state
 import server/store
 import ./copies { belongs_to, is_copy, rule_belongs_to }
+import ./damage { damaged }
 import ./feed { Feed }
 import ./limits { has_board }
 import ./proofs { Choice, GoalId, Proof, Step }
@@ -163,11 +164,8 @@ fn State.step_rows(self, name: Str) -> List<((Text, Int), SavedStep)> {
   @steps.all().under(name).to_list()
 }
 
-// Nothing that this server saves can lead here.
-fn damaged(why: Str) -> never { panic("the saved data is damaged: {why}") }
-
 pub fn State.revision(self, name: Str) -> Int {
-  @proofs.get(name)?.revision else panic("a proof is never removed")
+  @proofs.get(name)?.revision else damaged("a proof has gone")
 }
 
 pub fn State.save_step(edit self, name: Str, step: Step) {
