@@ -4,6 +4,7 @@ import ./damage { damaged }
 import ./display
 import ./fillings { Filling }
 import ./limits { has_board }
+import ./lines { written }
 import ./obstacles
 import ./proofs { all_check, Choice, GoalId, Proof, Step }
 import ./refusal { Refusal, Retraction }
@@ -80,7 +81,11 @@ pub fn apply(edit state: State, name: Str, member: Str, goal: GoalId, rule_name:
 
   before = Board.of_checked(proof)
   state.save_step(name, step)
-  state.feed.publish(name, choice.number, display.update(choice.number, member, before, after))
+  state.feed.publish(
+    name,
+    choice.number,
+    written(display.update(choice.number, member, before, after)),
+  )
   prove if start.is_valid() { state.holds(name, extended) }
   prove if start.is_valid() and state.proof(name) returns read_back {
     read_back.statement == proof.statement and read_back.steps == proof.steps + [step]
@@ -120,7 +125,7 @@ pub fn retract(edit state: State, name: Str, member: Str, number: Int) {
   rest = proof.without(number)
   revision = state.save_retraction(name, rest, Retraction { member, step: number })
   update = display.update(revision, member, Board.of_checked(proof), Board.of_checked(rest))
-  state.feed.publish(name, revision, update)
+  state.feed.publish(name, revision, written(update))
   proof stays_valid(start, state, name, rest)
 }
 

@@ -58,7 +58,7 @@ fn Mirror.read(edit self, text: Str) {
 }
 
 fn whole_board(state: State) -> Text {
-  display.whole("demo", state.revision("demo"), Board.of_checked(state.proof("demo")))
+  written(display.whole("demo", state.revision("demo"), Board.of_checked(state.proof("demo"))))
 }
 
 fn expect_fair(refusal: Refusal, model: Model, move: Move) {

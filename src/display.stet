@@ -1,55 +1,137 @@
-// Writes a board, or a change to one, as the lines that README.md describes.
+// Works out the lines that carry a board, or a change to one.
 import ./board { Board, CheckedStep }
+import ./clients { are_true_of, Client, line_on, mention, step_line_on, Topic, turns }
+import ./lines { Line }
 import ./proofs { GoalId }
-import ./terms { Term }
+import ./terms { Term, Unknown }
 
 // Everything that a member who has just joined needs.
-pub fn whole(name: Str, revision: Int, board: Board) -> Text {
-  "BOARD {name} {revision}\n"
-    + board.steps.map(step_line).join("")
-    + changed_lines("SET", Map(), board.values)
-    + changed_lines("GOAL", Map(), board.open)
-    + status_line(board)
+pub fn whole(name: Str, revision: Int, board: Board) -> List<Line> {
+  claim result.first() == Line.board(name, revision)
+  claim every client: Client { client.after(result).sees(board) }
+  claim every line in result {
+    if line is :finished(theorem) { board.theorem() == theorem }
+  }
+
+  body = step_lines([], board)
+    + value_lines(Map(), board)
+    + goal_lines(Map(), board)
+    + [status_line(board)]
+  prove are_true_of(body, board)
+  prove every topic: Topic { line_on(topic, board) is none or mention(body, topic) }
+  heading = Line.board(name, revision)
+  prove every client: Client, topic: Topic {
+    client.after([heading] + body).lines.get(topic) == line_on(topic, board)
+  } by {
+    clients.forgets_at_a_board(client, heading, body)
+    clients.reads_true_lines(Client { lines: SpecMap<Topic, Line>() }, body, board, topic)
+  }
+
+  [heading] + body
 }
 
 // What a member who has the earlier board needs to have the later one.
-pub fn update(revision: Int, member: Str, before: Board, after: Board) -> Text {
-  old_steps = Set.of(before.steps.map(step => step.choice.number))
-  new_steps = Set.of(after.steps.map(step => step.choice.number))
-  "UPDATE {revision} {member}\n"
-    + old_steps.difference(new_steps).keys().sorted().map(number => "UNSTEP {number}\n").join("")
-    + after.steps.filter(step => not old_steps.has(step.choice.number)).map(step_line).join("")
-    + removed_lines("UNSET", before.values, after.values)
-    + changed_lines("SET", before.values, after.values)
-    + removed_lines("UNGOAL", before.open, after.open)
-    + changed_lines("GOAL", before.open, after.open)
-    + status_line(after)
+pub fn update(revision: Int, member: Str, before: Board, after: Board) -> List<Line> {
+  claim result.first() == Line.update(revision, member)
+  claim turns(result, before, after)
+  claim every line in result {
+    if line is :finished(theorem) { after.theorem() == theorem }
+  }
+
+  steps = step_lines(before.steps, after)
+  values = value_lines(before.values, after)
+  goals = goal_lines(before.open, after)
+  spec parts = [steps, values, goals]
+  changes = [Line.update(revision, member)] + steps + values + goals + [status_line(after)]
+  prove are_true_of(changes, after)
+  prove every topic: Topic {
+    if mention(parts[0], topic) or mention(parts[1], topic) or mention(parts[2], topic) {
+      mention(changes, topic)
+    }
+  }
+
+  prove mention(changes, :status)
+  prove every topic: Topic {
+    line_on(topic, before) == line_on(topic, after) or mention(changes, topic)
+  } by {
+    cases topic
+  }
+
+  prove every client: Client, topic: Topic {
+    if client.sees(before) {
+      client.after(changes).lines.get(topic) == line_on(topic, after)
+    }
+  } by {
+    clients.reads_true_lines(client, changes, after, topic)
+  }
+
+  changes
 }
 
-fn changed_lines<K: Key + Ordered + Shown + Copy>(
-  word: Str,
-  before: Map<K, Term>,
-  after: Map<K, Term>,
-) -> Text {
-  changed = after.keys().filter(key => before.get(key) != after[key])
-  changed.sorted().map(key => "{word} {key} {after[key]}\n").join("")
+fn step_lines(before: [CheckedStep], after: Board) -> List<Line> {
+  claim are_true_of(result, after)
+  claim every number: Int {
+    step_line_on(number, before) == step_line_on(number, after.steps)
+      or mention(result, :step(number))
+  }
+
+  was = by_number(before)
+  now = by_number(after.steps)
+  removed(was, now).map(number => Line.unstep(number))
+    + changed(was, now).map(number => copy now[number])
 }
 
-fn removed_lines<K: Key + Ordered + Shown + Copy>(
-  word: Str,
-  before: Map<K, Term>,
-  after: Map<K, Term>,
-) -> Text {
-  removed = before.keys().filter(key => not after.has(key))
-  removed.sorted().map(key => "{word} {key}\n").join("")
+fn by_number(steps: [CheckedStep]) -> Map<Int, Line> {
+  claim every number: Int { result.get(number) == step_line_on(number, steps) }
+
+  var found = Map<Int, Line>()
+  for at, step in steps {
+    invariant every number: Int { found.get(number) == step_line_on(number, steps[..at]) }
+
+    if not found.has(step.choice.number) {
+      found[step.choice.number] = :step(step.choice, step.rule)
+    }
+  }
+
+  found
 }
 
-fn step_line(step: CheckedStep) -> Text {
-  "STEP {step.choice.number} {step.choice.author} {step.choice.goal} {step.rule}\n"
+fn value_lines(before: Map<Unknown, Term>, after: Board) -> List<Line> {
+  claim are_true_of(result, after)
+  claim every unknown: Unknown {
+    before.get(unknown) == after.values.get(unknown) or mention(result, :value(unknown))
+  }
+
+  removed(before, after.values).map(unknown => Line.unset(unknown))
+    + changed(before, after.values).map(unknown => Line.set(unknown, after.values[unknown]))
 }
 
-fn status_line(board: Board) -> Text {
-  if board.theorem() is some(theorem) { "FINISHED {theorem}\n" } else { "OPEN {board.open.size}\n" }
+fn goal_lines(before: Map<GoalId, Term>, after: Board) -> List<Line> {
+  claim are_true_of(result, after)
+  claim every goal: GoalId {
+    before.get(goal) == after.open.get(goal) or mention(result, :goal(goal))
+  }
+
+  removed(before, after.open).map(goal => Line.ungoal(goal))
+    + changed(before, after.open).map(goal => Line.goal(goal, after.open[goal]))
+}
+
+fn changed<K: Key + Ordered + Copy, V: Equal>(before: Map<K, V>, after: Map<K, V>) -> List<K> {
+  claim every key: K {
+    result.has(key) == (after.has(key) and before.get(key) != after.get(key))
+  }
+
+  after.keys().filter(key => before.get(key) != after.get(key)).sorted()
+}
+
+fn removed<K: Key + Ordered + Copy, V>(before: Map<K, V>, after: Map<K, V>) -> List<K> {
+  claim every key: K { result.has(key) == (before.has(key) and not after.has(key)) }
+
+  before.keys().filter(key => not after.has(key)).sorted()
+}
+
+fn status_line(board: Board) -> Line {
+  if board.theorem() is some(theorem) { :finished(theorem) } else { :open(board.open.size) }
 }
 
 // ## For people

@@ -7,6 +7,7 @@ import server/saved_state { Watch }
 import ./board { Board }
 import ./commands
 import ./display
+import ./lines { written }
 import ./protocol { Request }
 import ./refusal { Refusal }
 import ./state { database, State }
@@ -94,7 +95,7 @@ pub fn Session.take_news(edit self) -> Text {
   }
 
   proof = state.proof(seat.proof) catch _ { panic("a proof is never removed") }
-  display.whole(seat.proof, latest, Board.of_checked(proof))
+  written(display.whole(seat.proof, latest, Board.of_checked(proof)))
 }
 
 // The Watch is due once there's news to take.
