@@ -2,8 +2,8 @@
 import ./damage { damaged }
 import ./fillings { equates, extends, filled, Filling, occurs }
 import ./limits {
-  board_fits, checks_within_limits, filled_size, has_board, set_by, sets_few, term_fits,
-  values_size,
+  board_fits, checks_within_limits, filled_size, has_board, keeps_older, set_by, sets_few,
+  term_fits, values_size,
 }
 import ./proofs { all_check, Choice, follows, GoalId, open_size, Proof, Step, targets_size }
 import ./terms { Term, Unknown }
@@ -45,7 +45,18 @@ spec fn lists_goals(shown: Map<GoalId, Term>, open: Map<GoalId, Term>, filling: 
     and every goal, statement in shown { statement == filled(open[goal], filling) }
 }
 
+// It has the proof's steps and open goals, filled in with just the choices that the steps require.
+pub spec fn Board.is_of(self, proof: Proof) -> Bool {
+  lists_steps(@steps, proof.steps, @filling)
+    and lists_goals(@open, proof.open, @filling)
+    and keeps_older(@filling)
+    and all_check(@filling, proof.steps)
+    and every other: Filling { extends(other, @filling) == all_check(other, proof.steps) }
+}
+
 pub fn Board.of(proof: Proof) -> Board {
+  claim if succeeds { result.is_of(proof) }
+
   // It's finished exactly when no goal remains, and then its statement follows from the rules.
   claim if succeeds { (result.theorem() is not none) == proof.open.is_empty() }
   claim if succeeds and result.theorem() is some(theorem) {
@@ -257,4 +268,19 @@ proof fn solution_is_smallest(solution: Solution, statement: Term, steps: [Step]
     unify.sets_no_more(solution, other)
     limits.fewer_choices_fit(other, solution.filling, statement, steps)
   }
+}
+
+// A board depends only on the statement and the steps, and not on how the proof came to have them.
+pub proof fn is_determined(first: Board, first_proof: Proof, second: Board, second_proof: Proof) {
+  require first.is_of(first_proof), second.is_of(second_proof)
+  require first_proof.statement == second_proof.statement, first_proof.steps == second_proof.steps
+  claim first.steps == second.steps and first.values == second.values and first.open == second.open
+
+  proofs.has_the_same_goals(first_proof, second_proof)
+  prove every term: Term { filled(term, first.filling) == filled(term, second.filling) } by {
+    limits.fill_alike(first.filling, second.filling, term)
+  }
+
+  prove every unknown: Unknown { first.values.get(unknown) == second.values.get(unknown) }
+  prove every goal: GoalId { first.open.get(goal) == second.open.get(goal) }
 }

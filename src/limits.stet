@@ -87,6 +87,34 @@ pub proof fn sets_the_displaced(filling: Filling, unknown: Unknown, value: Term)
   fillings.fills_parts(value, filling)
 }
 
+// Two fillings that agree with each other, and both keep the older unknown, are the same.
+pub proof fn fill_alike(first: Filling, second: Filling, term: Term) {
+  require extends(first, first), extends(first, second), extends(second, first)
+  require keeps_older(first), keeps_older(second)
+  claim filled(term, first) == filled(term, second)
+
+  fillings.absorbs(first, first, term)
+  fillings.absorbs(second, first, term)
+  leave_alike(first, second, filled(term, first))
+}
+
+proof fn leave_alike(first: Filling, second: Filling, term: Term) {
+  require extends(first, second), keeps_older(first), keeps_older(second)
+  require filled(term, first) == term
+  claim filled(term, second) == term
+
+  fillings.fills_parts(term, first)
+  fillings.fills_parts(term, second)
+  if term is :symbol(_, parts) {
+    prove every part in parts { filled(part, second) == part } by {
+      leave_alike(first, second, part)
+    }
+  } else {
+    fillings.absorbs(first, second, term)
+    fillings.fills_parts(filled(term, second), first)
+  }
+}
+
 proof fn filling_never_shrinks(term: Term, filling: Filling) {
   claim weight(term) <= filled_size(term, filling)
 

@@ -293,6 +293,11 @@ pub proof fn next_goal_is_open(start: Proof, whole: Proof) {
   claim start.open.get(next.choice.goal) == next.target
 }
 
+pub proof fn has_the_same_goals(first: Proof, second: Proof) {
+  require first.statement == second.statement, first.steps == second.steps
+  claim every goal: GoalId { first.open.get(goal) == second.open.get(goal) }
+}
+
 // The goals that there have been are the closed ones and the open ones.
 pub proof fn counts_every_goal(proof: Proof, filling: Filling) {
   claim targets_size(proof.steps, filling) + open_size(proof.open, filling)
