@@ -1,7 +1,7 @@
 // What a client makes of the lines that it's sent, as README.md tells it to. Only claims use this.
 import ./board { Board, CheckedStep }
-import ./lines { Line }
-import ./proofs { GoalId }
+import ./lines { Line, written }
+import ./proofs { GoalId, Proof }
 import ./terms { Unknown }
 
 // What a line is about. A client keeps the latest line on each topic.
@@ -75,6 +75,19 @@ pub spec fn turns(lines: [Line], before: Board, after: Board) -> Bool {
   }
 }
 
+pub spec fn lead_between(lines: [Line], before: Proof, after: Proof) -> Bool {
+  every was: Board, now: Board {
+    if was.is_of(before) and now.is_of(after) { turns(lines, was, now) }
+  }
+}
+
+// The text is made of lines that turn the one proof's board into the other's.
+pub spec fn is_update(text: Text, before: Proof, after: Proof) -> Bool {
+  any lines: List<Line> {
+    written(lines) returns _ and written(lines) == text and lead_between(lines, before, after)
+  }
+}
+
 // ## Lemmas
 
 pub spec fn are_true_of(lines: [Line], board: Board) -> Bool {
@@ -103,4 +116,37 @@ pub proof fn forgets_at_a_board(client: Client, heading: Line, rest: [Line]) {
   claim client.after([heading] + rest) == Client { lines: SpecMap<Topic, Line>() }.after(rest)
 
   if not rest.is_empty() { forgets_at_a_board(client, heading, rest[..rest.size - 1]) }
+}
+
+pub proof fn holds_for_any_board(
+  lines: [Line],
+  before: Board,
+  after: Board,
+  proof: Proof,
+  changed: Proof,
+) {
+  require turns(lines, before, after), before.is_of(proof), after.is_of(changed)
+  claim lead_between(lines, proof, changed)
+
+  prove every was: Board, now: Board {
+    if was.is_of(proof) and now.is_of(changed) { turns(lines, was, now) }
+  } by {
+    looks_the_same(was, before, proof)
+    looks_the_same(now, after, changed)
+  }
+}
+
+proof fn looks_the_same(first: Board, second: Board, proof: Proof) {
+  require first.is_of(proof), second.is_of(proof)
+  claim every topic: Topic { line_on(topic, first) == line_on(topic, second) }
+
+  board.is_determined(first, proof, second, proof)
+}
+
+pub proof fn is_update_of_either(text: Text, first: Proof, second: Proof, after: Proof) {
+  require first.statement == second.statement, first.steps == second.steps
+  claim if is_update(text, first, after) { is_update(text, second, after) }
+
+  proofs.has_the_same_goals(first, second)
+  prove every shown: Board { shown.is_of(first) == shown.is_of(second) }
 }

@@ -4,11 +4,10 @@ import ./damage { damaged }
 import ./display
 import ./fillings { Filling }
 import ./limits { has_board }
-import ./lines { written }
 import ./obstacles
 import ./proofs { all_check, Choice, GoalId, Proof, Step }
 import ./refusal { Refusal, Retraction }
-import ./state { State, stays_valid }
+import ./state { is_announced, State, stays_valid }
 
 // This server's choice.
 const max_steps = 1_000
@@ -16,7 +15,7 @@ const max_steps = 1_000
 // Returns the new step's number.
 pub fn apply(edit state: State, name: Str, member: Str, goal: GoalId, rule_name: Str) -> Int {
   spec start = old state
-  claim if start.is_valid() { state.is_valid() }
+  claim if start.is_valid() { state.is_valid() and state.announces_changes(start) }
   claim before damaged(_) { not start.is_valid() }
   claim if fails { identical(state, start) }
   claim if succeeds {
@@ -81,11 +80,7 @@ pub fn apply(edit state: State, name: Str, member: Str, goal: GoalId, rule_name:
 
   before = Board.of_checked(proof)
   state.save_step(name, step)
-  state.feed.publish(
-    name,
-    choice.number,
-    written(display.update(choice.number, member, before, after)),
-  )
+  state.feed.publish(name, choice.number, display.update(choice.number, member, before, after))
   prove if start.is_valid() { state.holds(name, extended) }
   prove if start.is_valid() and state.proof(name) returns read_back {
     read_back.statement == proof.statement and read_back.steps == proof.steps + [step]
@@ -94,12 +89,13 @@ pub fn apply(edit state: State, name: Str, member: Str, goal: GoalId, rule_name:
   prove extended.steps.last() == step
   prove start.group_rule(rule_name) is some(rule) and proof.step_for(step.choice, rule) == step
   proof stays_valid(start, state, name, extended)
+  proof is_announced(start, state, name, proof, extended)
   choice.number
 }
 
 pub fn retract(edit state: State, name: Str, member: Str, number: Int) {
   spec start = old state
-  claim if start.is_valid() { state.is_valid() }
+  claim if start.is_valid() { state.is_valid() and state.announces_changes(start) }
   claim before damaged(_) { not start.is_valid() }
   claim if fails { identical(state, start) }
   claim if succeeds {
@@ -125,8 +121,9 @@ pub fn retract(edit state: State, name: Str, member: Str, number: Int) {
   rest = proof.without(number)
   revision = state.save_retraction(name, rest, Retraction { member, step: number })
   update = display.update(revision, member, Board.of_checked(proof), Board.of_checked(rest))
-  state.feed.publish(name, revision, written(update))
+  state.feed.publish(name, revision, update)
   proof stays_valid(start, state, name, rest)
+  proof is_announced(start, state, name, proof, rest)
 }
 
 fn why_not_open(state: State, name: Str, proof: Proof, goal: GoalId) -> Refusal {

@@ -1,5 +1,6 @@
 import random
 import ./helpers { rule, term }
+import ./lines { written }
 import ./model { Expression, Model, Move }
 import ./protocol
 

@@ -1,8 +1,10 @@
 // Works out the lines that carry a board, or a change to one.
 import ./board { Board, CheckedStep }
-import ./clients { are_true_of, Client, line_on, mention, step_line_on, Topic, turns }
-import ./lines { Line }
-import ./proofs { GoalId }
+import ./clients {
+  are_true_of, Client, is_update, lead_between, line_on, mention, step_line_on, Topic, turns,
+}
+import ./lines { Line, written }
+import ./proofs { GoalId, Proof }
 import ./terms { Term, Unknown }
 
 // Everything that a member who has just joined needs.
@@ -31,7 +33,22 @@ pub fn whole(name: Str, revision: Int, board: Board) -> List<Line> {
 }
 
 // What a member who has the earlier board needs to have the later one.
-pub fn update(revision: Int, member: Str, before: Board, after: Board) -> List<Line> {
+pub fn update(revision: Int, member: Str, before: Board, after: Board) -> Text {
+  claim every was: Proof, now: Proof {
+    if before.is_of(was) and after.is_of(now) { is_update(result, was, now) }
+  }
+
+  changes = update_lines(revision, member, before, after)
+  prove every was: Proof, now: Proof {
+    if before.is_of(was) and after.is_of(now) { lead_between(changes, was, now) }
+  } by {
+    clients.holds_for_any_board(changes, before, after, was, now)
+  }
+
+  written(changes)
+}
+
+fn update_lines(revision: Int, member: Str, before: Board, after: Board) -> List<Line> {
   claim result.first() == Line.update(revision, member)
   claim turns(result, before, after)
   claim every line in result {

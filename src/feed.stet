@@ -14,9 +14,26 @@ pub Feed is store.Tables
 
 pub fn Feed.new() -> Feed { Feed {} }
 
+pub spec fn Feed.update(self, proof: Text, revision: Int) -> Text? {
+  @updates.row((proof, revision))?.value
+}
+
 pub fn Feed.publish(edit self, proof: Str, revision: Int, update: Text) {
+  claim @update(proof, revision) == update
+
+  // Another update may be dropped, but is never changed.
+  claim every name: Text, number: Int {
+    (name == proof and number == revision)
+      or @update(name, number) is none
+      or @update(name, number) == (old self).update(name, number)
+  }
+
   var count = 1, bytes = update.size
   for (key, older) in @updates.all().under(proof).reversed().to_list() {
+    invariant every other: (Text, Int) {
+      @updates.row(other) is none or @updates.row(other) == (old @updates).row(other)
+    }
+
     count += 1
     bytes += older.value.size
     if count > max_updates or bytes > max_bytes { @updates.remove(key) }
@@ -27,7 +44,24 @@ pub fn Feed.publish(edit self, proof: Str, revision: Int, update: Text) {
 
 // Returns the updates that lead from one revision to a later one, or none if any is gone.
 pub fn Feed.between(self, proof: Str, seen: Int, latest: Int) -> Text? {
+  claim (result is not none)
+    == every revision in seen..latest { @update(proof, revision + 1) is not none }
+  claim if result is some(text) { text.bytes == @joined(proof, seen, latest) }
+
   var text = ""
-  for revision in seen..latest { text.add((try @updates.get((proof, revision + 1))).value) }
+  for revision in seen..latest {
+    invariant text.bytes == @joined(proof, seen, revision)
+
+    text.add((try @updates.get((proof, revision + 1))).value)
+  }
+
   text
+}
+
+// Each update after `seen` and up to `latest`, once and in order.
+pub spec fn Feed.joined(self, proof: Text, seen: Int, latest: Int) -> [u8] {
+  decreases max(latest - seen, 0)
+
+  if latest <= seen { return [] }
+  @joined(proof, seen, latest - 1) + (@update(proof, latest) else "").bytes
 }

@@ -3,6 +3,7 @@ part validity
 
 import server/saved_state
 import server/store
+import ./clients { is_update }
 import ./copies { belongs_to, is_copy, rule_belongs_to }
 import ./damage { damaged }
 import ./feed { Feed }
@@ -42,6 +43,7 @@ pub State is saved_state.Stored {
   fn rules(before: State, after: State, edit _tx: saved_state.Tx) {
     // This is proved of every change that the server makes, and costs nothing as it runs.
     proved require if before.is_valid() { after.is_valid() }
+    proved require if before.is_valid() { after.announces_changes(before) }
   }
 }
 
@@ -54,7 +56,7 @@ pub fn State.new() -> State { State {} }
 // A rule is never edited, or withdrawn while in use, since steps rely on what it said.
 pub fn State.add_rule(edit self, rule: Rule) {
   proved require rule_belongs_to(rule, 0)
-  claim if (old self).is_valid() { @is_valid() }
+  claim if (old self).is_valid() { @is_valid() and @announces_changes(old self) }
   claim succeeds == ((old self).group_rule(rule.name) is none and old @rules.size() < max_rules)
   claim if succeeds {
     @group_rule(rule.name) == rule and @rules.differs_only_at(old @rules, rule.name)
@@ -70,7 +72,7 @@ pub fn State.add_rule(edit self, rule: Rule) {
 }
 
 pub fn State.withdraw_rule(edit self, name: Str) {
-  claim if (old self).is_valid() { @is_valid() }
+  claim if (old self).is_valid() { @is_valid() and @announces_changes(old self) }
   claim succeeds == ((old self).group_rule(name) is not none and not (old self).uses_rule(name))
   claim if succeeds {
     @group_rule(name) is none and @rules.differs_only_at(old @rules, name)
@@ -98,7 +100,7 @@ pub fn State.rule(self, name: Str) -> Rule {
 
 pub fn State.add_proof(edit self, name: Str, statement: Term) {
   proved require belongs_to(statement, 0)
-  claim if (old self).is_valid() { @is_valid() }
+  claim if (old self).is_valid() { @is_valid() and @announces_changes(old self) }
 
   spec before = self
   if @proofs.has(name) { fail Refusal.name_in_use(name) }
@@ -169,7 +171,7 @@ pub fn State.revision(self, name: Str) -> Int {
 }
 
 pub fn State.save_step(edit self, name: Str, step: Step) {
-  claim @differs_only_in(old self, name)
+  claim @differs_only_in(old self, name) and identical(@feed, old @feed)
   claim if (old self).has_proof(name) { @saved_revision(name) == step.choice.number }
   claim every before: Proof, after: Proof {
     if (old self).holds(name, before)
@@ -187,7 +189,7 @@ pub fn State.save_step(edit self, name: Str, step: Step) {
 
 // Removes the saved steps that aren't in `rest`, and returns the proof's new revision.
 pub fn State.save_retraction(edit self, name: Str, rest: Proof, retraction: Retraction) -> Int {
-  claim @differs_only_in(old self, name)
+  claim @differs_only_in(old self, name) and identical(@feed, old @feed)
   claim result == (old self).saved_revision(name) + 1 and @saved_revision(name) == result
   claim every before: Proof {
     if (old self).holds(name, before)

@@ -68,6 +68,30 @@ pub spec fn State.differs_only_in(self, before: State, name: Text) -> Bool {
     and every key: (Text, Int) { key.0 == name or @steps.row(key) == before.steps.row(key) }
 }
 
+// A proof stays as it was, or else its revision goes up by one, and that revision's update leads
+// from its old board to its new one. No other update is added or changed.
+pub spec fn State.announces_changes(self, before: State) -> Bool {
+  (every name: Text, was: Proof {
+    if before.holds(name, was) { @announces(before, name, was) }
+  }) and @keeps_updates(before)
+}
+
+pub spec fn State.keeps_updates(self, before: State) -> Bool {
+  every name: Text, revision: Int {
+    @feed.update(name, revision) is none
+      or @feed.update(name, revision) == before.feed.update(name, revision)
+      or before.saved_revision(name) < revision == @saved_revision(name)
+  }
+}
+
+spec fn State.announces(self, before: State, name: Text, was: Proof) -> Bool {
+  revision = @saved_revision(name)
+  if revision == before.saved_revision(name) { return @holds(name, was) }
+  revision == before.saved_revision(name) + 1
+    and @feed.update(name, revision) is some(text)
+    and any now: Proof { @holds(name, now) and is_update(text, was, now) }
+}
+
 // ## Lemmas
 
 pub proof fn new_state_is_valid() { claim State {}.is_valid() }
@@ -123,4 +147,44 @@ spec fn State.lists_steps(self, name: Text, rows: [((Text, Int), SavedStep)]) ->
         any row in rows { row.0.1 == number }
       }
     }
+}
+
+// Only one proof is saved under a name.
+proof fn holds_one(state: State, name: Text, first: Proof, second: Proof) {
+  require state.holds(name, first), state.holds(name, second)
+  claim first.statement == second.statement and first.steps == second.steps
+
+  same_members_sorted(
+    first.steps.map(step => step.choice.number),
+    second.steps.map(step => step.choice.number),
+    (a, b) => a < b,
+  )
+}
+
+pub proof fn is_announced(before: State, after: State, name: Text, was: Proof, now: Proof) {
+  spec revision = before.saved_revision(name) + 1
+  claim if before.holds(name, was)
+      and after.holds(name, now)
+      and after.differs_only_in(before, name)
+      and after.saved_revision(name) == revision
+      and after.feed.update(name, after.saved_revision(name)) is some(text)
+      and is_update(text, was, now)
+      and after.keeps_updates(before) {
+    after.announces_changes(before)
+  }
+
+  prove every other: Proof, text: Text {
+    if before.holds(name, was) and before.holds(name, other) and is_update(text, was, now) {
+      is_update(text, other, now)
+    }
+  } by {
+    holds_one(before, name, was, other)
+    clients.is_update_of_either(text, was, other, now)
+  }
+
+  prove every other: Text, saved: Proof {
+    if after.differs_only_in(before, name) and other != name and before.holds(other, saved) {
+      after.holds(other, saved)
+    }
+  }
 }
