@@ -69,10 +69,15 @@ pub spec fn Client.sees(self, board: Board) -> Bool {
   every topic: Topic { @lines.get(topic) == line_on(topic, board) }
 }
 
+// A client who has the one board is left with the other, and isn't shown a false FINISHED
+// meanwhile.
 pub spec fn turns(lines: [Line], before: Board, after: Board) -> Bool {
-  every client: Client {
+  (every client: Client {
     if client.sees(before) { client.after(lines).sees(after) }
-  }
+  })
+    and every line in lines {
+      if line is :finished(_) { line_on(:status, after) == line }
+    }
 }
 
 pub spec fn lead_between(lines: [Line], before: Proof, after: Proof) -> Bool {

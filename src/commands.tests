@@ -1,7 +1,7 @@
 import random
 import ./helpers { rule, term }
-import ./lines { written }
 import ./model { Expression, Model, Move }
+import ./news
 import ./protocol
 
 test "only so many retracted steps are remembered" {
@@ -58,9 +58,7 @@ fn Mirror.read(edit self, text: Str) {
   }
 }
 
-fn whole_board(state: State) -> Text {
-  written(display.whole("demo", state.revision("demo"), Board.of_checked(state.proof("demo"))))
-}
+fn whole_board(state: State) -> Text { news.since(state, "demo", none) }
 
 fn expect_fair(refusal: Refusal, model: Model, move: Move) {
   expect model.with_move(move).values() is none

@@ -51,9 +51,6 @@ pub fn update(revision: Int, member: Str, before: Board, after: Board) -> Text {
 fn update_lines(revision: Int, member: Str, before: Board, after: Board) -> List<Line> {
   claim result.first() == Line.update(revision, member)
   claim turns(result, before, after)
-  claim every line in result {
-    if line is :finished(theorem) { after.theorem() == theorem }
-  }
 
   steps = step_lines(before.steps, after)
   values = value_lines(before.values, after)

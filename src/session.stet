@@ -4,10 +4,9 @@ import error
 import scan
 import server/rules
 import server/saved_state { Watch }
-import ./board { Board }
 import ./commands
 import ./display
-import ./lines { written }
+import ./news
 import ./protocol { Request }
 import ./refusal { Refusal }
 import ./state { database, State }
@@ -60,7 +59,7 @@ fn Session.run(edit self, request: Request) -> Text {
       @seat = Seat { proof }
       "OK\n"
     }
-    :show => display.tree(Board.of_checked(database.state().proof(@joined_proof()))) + "OK\n"
+    :show => display.tree(news.board_of(database.state(), @joined_proof())) + "OK\n"
     :apply(goal, rule) => {
       name = @joined_proof()
       number = change(state => commands.apply(edit state, name, @member, goal, rule))
@@ -88,14 +87,7 @@ fn change<T: Copy + Owned>(apply: pure fn(edit State) -> T fails Refusal) -> T {
 pub fn Session.take_news(edit self) -> Text {
   edit seat = @seat else return ""
   state = database.state()
-  latest = state.revision(seat.proof)
-  if replace(edit seat.seen, latest) is some(seen)
-      and state.feed.between(seat.proof, seen, latest) is some(updates) {
-    return updates
-  }
-
-  proof = state.proof(seat.proof) catch _ { panic("a proof is never removed") }
-  written(display.whole(seat.proof, latest, Board.of_checked(proof)))
+  news.since(state, seat.proof, replace(edit seat.seen, state.revision(seat.proof)))
 }
 
 // The Watch is due once there's news to take.
