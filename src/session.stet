@@ -39,6 +39,16 @@ pub fn Session.respond(edit self, line: [u8]) -> Text {
 fn Session.run(edit self, request: Request) -> Text {
   proved require request.is_as_written()
 
+  // A change is only confirmed once the store has said that it's on disk.
+  claim if succeeds
+      and request is :add_rule(_)
+        | :withdraw_rule(_)
+        | :add_proof(_, _)
+        | :apply(_, _)
+        | :retract(_) {
+    saved_state.Database.change returned _
+  }
+
   match request {
     :add_rule(rule) => {
       change(state => state.add_rule(rule))

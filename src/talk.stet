@@ -3,6 +3,7 @@ import net
 import server/auth_throttle
 import server/config
 import server/listener { Connection }
+import server/saved_state
 import ./session { Session }
 
 const max_line_size = 4_096
@@ -13,6 +14,14 @@ pub const options: listener.Options = listener.Options {
 }
 
 pub fn handle_connection(edit connection: Connection, members: config.Tokens) {
+  // Only a Session reaches the group's data, and there's none until a member's token is accepted.
+  claim never uses saved_state.Store except [Session.respond, Session.take_news, Session.watch]
+  claim before Session.new(name) {
+    any auth_throttle.verify_token_text(_, _, tokens) returned outcome {
+      identical(tokens, members) and outcome == :valid(name)
+    }
+  }
+
   member = sign_in(edit connection, members) else return
   connection.send("OK {member}\n")
 
