@@ -48,7 +48,8 @@ type Mirror { lines: Map<Text, Text> = Map() }
 fn Mirror.read(edit self, text: Str) {
   for line in text.lines() {
     match line.words().list() {
-      ["BOARD" | "UPDATE", ..] => {}
+      ["BOARD", ..] => @lines.clear()
+      ["UPDATE", ..] => {}
       ["OPEN" | "FINISHED", ..] => @lines["status"] = line
       [word, key] if word.starts_with("UN") =>
         expect @lines.swap_remove("{word[2..]} {key}") is not none
@@ -125,6 +126,37 @@ fn play_a_session(seed: u64) {
     mirror.read(state.feed.between("demo", seen, state.revision("demo")) else panic("no update"))
     expect mirror.lines.values().sorted() == model.lines()
     expect whole_board(state).lines()[1..].sorted().join("\n") == model.lines().join("\n")
+  }
+}
+
+test "a member who is any number of updates behind catches up to the same board" {
+  var state = State.new()
+  for text in ["split and(?p, ?q) IF ?p, ?q", "pa p(a)", "qb q(?x, b)"] {
+    state.add_rule(rule(text))
+  }
+
+  state.add_proof("demo", term("and(p(?x), q(?x, ?y))"))
+
+  var boards: List<Text> = [whole_board(state)]
+  for _ in 0..20 {
+    split = apply(edit state, "demo", "ann", proofs.root, "split")
+    boards.push(whole_board(state))
+    for at, rule_name in ["pa", "qb"] {
+      _ = apply(edit state, "demo", "bo", GoalId { step: split, premise: at + 1 }, rule_name)
+      boards.push(whole_board(state))
+    }
+
+    retract(edit state, "demo", "cy", split)
+    boards.push(whole_board(state))
+  }
+
+  for seen, board in boards {
+    missed = news.since(state, "demo", seen)
+    expect missed.starts_with("BOARD") == (80 - seen > 64)
+
+    var mirror = Mirror {}
+    mirror.read(board + missed)
+    expect mirror.lines.values().sorted() == ["GOAL root and(p(?x), q(?x, ?y))", "OPEN 1"]
   }
 }
 

@@ -1,3 +1,5 @@
+import ./syntax
+
 fn reprinted(rule: Str) -> Text {
   :add_rule(parsed) = parse("RULE {rule}") else panic("not a rule")
   "{parsed}"
@@ -33,6 +35,17 @@ test "nesting is limited" {
   expect fault("RULE r {"s(".repeat(99)}z{")".repeat(99)}") == "none"
   expect fault("RULE r {"s(".repeat(100)}z{")".repeat(100)}")
     == "208: an expression nests at most 100 deep"
+}
+
+// The claims about a board's lines stop at their text. This is what keeps a name inside its line.
+test "no name has a character that a client could take for the end of a line or of a word" {
+  breaks = "\n\r\t \u{0}\u{b}\u{c}\u{1c}\u{1d}\u{1e}\u{1f}\u{85}\u{a0}\u{2028}\u{2029}\u{3000}"
+  for c in breaks.chars {
+    expect not syntax.is_name("a{c}FINISHED")
+    for line in ["RULE a{c}FINISHED b", "RULE r f(a{c}FINISHED)", "PROVE p f(?x{c}FINISHED)"] {
+      expect parse(line) fails scan.ParseError { .. }
+    }
+  }
 }
 
 type Piece = a | x | open | close | comma | premises
