@@ -167,8 +167,6 @@ fn fill_in_steps(edit solution: Solution, steps: [Step], edit room: Int) -> List
 
   var checked = List<CheckedStep>()
   for at, step in steps {
-    invariant means_the_same(solution, old solution) and lists_steps(checked, steps[..at], filling)
-    invariant every done in 0..at { term_fits(steps[done].target, filling) }
     invariant 0 <= room == old room - targets_size(steps[..at], filling)
 
     statement = fill_in(edit solution, step.target, edit room)
@@ -196,11 +194,6 @@ fn fill_in_goals(
   var shown = Map<GoalId, Term>()
   goals = open.entry_list()
   for at, goal in goals {
-    invariant means_the_same(solution, old solution)
-    invariant every done in 0..at {
-      shown.has(goals[done].key) and term_fits(goals[done].value, filling)
-    }
-
     invariant every id, term in shown { open.has(id) and term == filled(open[id], filling) }
     invariant 0 <= room == old room - goals[..at].sum(done => filled_size(done.value, filling))
 
@@ -229,7 +222,6 @@ fn fill_in_values(edit solution: Solution, edit room: Int) -> Map<Unknown, Term>
   var values = Map<Unknown, Term>()
   unknowns = solution.set_unknowns()
   for at, unknown in unknowns {
-    invariant means_the_same(solution, old solution)
     invariant every done in 0..at {
       values.has(unknowns[done]) and term_fits(:unknown(unknowns[done]), filling)
     }

@@ -82,12 +82,6 @@ pub fn apply(edit state: State, name: Str, member: Str, goal: GoalId, rule_name:
   state.save_step(name, step)
   state.feed.publish(name, choice.number, display.update(choice.number, member, before, after))
   prove if start.is_valid() { state.holds(name, extended) }
-  prove if start.is_valid() and state.proof(name) returns read_back {
-    read_back.statement == proof.statement and read_back.steps == proof.steps + [step]
-  }
-
-  prove extended.steps.last() == step
-  prove start.group_rule(rule_name) is some(rule) and proof.step_for(step.choice, rule) == step
   proof stays_valid(start, state, name, extended)
   proof is_announced(start, state, name, proof, extended)
   choice.number

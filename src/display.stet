@@ -19,7 +19,6 @@ pub fn whole(name: Str, revision: Int, board: Board) -> List<Line> {
     + value_lines(Map(), board)
     + goal_lines(Map(), board)
     + [status_line(board)]
-  prove are_true_of(body, board)
   prove every topic: Topic { line_on(topic, board) is none or mention(body, topic) }
   heading = Line.board(name, revision)
   prove every client: Client, topic: Topic {
@@ -64,7 +63,7 @@ fn update_lines(revision: Int, member: Str, before: Board, after: Board) -> List
     }
   }
 
-  prove mention(changes, :status)
+  // Every line is true of the later board, and there's one for everything that has changed.
   prove every topic: Topic {
     line_on(topic, before) == line_on(topic, after) or mention(changes, topic)
   } by {

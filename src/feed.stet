@@ -30,10 +30,6 @@ pub fn Feed.publish(edit self, proof: Str, revision: Int, update: Text) {
 
   var count = 1, bytes = update.size
   for (key, older) in @updates.all().under(proof).reversed().to_list() {
-    invariant every other: (Text, Int) {
-      @updates.row(other) is none or @updates.row(other) == (old @updates).row(other)
-    }
-
     count += 1
     bytes += older.value.size
     if count > max_updates or bytes > max_bytes { @updates.remove(key) }
@@ -49,11 +45,7 @@ pub fn Feed.between(self, proof: Str, seen: Int, latest: Int) -> Text? {
   claim if result is some(text) { text.bytes == @joined(proof, seen, latest) }
 
   var text = ""
-  for revision in seen..latest {
-    invariant text.bytes == @joined(proof, seen, revision)
-
-    text.add((try @updates.get((proof, revision + 1))).value)
-  }
+  for revision in seen..latest { text.add((try @updates.get((proof, revision + 1))).value) }
 
   text
 }

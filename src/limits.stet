@@ -94,7 +94,6 @@ pub proof fn fill_alike(first: Filling, second: Filling, term: Term) {
   claim filled(term, first) == filled(term, second)
 
   fillings.absorbs(first, first, term)
-  fillings.absorbs(second, first, term)
   leave_alike(first, second, filled(term, first))
 }
 
@@ -104,14 +103,12 @@ proof fn leave_alike(first: Filling, second: Filling, term: Term) {
   claim filled(term, second) == term
 
   fillings.fills_parts(term, first)
-  fillings.fills_parts(term, second)
   if term is :symbol(_, parts) {
     prove every part in parts { filled(part, second) == part } by {
       leave_alike(first, second, part)
     }
   } else {
     fillings.absorbs(first, second, term)
-    fillings.fills_parts(filled(term, second), first)
   }
 }
 
@@ -123,8 +120,6 @@ proof fn filling_never_shrinks(term: Term, filling: Filling) {
     prove every part in parts { weight(part) <= filled_size(part, filling) } by {
       filling_never_shrinks(part, filling)
     }
-
-    adds_up_parts(term, filling)
   }
 }
 
@@ -153,15 +148,12 @@ pub proof fn part_sums_to_less<T: Exact>(part: [T], whole: [T], size: fn(T) -> I
 
   if part.last() is some(last) and whole.find(last) is some(at) {
     part_sums_to_less(part[..part.size - 1], whole.without(at), size)
-    sum_without(whole, at, size)
   }
 }
 
 pub proof fn statement_has_board(statement: Term) {
   require weight(statement) <= 4_000
   claim has_board(statement, [])
-
-  prove board_fits(:nothing, statement, [])
 }
 
 // Leaving steps out never makes a board too large.
@@ -188,12 +180,7 @@ pub proof fn fewer_choices_fit(other: Filling, filling: Filling, statement: Term
     grows_with_choices(other, filling, term)
   }
 
-  prove every step in steps {
-    total_size(step.rule.premises, filling) <= total_size(step.rule.premises, other)
-  }
-
   prove goals_size(statement, steps, filling) <= goals_size(statement, steps, other)
-  prove values_size(set_by(filling), filling) <= values_size(set_by(filling), other)
 
   part_sums_to_less(
     set_by(filling),

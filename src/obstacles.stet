@@ -96,6 +96,8 @@ pub fn find(proof: Proof, step: Step) -> Obstacle {
   path = proof.path_to_root(step.choice.goal)
   var solution = Solution.new()
   solution.unify(step.target, step.rule.conclusion) catch conflict {
+    // It doesn't fit even with none of the steps on its branch.
+    prove conflict is :too_large or not can_check(step, path[..0])
     return :own_branch(conflict, path.first())
   }
 
@@ -105,6 +107,9 @@ pub fn find(proof: Proof, step: Step) -> Obstacle {
     }
 
     solution.unify(earlier.target, earlier.rule.conclusion) catch conflict {
+      // It fitted with the nearer steps, and it's this one that it doesn't fit with.
+      prove can_check(step, path[..at])
+        and (conflict is :too_large or not can_check(step, path[..at + 1]))
       return :own_branch(conflict, earlier)
     }
   }

@@ -193,7 +193,6 @@ pub fn Proof.without(self, number: Int) -> Proof {
 
   var rest = Proof(@statement)
   for at, step in @steps {
-    invariant rest.statement == @statement
     invariant every kept in rest.steps {
       any done in 0..at { @steps[done] == kept }
     }

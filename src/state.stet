@@ -64,11 +64,9 @@ pub fn State.add_rule(edit self, rule: Rule) {
 
   claim identical(self, State { ..old self, rules: @rules })
 
-  spec before = self
   if @rules.has(rule.name) { fail Refusal.name_in_use(rule.name) }
   if @rules.size() >= max_rules { fail Refusal.full("rules", max_rules) }
   @rules.insert(rule.name, rule)
-  proof keeps_proofs(before, self)
 }
 
 pub fn State.withdraw_rule(edit self, name: Str) {

@@ -107,8 +107,7 @@ fn Solution.unify_parts(edit self, left: Term, right: Term, edit room: Int) {
       equates(other, left, left_head) and equates(other, right, right_head)
     }
   } by {
-    fillings.absorbs(other, before, left)  // A term and its head are filled in alike.
-    fillings.absorbs(other, before, left_head)
+    fillings.absorbs(other, before, left)   // A term and its head are filled in alike.
     fillings.absorbs(other, before, right)  // The same goes for the other side.
     fillings.absorbs(other, before, right_head)
   }
@@ -130,8 +129,6 @@ fn Solution.unify_parts(edit self, left: Term, right: Term, edit room: Int) {
 
       prove every other: Filling {
         filled_size(left_head, other) == 1 + left_parts.sum(part => filled_size(part, other))
-      } by {
-        limits.adds_up_parts(left_head, other)
       }
 
       use_room(edit room)
@@ -274,7 +271,6 @@ fn Solution.expand(edit self, term: Term, edit room: Int) -> Term {
 
   var parts = List<Term>()
   for at, argument in arguments {
-    invariant means_the_same(self, old self) and parts.size == at
     invariant room >= 0
     invariant room == old room - 1 - arguments[..at].sum(part => filled_size(part, old @filling))
 
@@ -296,7 +292,6 @@ pub proof fn sets_no_more(solution: Solution, other: Filling) {
 
   prove every unknown, value in solution.bindings { set_by(other).has(unknown) } by {
     fillings.absorbs(other, solution.filling, :unknown(unknown))
-    fillings.absorbs(other, solution.filling, value)
     limits.sets_the_displaced(other, unknown, value)
   }
 }
