@@ -5,13 +5,13 @@ import ./proofs { GoalId, Proof }
 import ./terms { Unknown }
 
 // What a line is about. A client keeps the latest line on each topic.
-pub type Topic = revision | step(Int) | value(Unknown) | goal(GoalId) | status
+pub type Topic = heading | step(Int) | value(Unknown) | goal(GoalId) | status
 
 pub spec data Client { lines: SpecMap<Topic, Line> }
 
 pub spec fn topic_of(line: Line) -> Topic {
   match line {
-    :board(_, _) | :update(_, _) => :revision
+    :board(_, _) | :update(_, _) => :heading
     :step(choice, _) => :step(choice.number)
     :unstep(number) => :step(number)
     :set(unknown, _) | :unset(unknown) => :value(unknown)
@@ -40,7 +40,7 @@ pub spec fn Client.after(self, lines: [Line]) -> Client {
 // The line that a client who has the board should have on a topic.
 pub spec fn line_on(topic: Topic, board: Board) -> Line? {
   match topic {
-    :revision => none
+    :heading => none
     :step(number) => step_line_on(number, board.steps)
     :value(unknown) => if board.values.get(unknown) is some(value) {
       :set(unknown, value)

@@ -30,6 +30,7 @@ pub fn apply(edit state: State, name: Str, member: Str, goal: GoalId, rule_name:
       and start.proof(name) returns before
       and state.proof(name) returns after {
     after.statement == before.statement
+      and after.steps.size <= 1_000
       and after.steps.last() is some(step)
       and after.steps == before.steps + [step]
       and step.choice == Choice { number: result, author: member, goal }

@@ -32,4 +32,8 @@ fn Line.written(self) -> Text {
   }
 }
 
-pub fn written(lines: [Line]) -> Text { lines.map(line => line.written()).join("") }
+pub fn written(lines: [Line]) -> Text {
+  claim result.bytes == lines.flat_map(line => line.written().bytes)
+
+  lines.map(line => line.written()).join("")
+}

@@ -7,6 +7,7 @@ import ./clients { is_update }
 import ./copies { belongs_to, is_copy, rule_belongs_to }
 import ./damage { damaged }
 import ./feed { Feed }
+import ./fillings { weight }
 import ./limits { has_board }
 import ./proofs { Choice, GoalId, Proof, Step }
 import ./refusal { Refusal, Retraction }
@@ -41,7 +42,7 @@ pub State is store.Tables
 
 pub State is saved_state.Stored {
   fn rules(before: State, after: State, edit _tx: saved_state.Tx) {
-    // This is proved of every change that the server makes, and costs nothing as it runs.
+    // These are proved of every change that the server makes, and never run.
     proved require if before.is_valid() { after.is_valid() }
     proved require if before.is_valid() { after.announces_changes(before) }
   }
@@ -58,6 +59,7 @@ pub fn State.add_rule(edit self, rule: Rule) {
   proved require rule_belongs_to(rule, 0)
   claim if (old self).is_valid() { @is_valid() and @announces_changes(old self) }
   claim succeeds == ((old self).group_rule(rule.name) is none and old @rules.size() < max_rules)
+  claim if fails { identical(self, old self) }
   claim if succeeds {
     @group_rule(rule.name) == rule and @rules.differs_only_at(old @rules, rule.name)
   }
@@ -72,6 +74,7 @@ pub fn State.add_rule(edit self, rule: Rule) {
 pub fn State.withdraw_rule(edit self, name: Str) {
   claim if (old self).is_valid() { @is_valid() and @announces_changes(old self) }
   claim succeeds == ((old self).group_rule(name) is not none and not (old self).uses_rule(name))
+  claim if fails { identical(self, old self) }
   claim if succeeds {
     @group_rule(name) is none and @rules.differs_only_at(old @rules, name)
   }
@@ -99,6 +102,14 @@ pub fn State.rule(self, name: Str) -> Rule {
 pub fn State.add_proof(edit self, name: Str, statement: Term) {
   proved require belongs_to(statement, 0)
   claim if (old self).is_valid() { @is_valid() and @announces_changes(old self) }
+  claim succeeds
+    == (not (old self).has_proof(name)
+      and old @proofs.size() < max_proofs
+      and weight(statement) <= 4_000)
+  claim if fails { identical(self, old self) }
+  claim if succeeds and (old self).is_valid() {
+    @holds(name, Proof(statement)) and @differs_only_in(old self, name)
+  }
 
   spec before = self
   if @proofs.has(name) { fail Refusal.name_in_use(name) }
