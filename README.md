@@ -91,19 +91,40 @@ Every reply ends with one line: `OK â€¦`, `REFUSED word sentence`, or `UNSURE â€
 **Limits.** A line has up to 4,096 bytes, a name 32 bytes, and a written expression 100 levels. A group has up to 2,000 rules and 10,000 proofs. A proof has up to 1,000 steps and 10,000 set unknowns, and once it's filled in, 4,000 symbols in one expression and 200,000 in all. Each change checks the whole proof again, which at those limits takes about 0.1 s, or 0.4 s for a refusal, while other requests wait.
 
 ## What's proved
-These are about the code that works out a board from a proof's steps, and say nothing of a call that panics or never ends.
-- A board is finished exactly when no goal remains. Every step then checks, and the statement follows from the steps' rules with no circular argument.
+The proofs take the store's word for what its tables do. They say nothing of a call that panics or never ends, except where a line says so.
+
+**Boards**
+- A board is finished exactly when no goal remains. Every step then checks, and the statement follows from the group's rules with no circular argument.
+- A step's rule is the group's rule of that name, with only its unknowns renamed, and no two merged. They appear in neither the statement nor any other step's rule.
 - No unknown is set to an expression that contains itself, or that contains any other unknown that's set.
-- A board's substitutions make every step check, and each one is required: any other way of making the steps check agrees with it. They're applied to every open goal.
-- A retraction removes that step and those that stand on it, and no others. The board is worked out afresh from the rest, so the line above holds of them.
-- Steps that could check together are refused only as too large.
-- In a `conflict`, the new step checks together with all the steps but the blockers, and doesn't if any one blocker is put back, unless that one was named for size. In a `mismatch`, it doesn't check with the steps that lead from the root to its goal, and the nearest one that it contradicts is named. None of those steps is ever a blocker in a `conflict`.
+- A board's substitutions make every step check, and each one is required: any other way of making the steps check agrees with it. They're applied to every open goal, and of two equal unknowns the newer is set to the older. The same statement and steps always give the same board.
+
+**What's saved**
+- A new server's data is valid, and every change keeps it so. That is, each saved step stands on a goal that exists and that no other step closes, and names a rule that exists, and each proof's steps check together within the limits.
+- From valid data, a proof reads back with exactly its saved steps, and has a board. So APPLY, RETRACT, JOIN and SHOW never reach the panic for damaged data. Nothing checks at startup that the data is valid, so this doesn't cover data that another program wrote.
+- APPLY adds just the member's step. RETRACT takes any step that's there, and removes it and those that stand on it, and no others. The rest always have a board within the limits, of which the lines above hold. Neither touches a rule or another proof.
+- WITHDRAW removes a rule exactly when it exists and no step of any proof uses it. RULE and PROVE are refused only for their syntax, a name in use or a limit.
+- A refused change leaves the data as it was. Apart from these refusals, the store may fail to save any change.
+
+**Refusals**
+- In a proof with fewer than 1,000 steps, a rule on an open goal is accepted exactly when the steps can then check within the limits of 10,000 set unknowns, 4,000 symbols in an expression and 200,000 in all. It's only a `conflict` or a `mismatch` if they can't check at any size.
+- In a `conflict`, the new step checks together with all the steps but the blockers. If any one blocker is put back it doesn't, or for one that was named for size, not within the limits. No step that leads from the root to its goal is a blocker.
+- In a `mismatch`, it doesn't check with the steps that lead from the root to its goal. The nearest one that it contradicts is named, or the one that opened the goal if it doesn't fit that as written.
+- A `taken` names the step that closed the goal.
+
+**What members are sent**
+- A client that reads a whole board's lines has that board, whatever it had before. One that has the board before an update has the board after it. `FINISHED` is among those lines only if that board is finished, and no other kind of line begins with that word.
+- Every change leaves a proof as it was, or else raises its revision by one and publishes the update between the two boards. A published update may be dropped, but is never changed.
+- A member who is behind is sent every update since the revision that they last saw, once and in order, or else the whole board.
+- A connection reaches the data only after the library has accepted a member's token on it. A change gets `OK` only after the store has said that it's saved.
 
 ## What's only tested
-- Against a plain model, on random sessions: that the commands use that code rightly, that each step gets fresh unknowns, that a client who applies the updates has the right board, and that retracting the blockers works.
-- On a simulated network and disk: signing in, members who act at the same time, slow readers, and that a confirmed step survives a crash or a power loss.
-- By examples: parsing, printing, and which step a `taken` names.
-- On the built server: 100 members at once, and that the largest proofs within the limits are accepted and can be retracted.
+- By examples and generated input: parsing, how each line, expression and refusal is spelled, that a name can't break a line, SHOW's tree, and who a `retracted` names.
+- On a simulated network and disk: that each request reaches the right command with the right arguments, that a connection keeps track of the revision it has sent and wakes for news, signing in, members who act at the same time, slow readers, and that a confirmed step survives a crash or a power loss.
+- Against a plain model, on random sessions: the commands from their arguments to the text of boards and updates, and that after really retracting all of the blockers, with the steps that stand on them, the step fits, though not if one is kept.
+- On the built server: 100 members at once, and that the largest proofs within the limits are handled in time, without running out of stack.
+
+Checked as it runs: a saved step that can't be read back, or a step number that's used twice, ends that request with a panic and saves nothing.
 
 ## The code
-`unify`, `proofs`, `board` and `obstacles` in src/ are the logic, and `fillings` defines what their claims mean. `commands` and `state` apply it to the saved data, and `feed` holds the updates. `talk`, `session`, `protocol`, `syntax`, `display` and `refusal` speak the protocol.
+`unify`, `proofs`, `board` and `obstacles` in src/ are the logic. `commands` and `state` apply it to the saved data, `feed` holds the updates, and `display`, `lines` and `news` work out what members are sent. `talk`, `session`, `protocol`, `syntax` and `refusal` speak the protocol. `fillings`, `copies`, `limits`, `validity` and `clients` define what the claims mean, and are never run.
