@@ -101,7 +101,7 @@ The proofs take the store's word for what its tables do. They say nothing of a c
 
 **What's saved**
 - A new server's data is valid, and every change keeps it so. That is, each saved step stands on a goal that exists and that no other step closes, and names a rule that exists, and each proof's steps check together within the limits.
-- From valid data, a proof reads back with exactly its saved steps, and has a board. So APPLY, RETRACT, JOIN and SHOW never reach the panic for damaged data. Nothing checks at startup that the data is valid, so this doesn't cover data that another program wrote.
+- From valid data, a proof reads back with exactly its saved steps, and has a board. So APPLY, RETRACT and sending an existing proof's board never reach the panic for damaged data. Nothing checks at startup that the data is valid, so this doesn't cover data that another program wrote.
 - APPLY adds just the member's step. RETRACT takes any step that's there, and removes it and those that stand on it, and no others. The rest always have a board within the limits, of which the lines above hold. Neither touches a rule or another proof.
 - WITHDRAW removes a rule exactly when it exists and no step of any proof uses it. RULE and PROVE are refused only for their syntax, a name in use or a limit.
 - A refused change leaves the data as it was. Apart from these refusals, the store may fail to save any change.
@@ -113,7 +113,7 @@ The proofs take the store's word for what its tables do. They say nothing of a c
 - A `taken` names the step that closed the goal.
 
 **What members are sent**
-- A client that reads a whole board's lines has that board, whatever it had before. One that has the board before an update has the board after it. `FINISHED` is among those lines only if that board is finished, and no other kind of line begins with that word.
+- A client that reads a whole board's lines has that board, whatever it had before. One that has the board before an update has the board after it. `FINISHED` is among those lines only if that board is finished, and none of the others begins with that word.
 - Every change leaves a proof as it was, or else raises its revision by one and publishes the update between the two boards. A published update may be dropped, but is never changed.
 - A member who is behind is sent every update since the revision that they last saw, once and in order, or else the whole board.
 - A connection reaches the data only after the library has accepted a member's token on it. A change gets `OK` only after the store has said that it's saved.
@@ -124,7 +124,7 @@ The proofs take the store's word for what its tables do. They say nothing of a c
 - Against a plain model, on random sessions: the commands from their arguments to the text of boards and updates, and that after really retracting all of the blockers, with the steps that stand on them, the step fits, though not if one is kept.
 - On the built server: 100 members at once, and that the largest proofs within the limits are handled in time, without running out of stack.
 
-Checked as it runs: a saved step that can't be read back, or a step number that's used twice, ends that request with a panic and saves nothing.
+Checked as it runs: a saved step that can't be read back, or a step number that's already in use, ends that request with a panic and saves nothing.
 
 ## The code
 `unify`, `proofs`, `board` and `obstacles` in src/ are the logic. `commands` and `state` apply it to the saved data, `feed` holds the updates, and `display`, `lines` and `news` work out what members are sent. `talk`, `session`, `protocol`, `syntax` and `refusal` speak the protocol. `fillings`, `copies`, `limits`, `validity` and `clients` define what the claims mean, and are never run.
