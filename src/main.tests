@@ -380,3 +380,56 @@ test "a rule is either used or withdrawn, when two members try both at once" {
     }
   })
 }
+
+// Either step makes a hundred copies of something, so together they make ten thousand.
+test "a step that's only too large because of another branch is told whose step that was" {
+  hundred = "f({"?u, ".repeat(99)}?u)"
+  (first, second) = each(("1.1 p", "1.2 q"), ("1.2 q", "1.1 p"))
+  with_server(() => {
+    for request in [
+      "RULE split all(?a, ?b, ?c) IF ?a, ?b, ?c",
+      "RULE p p({hundred})",
+      "RULE q q(?u, {hundred})",
+      "RULE r r",
+      "PROVE demo all(p(?x), q(?x, ?y), r)",
+    ] {
+      expect send("ann", request) == "OK"
+    }
+
+    for member in ["ann", "bo"] { expect send(member, "JOIN demo").ends_with("OK") }
+    expect send("ann", "APPLY root split").ends_with("OK 1")
+    expect send("bo", "APPLY {first}").ends_with("OK 2")
+    expect send("ann", "APPLY 1.3 r").ends_with("OK 3")
+    expect send("ann", "APPLY {second}") == """
+      BLOCKER 2 bo {first} the proof would grow too large
+      REFUSED large the proof's expressions would grow too large
+      """
+    expect send("ann", "RETRACT 2").ends_with("OK")
+    expect send("ann", "APPLY {second}").ends_with("OK 5")
+  })
+}
+
+test "a step that clashes with another branch is told of it, even if it's also too large" {
+  hundred = "f({"?u, ".repeat(99)}?u)"
+  with_server(() => {
+    for request in [
+      "RULE split all(?a, ?b, ?c) IF ?a, ?b, ?c",
+      "RULE p p({hundred})",
+      "RULE q q(?u, {hundred}, b)",
+      "RULE r r(a)",
+      "PROVE demo all(p(?x), q(?x, ?y, ?z), r(?z))",
+    ] {
+      expect send("ann", request) == "OK"
+    }
+
+    expect send("ann", "JOIN demo").ends_with("OK")
+    for move in ["root split", "1.3 r", "1.1 p"] {
+      expect send("ann", "APPLY {move}").contains("\nOK")
+    }
+
+    expect send("ann", "APPLY 1.2 q") == """
+      BLOCKER 2 ann 1.3 r b would have to equal a
+      REFUSED conflict the rule doesn't fit what was chosen on another branch
+      """
+  })
+}
