@@ -56,6 +56,13 @@ pub fn apply(edit state: State, name: Str, member: Str, goal: GoalId, rule_name:
               and obstacle == obstacles.find(before, step)
               and every filling: Filling { not all_check(filling, before.steps + [step]) })
         }
+        // Whatever the refusal, it names a step on another branch if it's only they that are in
+        // the way.
+        and if fails refusal and has_board(before.statement, before.branch_of(goal) + [step]) {
+          any named in refusal.blockers() {
+            before.steps.has(named) and not before.branch_of(goal).has(named)
+          }
+        }
     }
   }
 

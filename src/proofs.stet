@@ -244,6 +244,11 @@ pub fn Proof.path_to_root(self, goal: GoalId) -> List<Step> {
   path
 }
 
+// The steps that would be left if every branch but this goal's were empty.
+pub spec fn Proof.branch_of(self, goal: GoalId) -> [Step] {
+  @steps.filter(step => @path_to_root(goal).has(step))
+}
+
 // ## What it is to be proved
 
 // One of the steps from `from` on concludes the statement, and its premises follow from the steps

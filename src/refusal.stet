@@ -18,6 +18,15 @@ pub type Refusal =
   | too_large
   | conflict(Obstacle)
 
+// The steps that its BLOCKER lines name.
+pub spec fn Refusal.blockers(self) -> [Step] {
+  match self {
+    :taken(step) | :conflict(:own_branch(:clash(_, _) | :circular(_, _), some(step))) => [step]
+    :conflict(:other_branches(blockers)) => blockers.map(blocker => blocker.step)
+    else => []
+  }
+}
+
 // The reply, whose last line is `REFUSED`, a word for programs, and a sentence for people.
 pub fn Refusal.reply(self) -> Text {
   match self {
