@@ -21,7 +21,7 @@
 - A step's number is the revision that it made. So numbers skip after a retraction, and are never used twice.
 - Of two unknowns that are made equal, the newer is set to the older. Within one step or statement, the name that sorts first counts as older.
 - Of steps that are only in the way together, the latest is named.
-- A step that's refused as `large` names no blocker. One that's both too large and in conflict may be refused as either.
+- A step that's both too large and in conflict may be refused as either.
 - A member who falls more than 64 updates or 256 KB behind is sent the whole board in their place. One who reads nothing for a minute while output waits is disconnected.
 - A proof remembers who removed 2,000 of its retracted steps, and forgets the lowest numbers first. A goal of a forgotten step is `missing`.
 - A rule is never edited. A proof is never removed or restated, and a finished one can be reopened by a retraction.

@@ -83,12 +83,13 @@ Every reply ends with one line: `OK â€¦`, `REFUSED word sentence`, or `UNSURE â€
 | `mismatch` | The rule wouldn't fit even with the other branches empty. The blocker is on the goal's own branch, and `root` has none. |
 | `taken` | The blocker has already closed the goal. |
 | `retracted` | The goal or step is gone. The sentence says who retracted what. |
-| `large`, `full` | A limit was reached. |
+| `large` | The proof would be over a limit on its size. If the step would fit with the other branches empty, the blocker is the step that takes the last of its room. Later steps may be in the way too. |
+| `full` | There are too many steps, rules or proofs. |
 | `syntax`, `missing`, `exists`, `used`, `unjoined` | The request is malformed, names nothing, reuses a name, withdraws a rule in use, or needs a `JOIN`. |
 | `down` | The change couldn't be saved. |
 | `stranger`, `later` | The token is wrong, or too many were. The connection is closed. |
 
-**Limits.** A line has up to 4,096 bytes, a name 32 bytes, and a written expression 100 levels. A group has up to 2,000 rules and 10,000 proofs. A proof has up to 1,000 steps and 10,000 set unknowns, and once it's filled in, 4,000 symbols in one expression and 200,000 in all. Each change checks the whole proof again, which at those limits takes about 0.1 s, or 0.4 s for a refusal, while other requests wait.
+**Limits.** A line has up to 4,096 bytes, a name 32 bytes, and a written expression 100 levels. A group has up to 2,000 rules and 10,000 proofs. A proof has up to 1,000 steps and 10,000 set unknowns, and once it's filled in, 4,000 symbols in one expression and 200,000 in all. Each change checks the whole proof again, which at those limits takes about 0.1 s, or 0.5 s for a refusal, while other requests wait.
 
 ## What's proved
 The proofs take the store's word for what its tables do. They say nothing of a call that panics or never ends, except where a line says so.
@@ -108,8 +109,10 @@ The proofs take the store's word for what its tables do. They say nothing of a c
 
 **Refusals**
 - In a proof with fewer than 1,000 steps, a rule on an open goal is accepted exactly when the steps can then check within the limits of 10,000 set unknowns, 4,000 symbols in an expression and 200,000 in all. It's only a `conflict` or a `mismatch` if they can't check at any size.
+- If such a rule is refused, but would be accepted with the other branches empty, a step on another branch is named.
 - In a `conflict`, the new step checks together with all the steps but the blockers. If any one blocker is put back it doesn't, or for one that was named for size, not within the limits. No step that leads from the root to its goal is a blocker.
 - In a `mismatch`, it doesn't check with the steps that lead from the root to its goal. The nearest one that it contradicts is named, or the one that opened the goal if it doesn't fit that as written.
+- In a `large`, the new step has a board with its own branch and the steps before the blocker, and none once the blocker is added. There's no blocker only if it has none with its own branch alone.
 - A `taken` names the step that closed the goal.
 
 **What members are sent**

@@ -51,7 +51,7 @@ pub fn apply(edit state: State, name: Str, member: Str, goal: GoalId, rule_name:
         and before.steps.size < 1_000 {
       succeeds == has_board(before.statement, before.steps + [step])
         and if fails refusal {
-          refusal is :too_large
+          (refusal is :too_large(blocker) and blocker == obstacles.find_for_size(before, step))
             or (refusal is :conflict(obstacle)
               and obstacle == obstacles.find(before, step)
               and every filling: Filling { not all_check(filling, before.steps + [step]) })
@@ -81,9 +81,10 @@ pub fn apply(edit state: State, name: Str, member: Str, goal: GoalId, rule_name:
 
   var extended = copy proof
   extended.add(step)
-  after = Board.of(extended) catch conflict {
-    if conflict is :too_large { fail Refusal.too_large }
-    fail Refusal.conflict(obstacles.find(proof, step))
+  after = Board.of(extended) catch _ {
+    obstacle = obstacles.find(proof, step)
+    if obstacle.holds_at_any_size() { fail Refusal.conflict(obstacle) }
+    fail Refusal.too_large(obstacles.find_for_size(proof, step))
   }
 
   before = Board.of_checked(proof)

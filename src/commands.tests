@@ -23,7 +23,7 @@ test "a statement that's too large for a board isn't saved, whatever a line may 
   var state = State.new()
   state.add_proof("largest", term("f({"a, ".repeat(3_998)}a)"))
   expect Board.of(state.proof("largest")) succeeds
-  expect state.add_proof("larger", term("f({"a, ".repeat(3_999)}a)")) fails Refusal.too_large
+  expect state.add_proof("larger", term("f({"a, ".repeat(3_999)}a)")) fails Refusal.too_large(none)
 }
 
 // ## Against the model

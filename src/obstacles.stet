@@ -1,6 +1,8 @@
 // Finds the earlier choices that keep a step from fitting.
+import ./board { Board }
+import ./copies { rule_belongs_to }
 import ./fillings { extends, Filling }
-import ./limits { checks_within_limits, sets_few, term_fits }
+import ./limits { checks_within_limits, has_board, sets_few, term_fits }
 import ./proofs { all_check, checks, Proof, Step }
 import ./unify { Conflict, Solution }
 
@@ -12,6 +14,14 @@ pub type Obstacle =
   | own_branch(conflict: Conflict, source: Step?)
   // Retracting all of these would remove the conflict, and keeping any one of them wouldn't.
   | other_branches(List<Blocker>)
+
+// Whether the step wouldn't fit even if there were no limits.
+pub fn Obstacle.holds_at_any_size(self) -> Bool {
+  match self {
+    :own_branch(conflict, _) => conflict is not :too_large
+    :other_branches(blockers) => blockers.any(blocker => blocker.conflict is not :too_large)
+  }
+}
 
 // The filling makes each of these steps check, apart from the blockers.
 spec fn keeps_the_rest(filling: Filling, steps: [Step], blockers: [Blocker]) -> Bool {
@@ -91,6 +101,20 @@ pub fn find(proof: Proof, step: Step) -> Obstacle {
         and not can_check(step, branch[..count])
         and (count == 0 or can_check(step, branch[..count - 1]))
     }
+  }
+
+  claim if result.holds_at_any_size() {
+    every other: Filling { not all_check(other, proof.steps + [step]) }
+  }
+
+  claim if result.holds_at_any_size() and result is :own_branch(_, _) {
+    not has_board(proof.statement, proof.branch_of(step.choice.goal) + [step])
+  }
+
+  claim if result.holds_at_any_size() and result is :other_branches(blockers) {
+    blockers.first() is some(first)
+      and proof.steps.has(first.step)
+      and not proof.branch_of(step.choice.goal).has(first.step)
   }
 
   path = proof.path_to_root(step.choice.goal)
@@ -185,4 +209,53 @@ fn blockers_among(steps: [Step], edit solution: Solution) -> List<Blocker> {
   }
 
   blockers
+}
+
+// ## Size
+
+// For a step that leaves the proof with no board. Returns the step on another branch that takes
+// the last of its room, or none if it has none even on its own branch. Each try works out a whole
+// board, so this names one step, where `find` names them all.
+pub fn find_for_size(proof: Proof, step: Step) -> Step? {
+  proved require rule_belongs_to(step.rule, step.choice.number)
+  proved require not has_board(proof.statement, proof.steps + [step])
+  spec own = proof.branch_of(step.choice.goal)
+  claim (result is not none) == has_board(proof.statement, own + [step])
+
+  // There's a board with the steps that came before it, and none once it's there too.
+  claim if result is some(blocker) {
+    not own.has(blocker) and any count in 0..proof.steps.size {
+      blocker == proof.steps[count]
+        and has_board(proof.statement, proof.first_steps(count, step.choice.goal) + [step])
+        and not has_board(proof.statement, proof.first_steps(count + 1, step.choice.goal) + [step])
+    }
+  }
+
+  if not fits_after(proof, 0, step) { return none }
+  var fits = 0, overflows = proof.steps.size
+  while overflows - fits > 1 {
+    invariant 0 <= fits < overflows <= proof.steps.size
+    invariant has_board(proof.statement, proof.first_steps(fits, step.choice.goal) + [step])
+    invariant not has_board(
+      proof.statement,
+      proof.first_steps(overflows, step.choice.goal) + [step],
+    )
+
+    middle = (fits + overflows) / 2
+    if fits_after(proof, middle, step) { fits = middle } else { overflows = middle }
+  }
+
+  proof.steps[fits]
+}
+
+fn fits_after(proof: Proof, count: Int, step: Step) -> Bool {
+  proved require rule_belongs_to(step.rule, step.choice.number)
+  proved require 0 <= count <= proof.steps.size
+  claim result == has_board(proof.statement, proof.first_steps(count, step.choice.goal) + [step])
+
+  var trial = Proof(proof.statement)
+  for kept in proof.first_steps(count, step.choice.goal) { trial.add(kept) }
+  trial.add(step)
+  _ = Board.of(trial) catch _ { return false }
+  true
 }

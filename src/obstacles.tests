@@ -55,3 +55,21 @@ test "a step that would make an expression too large is named, beside one that c
   expect first.step.choice.number == 2 and first.conflict is :clash(_, _)
   expect second.step.choice.number == 3 and second.conflict is :too_large
 }
+
+test "the step that's named for size is the one that takes the last of the room" {
+  // Each of three branches can make its part of the statement 1,501 symbols, and only two fit.
+  wide = "r p(f({"a, ".repeat(1_499)}a))"
+  start = "all(p(?x), p(?y), p(?z))"
+  proof = proof_of(start, [
+    "root split all(?a, ?b, ?c) IF ?a, ?b, ?c",
+    "1.1 {wide} IF q",
+    "1.2 {wide}",
+    "1.3 again ?p IF ?p",
+    "2.1 r q",
+  ])
+  expect find_for_size(proof, next_step(proof, "4.1 {wide}"))?.choice.number == 3
+
+  // No other branch is blamed for a step that's too large by itself.
+  widest = "r p(f({"a, ".repeat(3_999)}a))"
+  expect find_for_size(proof, next_step(proof, "4.1 {widest}")) is none
+}

@@ -249,6 +249,14 @@ pub spec fn Proof.branch_of(self, goal: GoalId) -> [Step] {
   @steps.filter(step => @path_to_root(goal).has(step))
 }
 
+// Returns the first `count` steps, and then any later ones that lead to the goal.
+pub fn Proof.first_steps(self, count: Int, goal: GoalId) -> List<Step> {
+  require 0 <= count <= @steps.size
+
+  path = @path_to_root(goal)
+  @steps[..count] + @steps[count..].filter(step => path.has(step))
+}
+
 // ## What it is to be proved
 
 // One of the steps from `from` on concludes the statement, and its premises follow from the steps

@@ -15,13 +15,13 @@ pub type Refusal =
   | not_joined
   | taken(Step)  // This step has already closed the goal.
   | retracted(what: Text, Retraction)
-  | too_large
+  | too_large(blocker: Step?)
   | conflict(Obstacle)
 
 // The steps that its BLOCKER lines name.
 pub spec fn Refusal.blockers(self) -> [Step] {
   match self {
-    :taken(step) | :conflict(:own_branch(:clash(_, _) | :circular(_, _), some(step))) => [step]
+    :taken(step) | :too_large(some(step)) | :conflict(:own_branch(_, some(step))) => [step]
     :conflict(:other_branches(blockers)) => blockers.map(blocker => blocker.step)
     else => []
   }
@@ -38,8 +38,8 @@ pub fn Refusal.reply(self) -> Text {
     :taken(step) => blocker_line(step, "it closed that goal") + "REFUSED taken the goal is closed\n"
     :retracted(what, Retraction { member, step }) =>
       "REFUSED retracted {what} went when {member} retracted step {step}\n"
-    :too_large | :conflict(:own_branch(:too_large, _)) =>
-      "REFUSED large the proof's expressions would grow too large\n"
+    :too_large(blocker) => (blocker.map(step => blocker_line(step, describe(:too_large))) else "")
+      + "REFUSED large the proof's expressions would grow too large\n"
     :conflict(:own_branch(conflict, none)) => "REFUSED mismatch {describe(conflict)}\n"
     :conflict(:own_branch(conflict, some(source))) => blocker_line(source, describe(conflict))
       + "REFUSED mismatch the rule doesn't fit the goal that its own branch led to\n"
@@ -58,7 +58,7 @@ fn describe(conflict: Conflict) -> Text {
   match conflict {
     :clash(left, right) => "{outline(left)} would have to equal {outline(right)}"
     :circular(unknown, value) => "{unknown} would have to equal {value}, which contains it"
-    :too_large => "an expression would grow too large"
+    :too_large => "the proof would grow too large"
   }
 }
 

@@ -114,7 +114,7 @@ pub fn State.add_proof(edit self, name: Str, statement: Term) {
   spec before = self
   if @proofs.has(name) { fail Refusal.name_in_use(name) }
   if @proofs.size() >= max_proofs { fail Refusal.full("proofs", max_proofs) }
-  if statement.size() > max_term_size { fail Refusal.too_large }
+  if statement.size() > max_term_size { fail Refusal.too_large(none) }
   @proofs.insert(name, SavedProof { statement })
   proof limits.statement_has_board(statement)
   proof stays_valid(before, self, name, Proof(statement))

@@ -101,6 +101,10 @@ def most_steps(ann):
     for rule, blockers in [("no_a", range(2, 999)), ("no_b", [999])]:
         lines = ann.refused(f"APPLY 1.999 {rule}", "conflict")
         assert [int(line.split()[1]) for line in lines[:-1]] == list(blockers)
+    # This one fits until the board is nearly full, so each try at finding the blocker is a large one.
+    ann.ok("RULE hungry ?p IF " + ",".join(["?p"] * 250))
+    blocker, _ = ann.refused("APPLY 1.999 hungry", "large")
+    assert int(blocker.split()[1]) > 800, blocker
     ann.ok("APPLY 1.999 leaf")
     ann.refused("APPLY 1.1000 leaf", "full")
     assert len(ann.ok("SHOW")) == 1003
