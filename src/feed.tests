@@ -13,3 +13,11 @@ test "only a proof's latest updates are kept, and never with a gap" {
   expect feed.between("demo", 69, 71) is none
   expect feed.between("other", 0, 1) == "o"
 }
+
+test "the updates of proofs that nobody is working on don't fill the memory" {
+  var feed = Feed.new()
+  large = "x".repeat(5 << 20)
+  for proof in 0..20 { feed.publish("p{proof}", 1, large) }
+  expect feed.between("p19", 0, 1) is not none
+  expect feed.between("p0", 0, 1) is none
+}
