@@ -21,3 +21,33 @@ test "the updates of proofs that nobody is working on don't fill the memory" {
   expect feed.between("p19", 0, 1) is not none
   expect feed.between("p0", 0, 1) is none
 }
+
+table Length | size: Int {
+  line       | 50
+  page       | 200_000
+  board      | 8_000_000
+}
+
+// Each of a run of proofs gets one update of this length.
+data Round { first: u8, proofs: u8, length: Length }
+type Rounds = List<Round> where it.size <= 8
+
+test "whatever is published, the latest update is kept, and at most 32 MB in all" (rounds: Rounds) {
+  var feed = Feed.new(), revisions = Map<Text, Int>()
+  for Round { first, proofs, length } in rounds {
+    update = "x".repeat(length.size)
+    for at in 0..min(Int(proofs), 50_000_000 / length.size) {
+      proof = "p{Int(first) + at}"
+      revisions.increment(proof)
+      feed.publish(proof, revisions[proof], update)
+      expect feed.between(proof, revisions[proof] - 1, revisions[proof])?.size == update.size
+    }
+
+    var kept = 0
+    for proof, latest in revisions {
+      for seen in 0..latest { kept += feed.between(proof, seen, seen + 1)?.size else 0 }
+    }
+
+    expect kept <= 32 << 20
+  }
+}
