@@ -2,20 +2,25 @@
 // further behind is sent the whole board instead, so a slow one never holds up the others.
 import server/store
 
-// How much is kept for each proof. The latest update is kept whatever its size.
-const max_updates = 64
-const max_bytes = 256 << 10
+// How much is kept. A new update is kept whatever its size.
+data Budget { updates: Int, bytes: Int }
+
+const each_proof = Budget { updates: 64, bytes: 256 << 10 }
+const all_proofs = Budget { updates: 1_024, bytes: 32 << 20 }  // A few times the largest update.
+
+// `turn` says in which order the updates of all the proofs were published.
+data Update { text: Frozen<Text>, turn: Int }
 
 // The keys are a proof and the revision that the update leads to. A restart ends every connection,
 // so none of this is saved.
-pub type Feed { updates: store.Table<(Text, Int), Frozen<Text>, store.Unsaved> = store.Table() }
+pub type Feed { updates: store.Table<(Text, Int), Update, store.Unsaved> = store.Table() }
 
 pub Feed is store.Tables
 
 pub fn Feed.new() -> Feed { Feed {} }
 
 pub spec fn Feed.update(self, proof: Text, revision: Int) -> Text? {
-  @updates.row((proof, revision))?.value
+  @updates.row((proof, revision))?.text.value
 }
 
 pub fn Feed.publish(edit self, proof: Str, revision: Int, update: Text) {
@@ -28,14 +33,21 @@ pub fn Feed.publish(edit self, proof: Str, revision: Int, update: Text) {
       or @update(name, number) == (old self).update(name, number)
   }
 
-  var count = 1, bytes = update.size
-  for (key, older) in @updates.all().under(proof).reversed().to_list() {
-    count += 1
-    bytes += older.value.size
-    if count > max_updates or bytes > max_bytes { @updates.remove(key) }
-  }
+  @make_room(update.size, @updates.all().under(proof).to_list(), each_proof)
+  all = @updates.all().to_list()
+  @make_room(update.size, all, all_proofs)
+  turn = (all.map(((_, older)) => older.turn).max() else 0) + 1
+  @updates.insert((proof, revision), Update { text: Frozen.of(update), turn })
+}
 
-  @updates.insert((proof, revision), Frozen.of(update))
+// Drops the oldest of these rows, until the rest and a new update of this size are within budget.
+fn Feed.make_room(edit self, size: Int, rows: [((Text, Int), Update)], budget: Budget) {
+  var count = 1, bytes = size
+  for (key, older) in rows.sorted_by(((_, row)) => -row.turn) {
+    count += 1
+    bytes += older.text.size
+    if count > budget.updates or bytes > budget.bytes { @updates.remove(key) }
+  }
 }
 
 // Returns the updates that lead from one revision to a later one, or none if any is gone.
@@ -45,7 +57,9 @@ pub fn Feed.between(self, proof: Str, seen: Int, latest: Int) -> Text? {
   claim if result is some(text) { text.bytes == @joined(proof, seen, latest) }
 
   var text = ""
-  for revision in seen..latest { text.add((try @updates.get((proof, revision + 1))).value) }
+  for revision in seen..latest {
+    text.add((try @updates.get((proof, revision + 1))).text.value)
+  }
 
   text
 }

@@ -7,7 +7,7 @@ test "only a proof's latest updates are kept, and never with a gap" {
   expect feed.between("demo", 6, 70) is not none
   expect feed.between("demo", 5, 70) is none
 
-  large = "x".repeat(max_bytes + 1)
+  large = "x".repeat(each_proof.bytes + 1)
   feed.publish("demo", 71, large)
   expect feed.between("demo", 70, 71) == large
   expect feed.between("demo", 69, 71) is none
@@ -50,4 +50,10 @@ test "whatever is published, the latest update is kept, and at most 32 MB in all
 
     expect kept <= 32 << 20
   }
+}
+
+test "only so many updates are kept, however short they are" {
+  var feed = Feed.new()
+  for proof in 0..=1_024 { feed.publish("p{proof}", 1, "x") }
+  expect feed.between("p0", 0, 1) is none and feed.between("p1", 0, 1) == "x"
 }
