@@ -63,7 +63,7 @@ A request is one line of UTF-8. An expression is an unknown (`?x`), a constant (
 | `JOIN name` | Sends that proof's whole board, and then its updates, in place of any other's. |
 | `APPLY goal rule` | Makes a step, and replies `OK` with its number. |
 | `RETRACT step` | Removes a step, and the steps that stand on it. |
-| `SHOW` | Draws the derivation, in `TREE` lines. |
+| `SHOW` | Draws the derivation, in `TREE` lines. A line that's more than 40 levels deep isn't indented further, and gives its depth, as in `(41)`. |
 
 The first goal is `root`. Goal `3.1` is the first premise of step 3, and `?n.3` is step 3's own copy of its rule's `?n`.
 

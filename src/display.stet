@@ -159,7 +159,7 @@ pub fn tree(board: Board) -> Text {
   }
 
   var text = ""
-  add_branch(edit text, notes, closers, proofs.root, "")
+  add_branch(edit text, notes, closers, proofs.root, 0)
   text
 }
 
@@ -169,13 +169,21 @@ fn add_branch(
   notes: Map<GoalId, Text>,
   closers: Map<GoalId, Int>,
   goal: GoalId,
-  indent: Str,
+  depth: Int,
 ) {
-  text.add("TREE {indent}{notes[goal]}\n")
+  text.add("TREE {margin(depth)}{notes[goal]}\n")
   step = closers.get(goal) else return
   var premise = GoalId { step, premise: 1 }
   while notes.has(premise) {
-    add_branch(edit text, notes, closers, premise, "{indent}  ")
+    add_branch(edit text, notes, closers, premise, depth + 1)
     premise.premise += 1
   }
+}
+
+// Indenting every level would make the tree's size its depth times its width.
+const max_indent = 40
+
+fn margin(depth: Int) -> Text {
+  indent = "  ".repeat(min(depth, max_indent))
+  if depth <= max_indent { indent } else { "{indent}({depth}) " }
 }
