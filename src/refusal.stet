@@ -51,6 +51,8 @@ pub fn Refusal.reply(self) -> Text {
 }
 
 fn blocker_line(step: Step, reason: Str) -> Text {
+  proved require reason.size <= 2_100  // A refusal may have a line for every step of a proof.
+
   "BLOCKER {step.choice.number} {step.choice.author} {step.choice.goal} {step.rule.name} {reason}\n"
 }
 
