@@ -75,7 +75,7 @@ A board begins with `BOARD proof revision`, and replaces all that the client kne
 | `SET unknown value` | `UNSET unknown` |
 | `GOAL goal statement` | `UNGOAL goal` |
 
-Every reply ends with one line: `OK …`, `REFUSED word sentence`, or `UNSURE …` if the disk failed and the change may have been saved. Before a refusal, `BLOCKER number member goal rule reason` lines name the steps that got in the way. `BYE …` says why the server is closing the connection.
+Every reply ends with one line: `OK …`, `REFUSED word sentence`, or `UNSURE …` if the disk failed and the change may have been saved. Before a refusal, `BLOCKER number member goal rule reason` lines name the steps that got in the way. An expression in a reason is cut to 1,000 bytes, and then ends in `…`. `BYE …` says why the server is closing the connection.
 
 | Word | Why |
 |-|-|

@@ -1,7 +1,6 @@
 // Why a request was refused. A refused request changes nothing.
 import ./obstacles { Obstacle }
 import ./proofs { Step }
-import ./terms { Term }
 import ./unify { Conflict }
 
 // A member retracted this step, and so removed it and those that stood on it.
@@ -58,17 +57,8 @@ fn blocker_line(step: Step, reason: Str) -> Text {
 
 fn describe(conflict: Conflict) -> Text {
   match conflict {
-    :clash(left, right) => "{outline(left)} would have to equal {outline(right)}"
+    :clash(left, right) => "{left} would have to equal {right}"
     :circular(unknown, value) => "{unknown} would have to equal {value}, which contains it"
     :too_large => "the proof would grow too large"
   }
-}
-
-// A clash is between two outermost symbols, so this leaves out their arguments.
-fn outline(term: Term) -> Text {
-  if term is :symbol(name, arguments) and not arguments.is_empty() {
-    return "{name}({List.filled(arguments.size, "_").join(", ")})"
-  }
-
-  "{term}"
 }

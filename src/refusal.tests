@@ -1,5 +1,6 @@
 import ./helpers { next_step, proof_of }
 import ./obstacles
+import ./terms
 
 test "a refusal doesn't repeat a large expression for each of its blockers" {
   // Each of 50 steps says that ?x is ?y, and the new one makes ?y a large expression that has ?x.
@@ -16,4 +17,10 @@ test "a refusal doesn't repeat a large expression for each of its blockers" {
     expect line.contains(" tie ?x would have to equal f(g(abcdefghijklmnopqrstuvwxyz012345, ")
     expect line.ends_with("…, which contains it")
   }
+}
+
+test "an expression is only cut if it's too long, and never inside a character" {
+  expect terms.excerpt("a".repeat(1_000)) == "a".repeat(1_000)
+  expect terms.excerpt("a".repeat(1_001)) == "{"a".repeat(997)}…"
+  expect terms.excerpt("≤".repeat(334)) == "{"≤".repeat(332)}…"
 }

@@ -97,3 +97,22 @@ pub Rule is Shown {
     "{head} IF {@premises.map(premise => "{premise}").join(", ")}"
   }
 }
+
+const max_excerpt_size = 1_000
+
+// An expression as a refusal shows it.
+pub type Excerpt = Text where it.size <= max_excerpt_size
+
+pub fn excerpt(text: Str) -> Excerpt {
+  if text.size <= max_excerpt_size { return text }
+  "{text.first_bytes(max_excerpt_size - "…".size)}…"
+}
+
+// Only its outermost symbol, with a blank for each argument.
+pub fn Term.outline(self) -> Excerpt {
+  if self is :symbol(name, arguments) and not arguments.is_empty() {
+    return excerpt("{name}({List.filled(arguments.size, "_").join(", ")})")
+  }
+
+  excerpt("{self}")
+}

@@ -1,7 +1,7 @@
 // Unification: finds the most general values for unknowns that make pairs of expressions equal.
 import ./fillings { equates, extends, filled, Filling, occurs }
 import ./limits { displaces, filled_size, keeps_older, set_by, sets_few, term_fits }
-import ./terms { Term, Unknown }
+import ./terms { Excerpt, Term, Unknown }
 
 // A few equations can double an expression's size many times over, so the work needs a limit. These
 // are this server's choices. Leaving an equation out never makes anything larger, so part of what
@@ -9,10 +9,11 @@ import ./terms { Term, Unknown }
 pub const max_term_size = 4_000  // In symbols and unknowns, once its unknowns are filled in.
 pub const max_set_unknowns = 10_000
 
-// Why two expressions can't be made equal.
+// Why two expressions can't be made equal. A refusal may hold one of these for each step of a
+// proof, so it has only as much of an expression as will be shown.
 pub type Conflict =
-  | clash(left: Term, right: Term)           // These two parts have different symbols.
-  | circular(unknown: Unknown, value: Term)  // The unknown would have to contain itself.
+  | clash(left: Excerpt, right: Excerpt)        // These two parts have different symbols.
+  | circular(unknown: Excerpt, value: Excerpt)  // The unknown would have to contain itself.
   | too_large
 
 // A binding may mention other unknowns that are set, so read one through `resolve`.
@@ -124,7 +125,7 @@ fn Solution.unify_parts(edit self, left: Term, right: Term, edit room: Int) {
       }
 
       if left_name != right_name or left_parts.size != right_parts.size {
-        fail Conflict.clash(left_head, right_head)
+        fail Conflict.clash(left_head.outline(), right_head.outline())
       }
 
       prove every other: Filling {
@@ -212,7 +213,7 @@ fn Solution.bind(edit self, unknown: Unknown, value: Term) {
       fillings.never_equals_its_container(other, unknown, value)
     }
 
-    fail Conflict.circular(unknown, value)
+    fail Conflict.circular(terms.excerpt("{unknown}"), terms.excerpt("{value}"))
   }
 
   // Any answer sets all the unknowns that are set here, and this one too.
