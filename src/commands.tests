@@ -19,6 +19,29 @@ test "only so many retracted steps are remembered" {
   })
 }
 
+test "a member whose old branch was just retracted is told who did it, however many went before" {
+  var state = State.new()
+  for text in ["axiom a", "again a IF a", "split both IF a, a"] { state.add_rule(rule(text)) }
+  state.add_proof("demo", term("both"))
+  _ = apply(edit state, "demo", "ann", proofs.root, "split")
+  branch = apply(edit state, "demo", "ann", GoalId { step: 1, premise: 1 }, "again")
+
+  other = GoalId { step: 1, premise: 2 }
+  for turn in 0..=2_000 {
+    if turn == 2_000 { retract(edit state, "demo", "cy", branch) }
+    retract(edit state, "demo", "bo", apply(edit state, "demo", "bo", other, "axiom"))
+  }
+
+  expect reply_to(() => {
+    _ = apply(edit state, "demo", "ann", GoalId { step: branch, premise: 1 }, "axiom")
+  }) == "REFUSED retracted goal 2.1 went when cy retracted step 2\n"
+}
+
+fn reply_to(command: fn() fails Refusal) -> Text {
+  command() catch refusal { return refusal.reply() }
+  "OK\n"
+}
+
 test "a statement that's too large for a board isn't saved, whatever a line may hold" {
   var state = State.new()
   state.add_proof("largest", term("f({"a, ".repeat(3_998)}a)"))
