@@ -37,6 +37,30 @@ test "a member whose old branch was just retracted is told who did it, however m
   }) == "REFUSED retracted goal 2.1 went when cy retracted step 2\n"
 }
 
+test "in whatever order steps are retracted, it's the last 2,000 to go that are remembered" {
+  set_time_limit(120s)
+  var rng = random.new(u64(each(0..3))), state = State.new()
+  for text in ["axiom a", "fan all IF a, a, a, a"] { state.add_rule(rule(text)) }
+  state.add_proof("demo", term("all"))
+
+  var gone = List<Int>()  // In the order that they went.
+  while gone.size < 2_500 {
+    proof = state.proof("demo")
+    if not proof.open.is_empty() and (proof.steps.is_empty() or rng.below(3) > 0) {
+      goal = proof.open.keys()[rng.below(proof.open.size)]
+      _ = apply(edit state, "demo", "ann", goal, if goal == proofs.root { "fan" } else { "axiom" })
+      continue
+    }
+
+    numbers = proof.steps.map(step => step.choice.number)
+    at = rng.below(numbers.size)
+    retract(edit state, "demo", "bo", numbers[at])
+    gone.extend(if at == 0 { numbers[..] } else { numbers[at..at + 1] })
+    expect state.retraction_of("demo", gone[max(gone.size - 2_000, 0)]) is not none
+    expect gone.size <= 2_000 or state.retraction_of("demo", gone[gone.size - 2_001]) is none
+  }
+}
+
 fn reply_to(command: fn() fails Refusal) -> Text {
   command() catch refusal { return refusal.reply() }
   "OK\n"
