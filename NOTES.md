@@ -23,7 +23,7 @@
 - Of steps that are only in the way together, the latest is named.
 - A step that's both too large and in conflict may be refused as either.
 - A member who falls more than 64 updates or 256 KB behind is sent the whole board in their place. So is one whose next update isn't among the server's latest 1,024 and 32 MB, over all proofs. One who reads nothing for a minute while output waits is disconnected.
-- A proof remembers who removed 2,000 of its retracted steps, and forgets the lowest numbers first. A goal of a forgotten step is `missing`.
+- A proof remembers who removed the last 2,000 of its steps to go. A goal of a forgotten step is `missing`.
 - A rule is never edited. A proof is never removed or restated, and a finished one can be reopened by a retraction.
 - A member may be silent for any length of time, and may have several connections. Their mistakes don't close the connection, apart from a line that's too long.
 - The members are read at startup, so removing one takes a restart.

@@ -122,7 +122,8 @@ pub fn retract(edit state: State, name: Str, member: Str, number: Int) {
   if proof.step(number) is none { fail why_gone(state, name, number, "step {number}") }
 
   rest = proof.without(number)
-  revision = state.save_retraction(name, rest, Retraction { member, step: number })
+  revision = state.revision(name) + 1
+  state.save_retraction(name, rest, Retraction { member, step: number, revision })
   update = display.update(revision, member, Board.of_checked(proof), Board.of_checked(rest))
   state.feed.publish(name, revision, update)
   proof stays_valid(start, state, name, rest)

@@ -16,6 +16,7 @@ test "only so many retracted steps are remembered" {
   expect retract(edit state, "demo", "bo", 3) fails Refusal.retracted("step 3", Retraction {
     member: "bo",
     step: 3,
+    revision: 4,
   })
 }
 

@@ -3,8 +3,9 @@ import ./obstacles { Obstacle }
 import ./proofs { Step }
 import ./unify { Conflict }
 
-// A member retracted this step, and so removed it and those that stood on it.
-pub data Retraction { member: Text, step: Int }
+// A member retracted this step, and so removed it and those that stood on it. `revision` is the one
+// that this made, or 0 if it was saved before that was recorded.
+pub data Retraction { member: Text, step: Int, revision: Int = 0 }
 
 pub type Refusal =
   | name_in_use(Text)
@@ -35,7 +36,7 @@ pub fn Refusal.reply(self) -> Text {
     :missing(what) => "REFUSED missing there's no {what}\n"
     :not_joined => "REFUSED unjoined JOIN a proof first\n"
     :taken(step) => blocker_line(step, "it closed that goal") + "REFUSED taken the goal is closed\n"
-    :retracted(what, Retraction { member, step }) =>
+    :retracted(what, Retraction { member, step, .. }) =>
       "REFUSED retracted {what} went when {member} retracted step {step}\n"
     :too_large(blocker) => (blocker.map(step => blocker_line(step, describe(:too_large))) else "")
       + "REFUSED large the proof's expressions would grow too large\n"

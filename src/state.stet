@@ -196,10 +196,11 @@ pub fn State.save_step(edit self, name: Str, step: Step) {
   _ = @proofs.update(name, proof => { proof.revision = number })
 }
 
-// Removes the saved steps that aren't in `rest`, and returns the proof's new revision.
-pub fn State.save_retraction(edit self, name: Str, rest: Proof, retraction: Retraction) -> Int {
+// Removes the saved steps that aren't in `rest`.
+pub fn State.save_retraction(edit self, name: Str, rest: Proof, retraction: Retraction) {
+  proved require retraction.revision == @saved_revision(name) + 1
   claim @differs_only_in(old self, name) and identical(@feed, old @feed)
-  claim result == (old self).saved_revision(name) + 1 and @saved_revision(name) == result
+  claim if (old self).has_proof(name) { @saved_revision(name) == retraction.revision }
   claim every before: Proof {
     if (old self).holds(name, before)
         and rest.statement == before.statement
@@ -227,19 +228,22 @@ pub fn State.save_retraction(edit self, name: Str, rest: Proof, retraction: Retr
       }
   }
 
-  _ = @proofs.update(name, proof => { proof.revision += 1 })
-  @revision(name)
+  _ = @proofs.update(name, proof => { proof.revision = retraction.revision })
 }
 
-// Steps with the lowest numbers are forgotten first, but never those that are going now.
+// The steps that went first are forgotten first, since a member may yet ask for one that just went.
 fn remember(
   edit retractions: store.Table<(Text, Int), Retraction>,
   name: Str,
   gone: [(Text, Int)],
   retraction: Retraction,
 ) {
-  excess = max(retractions.count_under(name) + gone.size - max_remembered_steps, 0)
-  for key in retractions.all().under(name).limit(excess).keys() { retractions.remove(key) }
+  excess = retractions.count_under(name) + gone.size - max_remembered_steps
+  if excess > 0 {
+    oldest_first = retractions.all().under(name).to_list().sorted_by(((_, row)) => row.revision)
+    for (key, _) in oldest_first.first_items(excess) { retractions.remove(key) }
+  }
+
   for key in gone { retractions.insert(key, retraction) }
 }
 
