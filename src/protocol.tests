@@ -1,3 +1,4 @@
+import ./proofs
 import ./syntax
 
 fn reprinted(rule: Str) -> Text {
@@ -62,4 +63,10 @@ table spelling(piece: Piece) -> Str {
 test "whatever is accepted as a rule reads back from how it's printed" (pieces: List<Piece>) {
   request = parse("RULE r {pieces.map(spelling).join("")}") catch _ { return }
   expect request is :add_rule(rule) and parse("RULE {rule}") == request
+}
+
+test "root is a word like any other" {
+  expect parse("APPLY root\tsplit") == Request.apply(proofs.root, "split")
+  expect fault("APPLY root") == "11: expected a name"
+  expect fault("APPLY rooted split") == "7: expected a number from 1 up"
 }
