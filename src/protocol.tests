@@ -70,3 +70,20 @@ test "root is a word like any other" {
   expect fault("APPLY root") == "11: expected a name"
   expect fault("APPLY rooted split") == "7: expected a number from 1 up"
 }
+
+test "a request means the same whatever blanks are between its words" {
+  request = each(
+    "RULE r f(a, ?x) IF b, c",
+    "WITHDRAW r",
+    "RULES",
+    "PROVE p f(a, ?x)",
+    "PROOFS",
+    "JOIN p",
+    "SHOW",
+    "APPLY root r",
+    "APPLY 3.1 r",
+    "RETRACT 3",
+  )
+  blank = each("  ", "\t", "\t ", " \t")
+  expect parse(" {request} ".replace(" ", blank)) == parse(request)
+}
