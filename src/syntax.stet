@@ -80,7 +80,13 @@ pub fn read_number(edit input: Scanner) -> Int {
 
 // Reads `root`, or a step and a premise, as in `3.1`.
 pub fn read_goal(edit input: Scanner) -> GoalId {
-  if input.eat_token("root ") { return proofs.root }
+  _ = input.skip_to_token()
+  var ahead = copy input
+  if ahead.eat_chars_while(is_in_name) == "root" {
+    input = ahead
+    return proofs.root
+  }
+
   step = read_number(edit input)
   input.expect_token(".")
   GoalId { step, premise: read_number(edit input) }
