@@ -51,6 +51,18 @@ test "a member may be silent for hours" {
   })
 }
 
+test "a client that's too slow over a line is told why its connection closes" {
+  with_server(() => {
+    // Ann has signed in, and the newcomer hasn't.
+    (connection, start_of_line) = each(("ann", "RULE zero"), ("new", "HELLO"), ("new", ""))
+    expect write_bytes(connection, start_of_line, 1s).bytes().is_empty()
+    wait(2m)
+    reply = write_bytes(connection, "", 1s)
+    expect reply.bytes() == "BYE the server stopped waiting for a whole line\n"
+      and reply.is_closed()
+  })
+}
+
 test "the server doesn't start with a member whose name isn't one word" {
   scenarios.run(main, autostart: false, () => {
     since = checkpoint()
