@@ -64,6 +64,9 @@ fn sign_in(edit connection: Connection, members: config.Tokens) -> Text? {
 
 // The listener calls this whenever a connection ends, unless handle_connection returned normally.
 pub fn send_goodbye(socket: net.Conn, reason: listener.EndReason) {
+  // A client is told why, unless they've gone or may be partway through receiving a reply.
+  claim reason is :closed | :aborted | :stopped(_) or Net.write called
+
   match reason {
     :full => _ = Net.write(socket, "BYE the server is full\n")
     :too_long => _ = Net.write(socket, "BYE a line has at most {max_line_size} bytes\n")
