@@ -25,5 +25,6 @@
 - A member who falls more than 64 updates or 256 KB behind is sent the whole board in their place. So is one whose next update isn't among the server's latest 1,024 and 32 MB, over all proofs. One who reads nothing for a minute while output waits is disconnected.
 - A proof remembers who removed the last 2,000 of its steps to go. A goal of a forgotten step is `missing`.
 - A rule is never edited. A proof is never removed or restated, and a finished one can be reopened by a retraction.
-- A member may be silent for any length of time, and may have several connections. Their mistakes don't close the connection, apart from a line that's too long.
+- A member may be silent for any length of time between requests, and may have several connections. Their mistakes don't close the connection, apart from a line that's too long or takes over a minute to arrive.
+- A new connection has a minute to begin its `HELLO`, which has exactly one space before the token and none after.
 - The members are read at startup, so removing one takes a restart.

@@ -71,6 +71,7 @@ pub fn send_goodbye(socket: net.Conn, reason: listener.EndReason) {
     :full => _ = Net.write(socket, "BYE the server is full\n")
     :too_long => _ = Net.write(socket, "BYE a line has at most {max_line_size} bytes\n")
     :draining => _ = Net.write(socket, "BYE the server is stopping\n")
-    :idle | :stopped(_) | :closed | :aborted => {}
+    :idle => _ = Net.write(socket, "BYE the server stopped waiting for a whole line\n")
+    :stopped(_) | :closed | :aborted => {}
   }
 }
