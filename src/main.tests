@@ -263,6 +263,20 @@ test "whatever fails, a step that anyone was told of is kept, and a refused one 
   })
 }
 
+test "whatever fails, a step that a refusal names is kept" {
+  with_two_branches(() => {
+    (zero, positive) = simulate(
+      () => tasks.all(() => send("ann", "APPLY 1.1 even0"), () => send("bo", "APPLY 1.2 positive"))
+    )
+
+    sign_in("cy")
+    board = send("cy", "JOIN demo")
+    expect board.ends_with("\nOK") and not board.contains("STEP 3")
+    expect not zero.contains("BLOCKER") or board.contains("STEP 2 bo 1.2 positive\n")
+    expect not positive.contains("BLOCKER") or board.contains("STEP 2 ann 1.1 even0\n")
+  })
+}
+
 test "a refusal waits for the step that it names to be saved" {
   with_two_branches(() => {
     set_disk_fault(:slow(1s))
