@@ -113,7 +113,8 @@ The proofs take the store's word for what its tables do. They say nothing of a c
 - In a `conflict`, the new step checks together with all the steps but the blockers. If any one blocker is put back it doesn't, or for one that was named for size, not within the limits. No step that leads from the root to its goal is a blocker.
 - In a `mismatch`, it doesn't check with the steps that lead from the root to its goal. The nearest one that it contradicts is named, or the one that opened the goal if it doesn't fit that as written.
 - In a `large`, the new step has a board with its own branch and the steps before the blocker, and none once the blocker is added. There's no blocker only if it has none with its own branch alone.
-- A `taken` names the step that closed the goal.
+- A rule on a closed goal is refused as `taken`, and a `taken` names the step that closed the goal.
+- The reason on a `BLOCKER` line has at most 2,100 bytes.
 
 **What members are sent**
 - A client that reads a whole board's lines has that board, whatever it had before. One that has the board before an update has the board after it. `FINISHED` is among those lines only if that board is finished, and none of the others begins with that word.

@@ -73,6 +73,11 @@ pub fn apply(edit state: State, name: Str, member: Str, goal: GoalId, rule_name:
     }
   }
 
+  // Nobody else is said to have taken it.
+  claim if start.proof(name) returns before and fails refusal and refusal is :taken(step) {
+    before.steps.has(step) and step.choice.goal == goal
+  }
+
   proof = state.proof(name)
   choice = Choice { number: state.revision(name) + 1, author: member, goal }
   step =

@@ -29,6 +29,8 @@ pub spec fn Refusal.blockers(self) -> [Step] {
 
 // The reply, whose last line is `REFUSED`, a word for programs, and a sentence for people.
 pub fn Refusal.reply(self) -> Text {
+  claim result.starts_with("REFUSED ") or result.starts_with("BLOCKER ")
+
   match self {
     :name_in_use(name) => "REFUSED exists the name {name} is in use\n"
     :rule_in_use(proof, step) => "REFUSED used step {step} of {proof} uses that rule\n"

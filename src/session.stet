@@ -19,6 +19,8 @@ pub type Session { member: Text, seat: Seat? = none }
 pub fn Session.new(member: Text) -> Session { Session { member } }
 
 pub fn Session.respond(edit self, line: [u8]) -> Text {
+  claim if result.starts_with("OK") { Session.run returned _ }
+
   text = line.utf8() else return "REFUSED syntax a request has to be UTF-8\n"
   @run(protocol.parse(text)) catch e {
     match e {
