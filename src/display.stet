@@ -66,8 +66,6 @@ fn update_lines(revision: Int, member: Str, before: Board, after: Board) -> List
   // Every line is true of the later board, and there's one for everything that has changed.
   prove every topic: Topic {
     line_on(topic, before) == line_on(topic, after) or mention(changes, topic)
-  } by {
-    cases topic
   }
 
   prove every client: Client, topic: Topic {
