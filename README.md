@@ -89,7 +89,7 @@ Every reply ends with one line: `OK â€¦`, `REFUSED word sentence`, or `UNSURE â€
 | `down` | The change couldn't be saved. |
 | `stranger`, `later` | The token is wrong, or too many were. The connection is closed. |
 
-**Limits.** A line has up to 4,096 bytes, a name 32 bytes, and a written expression 100 levels. A group has up to 2,000 rules and 10,000 proofs. A proof has up to 1,000 steps and 10,000 set unknowns, and once it's filled in, 4,000 symbols in one expression and 200,000 in all. Each change checks the whole proof again, which at those limits takes about 0.1 s, or 0.5 s for a refusal, while other requests wait.
+**Limits.** A line has up to 4,096 bytes, a name 32 bytes, and a written expression 100 levels. A group has up to 2,000 rules and 10,000 proofs. A proof has up to 1,000 steps and 10,000 set unknowns, and once it's filled in, 4,000 symbols in one expression and 200,000 in all. Each change checks the whole proof again, which at those limits takes about 0.1 s, or 0.7 s for a refusal, while other requests wait.
 
 ## What's proved
 The proofs take the store's word for what its tables do. They say nothing of a call that panics or never ends, except where a line says so.
@@ -112,8 +112,8 @@ The proofs take the store's word for what its tables do. They say nothing of a c
 - If such a rule is refused, but would be accepted with the other branches empty, a step on another branch is named.
 - In a `conflict`, the new step checks together with all the steps but the blockers. If any one blocker is put back it doesn't, or for one that was named for size, not within the limits. No step that leads from the root to its goal is a blocker.
 - In a `mismatch`, it doesn't check with the steps that lead from the root to its goal. The nearest one that it contradicts is named, or the one that opened the goal if it doesn't fit that as written.
-- In a `large`, the new step has a board with its own branch and the steps before the blocker, and none once the blocker is added. There's no blocker only if it has none with its own branch alone.
-- A rule on a closed goal is refused as `taken`, and a `taken` names the step that closed the goal.
+- A `large` names a blocker exactly when the step has a board with its own branch alone, and the blocker is on another. That it's the first step with which there's no board rests on a helper that's only tested.
+- One of the group's rules on a closed goal is refused as `taken`, and a `taken` names the step that closed the goal.
 - The reason on a `BLOCKER` line has at most 2,100 bytes.
 
 **What members are sent**
@@ -123,12 +123,12 @@ The proofs take the store's word for what its tables do. They say nothing of a c
 - A connection reaches the data only after the library has accepted a member's token on it. A change gets `OK` only after the store has said that it's saved.
 
 ## What's only tested
-- By examples and generated input: parsing, how each line, expression and refusal is spelled, that a name can't break a line, SHOW's tree, and who a `retracted` names.
-- On a simulated network and disk: that each request reaches the right command with the right arguments, that a connection keeps track of the revision it has sent and wakes for news, signing in, members who act at the same time, slow readers, and that a confirmed step survives a crash or a power loss.
-- Against a plain model, on random sessions: the commands from their arguments to the text of boards and updates, and that after really retracting all of the blockers, with the steps that stand on them, the step fits, though not if one is kept.
+- By examples and generated input: parsing, how each line, expression and refusal is spelled, that a name can't break a line, SHOW's tree and its size, who a `retracted` names and for how long, and how much memory the kept updates take.
+- On a simulated network and disk: that each request reaches the right command with the right arguments, that a connection keeps track of the revision it has sent and wakes for news, signing in, members who act at the same time, slow readers, and that a step which was confirmed, or named in a refusal, survives a crash or a power loss.
+- Against a plain model, on random sessions: the commands from their arguments to the text of boards and updates, that a small step which doesn't fit is never called `large`, and that after really retracting all of the blockers, with the steps that stand on them, the step fits, though not if one is kept.
 - On the built server: 100 members at once, and that the largest proofs within the limits are handled in time, without running out of stack.
 
-Checked as it runs: a saved step that can't be read back, or a step number that's already in use, ends that request with a panic and saves nothing.
+Checked as it runs: a saved step that can't be read back, a step number that's already in use, or a step whose goal is missing in the search for a `large` blocker, ends that request with a panic and saves nothing.
 
 ## The code
 `unify`, `proofs`, `board` and `obstacles` in src/ are the logic. `commands` and `state` apply it to the saved data, `feed` holds the updates, and `display`, `lines` and `news` work out what members are sent. `talk`, `session`, `protocol`, `syntax` and `refusal` speak the protocol. `fillings`, `copies`, `limits`, `validity` and `clients` define what the claims mean, and are never run.
