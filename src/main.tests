@@ -1,7 +1,7 @@
 // These tests run the real main on a simulated network, disk and clock.
 import tasks
 import server/scenarios {
-  checkpoint, power_loss, send_sigterm, set_disk_fault, start, wait, write_bytes,
+  checkpoint, close, power_loss, send_sigterm, set_disk_fault, start, wait, write_bytes,
 }
 
 with scenarios
@@ -249,13 +249,20 @@ test "a member who stops reading holds nobody up, and then gets the whole board"
   })
 }
 
+// What a newcomer is shown once the saves have ended. A save goes on when its connection is cut,
+// so one may still be under way when `simulate` returns.
+fn board_after_faults() -> Text {
+  wait(30s)
+  sign_in("cy")
+  send("cy", "JOIN demo")
+}
+
 // This runs many times, with a crash, a power loss or a disk fault at each write in turn.
 test "whatever fails, a step that anyone was told of is kept, and a refused one isn't" {
   with_two_branches(() => {
     (reply, news) = simulate(() => (send("ann", "APPLY 1.1 even0"), receive("bo")))
 
-    sign_in("cy")
-    board = send("cy", "JOIN demo")
+    board = board_after_faults()
     was_saved = board.starts_with("BOARD demo 2\n") and board.contains("SET ?x z\n")
     was_dropped = board.starts_with("BOARD demo 1\n") and not board.contains("SET ?x")
     was_told = reply.contains("STEP 2") or reply.contains("OK") or news.contains("STEP 2")
@@ -269,11 +276,23 @@ test "whatever fails, a step that a refusal names is kept" {
       () => tasks.all(() => send("ann", "APPLY 1.1 even0"), () => send("bo", "APPLY 1.2 positive"))
     )
 
-    sign_in("cy")
-    board = send("cy", "JOIN demo")
+    board = board_after_faults()
     expect board.ends_with("\nOK") and not board.contains("STEP 3")
     expect not zero.contains("BLOCKER") or board.contains("STEP 2 bo 1.2 positive\n")
     expect not positive.contains("BLOCKER") or board.contains("STEP 2 ann 1.1 even0\n")
+  })
+}
+
+test "a step whose author is cut off during its save is kept, and sent to one who joins meanwhile" {
+  with_two_branches(() => {
+    set_disk_fault(:slow(2s))
+    expect write_bytes("ann", "APPLY 1.1 even0\n", 200ms).bytes().is_empty()
+    close("ann")
+
+    sign_in("cy")
+    expect send("cy", "JOIN demo").starts_with("BOARD demo 1\n")
+    wait(5s)
+    expect receive("cy").starts_with("UPDATE 2 ann\nSTEP 2 ann 1.1 even0\nSET ?x z\n")
   })
 }
 
