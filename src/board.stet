@@ -58,8 +58,8 @@ pub fn Board.of(proof: Proof) -> Board {
   claim if succeeds { result.is_of(proof) }
 
   // It's finished exactly when no goal remains, and then its statement follows from the rules.
-  claim if succeeds { (result.theorem() is not none) == proof.open.is_empty() }
-  claim if succeeds and result.theorem() is some(theorem) {
+  claim if succeeds { (result.proved() is not none) == proof.open.is_empty() }
+  claim if succeeds and result.proved() is some(theorem) {
     theorem == filled(proof.statement, result.filling)
       and follows(theorem, proof.steps, 0, result.filling)
   }
@@ -121,7 +121,7 @@ pub fn Board.of_checked(proof: Proof) -> Board {
 }
 
 // Returns the statement that has been proved, or none if the proof isn't finished.
-pub fn Board.theorem(self) -> Term? {
+pub fn Board.proved(self) -> Term? {
   if @open.is_empty() { @steps.first()?.statement } else { none }
 }
 

@@ -13,7 +13,7 @@ fn value_lines(board: Board) -> List<Text> {
 test "a proof begins with its statement as the only goal" {
   board = Board.of(proof_of("even(?x)", []))
   expect open_goals(board) == ["root even(?x)"]
-  expect board.values.is_empty() and board.theorem() is none
+  expect board.values.is_empty() and board.proved() is none
 }
 
 test "filling in an unknown on one branch updates the others" {
@@ -31,8 +31,8 @@ test "each use of a rule has its own unknowns, apart from the statement's" {
 
 test "a proof is finished when its last goal is closed, and not before" {
   statement = "and(even(?x), le(?x, ?y))"
-  expect Board.of(proof_of(statement, [split, "1.1 zero even(z)"])).theorem() is none
-  expect Board.of(proof_of(statement, [split, "1.1 zero even(z)", "1.2 least le(z, ?n)"])).theorem()
+  expect Board.of(proof_of(statement, [split, "1.1 zero even(z)"])).proved() is none
+  expect Board.of(proof_of(statement, [split, "1.1 zero even(z)", "1.2 least le(z, ?n)"])).proved()
     == term("and(even(z), le(z, ?y))")
 }
 

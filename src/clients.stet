@@ -52,7 +52,7 @@ pub spec fn line_on(topic: Topic, board: Board) -> Line? {
     } else {
       none
     }
-    :status => if board.theorem() is some(theorem) {
+    :status => if board.proved() is some(theorem) {
       :finished(theorem)
     } else {
       :open(board.open.size)

@@ -12,7 +12,7 @@ pub fn whole(name: Str, revision: Int, board: Board) -> List<Line> {
   claim result.first() == Line.board(name, revision)
   claim every client: Client { client.after(result).sees(board) }
   claim every line in result {
-    if line is :finished(theorem) { board.theorem() == theorem }
+    if line is :finished(theorem) { board.proved() == theorem }
   }
 
   body = step_lines([], board)
@@ -142,7 +142,7 @@ fn removed<K: Key + Ordered + Copy, V>(before: Map<K, V>, after: Map<K, V>) -> L
 }
 
 fn status_line(board: Board) -> Line {
-  if board.theorem() is some(theorem) { :finished(theorem) } else { :open(board.open.size) }
+  if board.proved() is some(theorem) { :finished(theorem) } else { :open(board.open.size) }
 }
 
 // ## For people
