@@ -2,11 +2,13 @@
 import ./fillings { occurs }
 import ./terms { Rule, Term, Unknown }
 
-// Every unknown in the term is this step's. Those that a member wrote belong to step 0.
+// Every unknown in the term that can be set is this step's. Those that a member wrote belong to
+// step 0.
 pub spec fn belongs_to(term: Term, step: Int) -> Bool {
   match term {
     :unknown(unknown) => unknown.step == step
     :symbol(_, parts) => every part in parts { belongs_to(part, step) }
+    :fixed(_) => true
   }
 }
 
@@ -20,6 +22,17 @@ pub spec fn renamed(term: Term, step: Int) -> Term {
   match term {
     :unknown(unknown) => :unknown(Unknown { step, name: unknown.name })
     :symbol(name, parts) => :symbol(name, Frozen.of(parts.map(part => renamed(part, step))))
+    :fixed(_) => term
+  }
+}
+
+// Part of a theorem, as it is in that theorem's own proof.
+pub spec fn fixed(term: Term) -> Term {
+  claim belongs_to(result, 0)
+
+  match term {
+    :unknown(unknown) | :fixed(unknown) => :fixed(unknown)
+    :symbol(name, parts) => :symbol(name, Frozen.of(parts.map(part => fixed(part))))
   }
 }
 

@@ -9,6 +9,7 @@ pub spec fn replaced(term: Term, unknown: Unknown, value: Term) -> Term {
     :unknown(other) => if other == unknown { value } else { term }
     :symbol(name, parts) =>
       :symbol(name, Frozen.of(parts.map(part => replaced(part, unknown, value))))
+    :fixed(_) => term
   }
 }
 
@@ -36,6 +37,7 @@ pub spec fn occurs(unknown: Unknown, term: Term) -> Bool {
   match term {
     :unknown(other) => other == unknown
     :symbol(_, parts) => any part in parts { occurs(unknown, part) }
+    :fixed(_) => false
   }
 }
 
@@ -112,7 +114,7 @@ pub spec fn weight(term: Term) -> Int {
   claim result >= 1
 
   match term {
-    :unknown(_) => 1
+    :unknown(_) | :fixed(_) => 1
     :symbol(_, parts) => 1 + parts.sum(part => weight(part))
   }
 }

@@ -1,6 +1,6 @@
 // Expressions, such as `plus(s(?n), zero, ?sum)`, and the inference rules that are made of them.
 import bytes { Bytes }
-import ./copies { is_copy, renamed }
+import ./copies { fixed, is_copy, renamed }
 import ./fillings { occurs, weight }
 
 // Each step gets its own copies of its rule's unknowns. `step` is 0 for one that's as a member
@@ -9,8 +9,12 @@ pub data Unknown { step: Int, name: Text }
 
 pub Unknown is Ordered
 
-// A constant is a symbol with no arguments. The arguments are shared, so a copy costs little.
-pub type Term = unknown(Unknown) | symbol(name: Text, arguments: Frozen<List<Term>>)
+pub type Term =
+  | unknown(Unknown)
+  // A constant is a symbol with no arguments. The arguments are shared, so a copy costs little.
+  | symbol(name: Text, arguments: Frozen<List<Term>>)
+  // A theorem's unknown, inside that theorem's proof. It means "for all", so it's never set.
+  | fixed(Unknown)
 
 // The premises together establish the conclusion. An axiom has none.
 pub data Rule { name: Text, conclusion: Term, premises: List<Term> }
@@ -25,6 +29,7 @@ pub fn Term.mentions(self, unknown: Unknown) -> Bool {
   match self {
     :unknown(other) => other == unknown
     :symbol(_, arguments) => arguments.any(argument => argument.mentions(unknown))
+    :fixed(_) => false
   }
 }
 
@@ -33,7 +38,7 @@ pub fn Term.size(self) -> Int {
   claim result == weight(self)
 
   match self {
-    :unknown(_) => 1
+    :unknown(_) | :fixed(_) => 1
     :symbol(_, arguments) => 1 + arguments.sum(argument => argument.size())
   }
 }
@@ -45,6 +50,17 @@ fn Term.for_step(self, step: Int) -> Term {
     :unknown(unknown) => :unknown(Unknown { step, name: unknown.name })
     :symbol(name, arguments) =>
       :symbol(name, Frozen.of(arguments.map(argument => argument.for_step(step))))
+    :fixed(_) => self
+  }
+}
+
+pub fn Term.with_unknowns_fixed(self) -> Term {
+  claim result == fixed(self)
+
+  match self {
+    :unknown(unknown) | :fixed(unknown) => :fixed(unknown)
+    :symbol(name, arguments) =>
+      :symbol(name, Frozen.of(arguments.map(argument => argument.with_unknowns_fixed())))
   }
 }
 
@@ -77,7 +93,7 @@ pub Term is Shown {
 
 fn Term.write_to(self, edit text: Text) {
   match self {
-    :unknown(unknown) => text.add("{unknown}")
+    :unknown(unknown) | :fixed(unknown) => text.add("{unknown}")
     :symbol(name, arguments) => {
       text.add(name)
       for at, argument in arguments {

@@ -156,11 +156,19 @@ fn Solution.unify_parts(edit self, left: Term, right: Term, edit room: Int) {
     }
     (:unknown(unknown), _) => @bind_to_symbol(unknown, right_head, edit room)
     (_, :unknown(unknown)) => @bind_to_symbol(unknown, left_head, edit room)
+    (:fixed(_), _) | (_, :fixed(_)) => {
+      if left_head != right_head {
+        fail Conflict.clash(left_head.outline(), right_head.outline())
+      }
+
+      use_room(edit room)
+    }
   }
 }
 
+// A fixed unknown counts as a symbol.
 fn Solution.bind_to_symbol(edit self, unknown: Unknown, term: Term, edit room: Int) {
-  proved require not @bindings.has(unknown) and term is :symbol(_, _)
+  proved require not @bindings.has(unknown) and term is not :unknown(_)
   claim if succeeds {
     adds_equation(@filling, old @filling, :unknown(unknown), term)
   }

@@ -35,6 +35,28 @@ test "different symbols clash, as do different numbers of arguments" {
   expect solved(["f = f(a)"]) fails :clash(_, _)
 }
 
+test "a fixed unknown is like a constant that no rule can name" {
+  goal = term("le(?a, s(?b), ?a)").with_unknowns_fixed()
+  var solution = Solution.new()
+  solution.unify(goal, term("le(?a, ?b, ?a)"))
+  expect solution.resolve(term("f(?a, ?b)")) == term("f(?a, s(?b))").with_unknowns_fixed()
+
+  for (conclusion, clash) in [
+    ("le(a, ?y, ?z)", Conflict.clash("?a", "a")),
+    ("le(s(?x), ?y, ?z)", Conflict.clash("?a", "s(_)")),
+    ("le(?x, s(?x), ?z)", Conflict.clash("?b", "?a")),
+    ("le(?x, ?x, ?z)", Conflict.clash("s(_)", "?a")),
+  ] {
+    solution = Solution.new()
+    solution.unify(goal, term(conclusion)) catch conflict {
+      expect conflict == clash
+      continue
+    }
+
+    panic("{conclusion} matched")
+  }
+}
+
 test "no unknown is set to an expression that contains itself" {
   expect solved(["?x = s(?x)"]) fails :circular(_, _)
   expect solved(["f(?x, ?y) = f(?y, s(?x))"]) fails :circular(_, _)
