@@ -6,7 +6,7 @@ import ./limits {
   term_fits, values_size,
 }
 import ./proofs { all_check, Choice, follows, GoalId, open_size, Proof, Step, targets_size }
-import ./terms { Term, Unknown }
+import ./terms { Rule, Term, Unknown }
 import ./unify { Conflict, means_the_same, Solution }
 
 // This server's choice, in symbols and unknowns. It covers every goal, open or not, and every
@@ -15,8 +15,9 @@ pub const max_board_size = 200_000
 
 pub data CheckedStep { choice: Choice, rule: Text, statement: Term }
 
-// All of its terms have their unknowns filled in.
+// Its steps, goals and values have their unknowns filled in.
 pub type Board {
+  pub readonly theorem: Rule?,
   pub readonly steps: List<CheckedStep>,
   pub readonly open: Map<GoalId, Term>,
   pub readonly values: Map<Unknown, Term>,
@@ -47,7 +48,8 @@ spec fn lists_goals(shown: Map<GoalId, Term>, open: Map<GoalId, Term>, filling: 
 
 // It has the proof's steps and open goals, filled in with just the choices that the steps require.
 pub spec fn Board.is_of(self, proof: Proof) -> Bool {
-  lists_steps(@steps, proof.steps, @filling)
+  @theorem == proof.theorem
+    and lists_steps(@steps, proof.steps, @filling)
     and lists_goals(@open, proof.open, @filling)
     and keeps_older(@filling)
     and all_check(@filling, proof.steps)
@@ -59,9 +61,9 @@ pub fn Board.of(proof: Proof) -> Board {
 
   // It's finished exactly when no goal remains, and then its statement follows from the rules.
   claim if succeeds { (result.proved() is not none) == proof.open.is_empty() }
-  claim if succeeds and result.proved() is some(theorem) {
-    theorem == filled(proof.statement, result.filling)
-      and follows(theorem, proof.steps, 0, result.filling)
+  claim if succeeds and result.proved() is some(statement) {
+    statement == filled(proof.statement, result.filling)
+      and follows(statement, proof.steps, 0, result.filling)
   }
 
   // The substitutions make every step check, and the steps require each one of them.
@@ -112,7 +114,7 @@ pub fn Board.of(proof: Proof) -> Board {
     }
   }
 
-  Board { steps, open, values, filling: solution.filling }
+  Board { theorem: proof.theorem, steps, open, values, filling: solution.filling }
 }
 
 // For a proof that was checked before, or is part of one that was.

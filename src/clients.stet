@@ -5,18 +5,19 @@ import ./proofs { GoalId, Proof }
 import ./terms { Unknown }
 
 // What a line is about. A client keeps the latest line on each topic.
-pub type Topic = heading | step(Int) | value(Unknown) | goal(GoalId) | status
+pub type Topic = heading | theorem | step(Int) | value(Unknown) | goal(GoalId) | status
 
 pub spec data Client { lines: SpecMap<Topic, Line> }
 
 pub spec fn topic_of(line: Line) -> Topic {
   match line {
     :board(_, _) | :update(_, _) => :heading
+    :theorem(_) => :theorem
     :step(choice, _) => :step(choice.number)
     :unstep(number) => :step(number)
     :set(unknown, _) | :unset(unknown) => :value(unknown)
     :goal(goal, _) | :ungoal(goal) => :goal(goal)
-    :open(_) | :finished(_) => :status
+    :open(_) | :finished(_, _) => :status
   }
 }
 
@@ -41,6 +42,7 @@ pub spec fn Client.after(self, lines: [Line]) -> Client {
 pub spec fn line_on(topic: Topic, board: Board) -> Line? {
   match topic {
     :heading => none
+    :theorem => if board.theorem is some(theorem) { :theorem(theorem) } else { none }
     :step(number) => step_line_on(number, board.steps)
     :value(unknown) => if board.values.get(unknown) is some(value) {
       :set(unknown, value)
@@ -52,8 +54,8 @@ pub spec fn line_on(topic: Topic, board: Board) -> Line? {
     } else {
       none
     }
-    :status => if board.proved() is some(theorem) {
-      :finished(theorem)
+    :status => if board.proved() is some(statement) {
+      :finished(statement, board.theorem?.premises else [])
     } else {
       :open(board.open.size)
     }
@@ -76,7 +78,7 @@ pub spec fn turns(lines: [Line], before: Board, after: Board) -> Bool {
     if client.sees(before) { client.after(lines).sees(after) }
   })
     and every line in lines {
-      if line is :finished(_) { line_on(:status, after) == line }
+      if line is :finished(_, _) { line_on(:status, after) == line }
     }
 }
 
@@ -149,7 +151,7 @@ proof fn looks_the_same(first: Board, second: Board, proof: Proof) {
 }
 
 pub proof fn is_update_of_either(text: Text, first: Proof, second: Proof, after: Proof) {
-  require first.statement == second.statement, first.steps == second.steps
+  require first.has_aim_of(second), first.steps == second.steps
   claim if is_update(text, first, after) { is_update(text, second, after) }
 
   proofs.has_the_same_goals(first, second)

@@ -29,7 +29,7 @@ pub fn apply(edit state: State, name: Str, member: Str, goal: GoalId, rule_name:
       and start.is_valid()
       and start.proof(name) returns before
       and state.proof(name) returns after {
-    after.statement == before.statement
+    after.has_aim_of(before)
       and after.steps.size <= 1_000
       and after.steps.last() is some(step)
       and after.steps == before.steps + [step]
@@ -120,7 +120,7 @@ pub fn retract(edit state: State, name: Str, member: Str, number: Int) {
       and start.is_valid()
       and start.proof(name) returns before
       and state.proof(name) returns after {
-    after.statement == before.statement and after.steps == before.without(number).steps
+    after.has_aim_of(before) and after.steps == before.without(number).steps
   }
 
   proof = state.proof(name)

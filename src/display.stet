@@ -12,10 +12,13 @@ pub fn whole(name: Str, revision: Int, board: Board) -> List<Line> {
   claim result.first() == Line.board(name, revision)
   claim every client: Client { client.after(result).sees(board) }
   claim every line in result {
-    if line is :finished(theorem) { board.proved() == theorem }
+    if line is :finished(statement, hypotheses) {
+      board.proved() == statement and hypotheses == (board.theorem?.premises else [])
+    }
   }
 
-  body = step_lines([], board)
+  body = theorem_lines(board)
+    + step_lines([], board)
     + value_lines(Map(), board)
     + goal_lines(Map(), board)
     + [status_line(board)]
@@ -33,6 +36,7 @@ pub fn whole(name: Str, revision: Int, board: Board) -> List<Line> {
 
 // What a member who has the earlier board needs to have the later one.
 pub fn update(revision: Int, member: Str, before: Board, after: Board) -> Text {
+  proved require before.theorem == after.theorem
   claim every was: Proof, now: Proof {
     if before.is_of(was) and after.is_of(now) { is_update(result, was, now) }
   }
@@ -48,6 +52,7 @@ pub fn update(revision: Int, member: Str, before: Board, after: Board) -> Text {
 }
 
 fn update_lines(revision: Int, member: Str, before: Board, after: Board) -> List<Line> {
+  proved require before.theorem == after.theorem
   claim result.first() == Line.update(revision, member)
   claim turns(result, before, after)
 
@@ -77,6 +82,10 @@ fn update_lines(revision: Int, member: Str, before: Board, after: Board) -> List
   }
 
   changes
+}
+
+fn theorem_lines(board: Board) -> List<Line> {
+  if board.theorem is some(theorem) { [:theorem(theorem)] } else { [] }
 }
 
 fn step_lines(before: [CheckedStep], after: Board) -> List<Line> {
@@ -142,7 +151,8 @@ fn removed<K: Key + Ordered + Copy, V>(before: Map<K, V>, after: Map<K, V>) -> L
 }
 
 fn status_line(board: Board) -> Line {
-  if board.proved() is some(theorem) { :finished(theorem) } else { :open(board.open.size) }
+  statement = board.proved() else return :open(board.open.size)
+  :finished(statement, board.theorem?.premises else [])
 }
 
 // ## For people

@@ -1,9 +1,10 @@
 // The lines that carry a board, or a change to one. README.md describes them.
 import ./proofs { Choice, GoalId }
-import ./terms { Term, Unknown }
+import ./terms { Rule, Term, Unknown, with_premises }
 
 pub type Line =
   | board(proof: Text, revision: Int)
+  | theorem(Rule)
   | update(revision: Int, member: Text)
   | step(Choice, rule: Text)
   | unstep(Int)
@@ -12,14 +13,15 @@ pub type Line =
   | goal(GoalId, Term)
   | ungoal(GoalId)
   | open(count: Int)
-  | finished(Term)
+  | finished(Term, hypotheses: List<Term>)
 
 fn Line.written(self) -> Text {
-  claim result.starts_with("FINISHED") == (self is :finished(_))
+  claim result.starts_with("FINISHED") == (self is :finished(_, _))
   claim result.ends_with("\n")
 
   match self {
     :board(proof, revision) => "BOARD {proof} {revision}\n"
+    :theorem(rule) => "THEOREM {rule}\n"
     :update(revision, member) => "UPDATE {revision} {member}\n"
     :step(choice, rule) => "STEP {choice.number} {choice.author} {choice.goal} {rule}\n"
     :unstep(number) => "UNSTEP {number}\n"
@@ -28,7 +30,7 @@ fn Line.written(self) -> Text {
     :goal(goal, statement) => "GOAL {goal} {statement}\n"
     :ungoal(goal) => "UNGOAL {goal}\n"
     :open(count) => "OPEN {count}\n"
-    :finished(theorem) => "FINISHED {theorem}\n"
+    :finished(statement, hypotheses) => "FINISHED {with_premises(statement, hypotheses)}\n"
   }
 }
 

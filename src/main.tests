@@ -478,3 +478,60 @@ test "a step that clashes with another branch is told of it, even if it's also t
       """
   })
 }
+
+// ## Theorems and lemmas
+
+// Ann sends each request, and none is refused.
+fn carry_out(requests: List<Text>) {
+  for request in requests {
+    expect send("ann", request).lines().last() is some(line) and line.starts_with("OK")
+  }
+}
+
+fn restart() {
+  power_loss()
+  start([])
+  for member in ["ann", "bo"] {
+    close(member)
+    sign_in(member)
+  }
+}
+
+const trans = "trans le(?x, ?z) IF le(?x, ?y), le(?y, ?z)"
+const up = "up le(?n, s(?n))"
+const weak = "weak le(?a, s(?b)) IF le(?a, ?b)"
+
+// Ann has stated the theorem, and joined its proof.
+fn with_theorem(scenario: fn()) {
+  with_server(() => {
+    carry_out(["RULE {trans}", "RULE {up}", "RULE zero le(z, ?n)"])
+    expect send("ann", "THEOREM {weak}") == "OK"
+    expect send("ann", "JOIN weak")
+      == "BOARD weak 0\nTHEOREM {weak}\nGOAL root le(?a, s(?b))\nOPEN 1\nOK"
+    scenario()
+  })
+}
+
+test "a theorem's unknowns are never set" {
+  with_theorem(() => {
+    expect send("ann", "APPLY root zero") == "REFUSED mismatch ?a would have to equal z"
+    expect send("ann", "APPLY root up") == "REFUSED mismatch ?b would have to equal ?a"
+
+    // One with no premises is still no PROVE, even once it's read back from the disk.
+    carry_out(["THEOREM bare le(?n,s(?n))"])
+    restart()
+    expect send("ann", "JOIN bare").starts_with("BOARD bare 0\nTHEOREM bare le(?n, s(?n))\nGOAL ")
+    expect send("ann", "APPLY root zero") == "REFUSED mismatch ?n would have to equal z"
+    expect send("ann", "APPLY root up")
+      .ends_with("\nSET ?n.1 ?n\nUNGOAL root\nFINISHED le(?n, s(?n))\nOK 1")
+  })
+}
+
+test "THEOREM and PROVE share their names" {
+  with_theorem(() => {
+    expect send("ann", "PROVE weak p") == "REFUSED exists the name weak is in use"
+    carry_out(["PROVE plain p", "THEOREM up p"])
+    expect send("ann", "THEOREM plain p") == "REFUSED exists the name plain is in use"
+    expect send("ann", "PROOFS") == "PROOF plain\nPROOF up\nPROOF weak\nOK"
+  })
+}

@@ -51,11 +51,11 @@ pub fn board_of(state: State, name: Str) -> Board {
 // shows is the proof's statement, which follows from the group's rules.
 pub proof fn finished_means_proved(state: State, name: Text, proof: Proof, shown: Board) {
   require state.holds(name, proof), shown.is_of(proof)
-  claim (line_on(:status, shown) is some(:finished(_))) == proof.open.is_empty()
-  claim if line_on(:status, shown) is some(:finished(theorem)) {
+  claim (line_on(:status, shown) is some(:finished(_, _))) == proof.open.is_empty()
+  claim if line_on(:status, shown) is some(:finished(statement, _)) {
     all_check(shown.filling, proof.steps)
-      and theorem == filled(proof.statement, shown.filling)
-      and follows(theorem, proof.steps, 0, shown.filling)
+      and statement == filled(proof.statement, shown.filling)
+      and follows(statement, proof.steps, 0, shown.filling)
       and every step in proof.steps { state.supplies_rule(step) }
   }
 

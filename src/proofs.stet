@@ -1,7 +1,7 @@
 // A proof's shape: its steps, and the goals that are still open. It holds no substitutions. Those
 // are worked out from the steps in board.stet, so none can outlive the steps that require it.
 import bytes { Bytes }
-import ./copies { belongs_to, is_copy, rule_belongs_to }
+import ./copies { belongs_to, fixed, is_copy, rule_belongs_to }
 import ./fillings { equates, filled, Filling, occurs }
 import ./limits { filled_size, goals_fit, goals_size, has_board, term_fits, total_size }
 import ./terms { Rule, Term, Unknown }
@@ -29,9 +29,12 @@ pub spec fn all_check(filling: Filling, steps: [Step]) -> Bool {
 
 pub type Proof {
   pub readonly statement: Term,
+  pub readonly theorem: Rule?,     // As it was written. A PROVE has none.
   pub readonly steps: List<Step>,  // In the order that they were made.
   pub readonly open: Map<GoalId, Term>,
 }
+  claim if @theorem is some(theorem) { @statement == fixed(theorem.conclusion) }
+
   // No goal is ever lost. It's open, or else a later step has closed it.
   claim if @steps.is_empty() {
     @open.get(root) == @statement and every goal, _ in @open { goal == root }
@@ -103,8 +106,15 @@ spec fn is_closed(statement: Term, steps: [Step], from: Int) -> Bool {
   any at in max(from, 0)..steps.size { steps[at].target == statement }
 }
 
-pub fn Proof.new(statement: Term) -> Proof {
-  Proof { statement, steps: [], open: Map.of_pairs([(root, statement)]) }
+pub fn Proof.new(statement: Term, theorem: Rule? = none) -> Proof {
+  proved require if theorem is some(rule) { statement == fixed(rule.conclusion) }
+
+  Proof { statement, theorem, steps: [], open: Map.of_pairs([(root, statement)]) }
+}
+
+// They set out to prove the same thing.
+pub spec fn Proof.has_aim_of(self, other: Proof) -> Bool {
+  @statement == other.statement and @theorem == other.theorem
 }
 
 // Returns the step that the choice would make, or none if its goal isn't open.
@@ -129,7 +139,7 @@ pub fn Proof.add(edit self, step: Step) {
   require @can_add(step)
   proved require rule_belongs_to(step.rule, step.choice.number)
 
-  claim @steps == old @steps + [step] and @statement == old @statement
+  claim @steps == old @steps + [step] and @has_aim_of(old self)
 
   @open.swap_remove(step.choice.goal)
   spec others = @open
@@ -183,7 +193,7 @@ pub fn Proof.add(edit self, step: Step) {
 
 // Returns the proof without that step, and without those that stand on it, whose goals go with it.
 pub fn Proof.without(self, number: Int) -> Proof {
-  claim result.statement == @statement and every step in result.steps { @steps.has(step) }
+  claim result.has_aim_of(self) and every step in result.steps { @steps.has(step) }
   claim every step in @steps {
     result.steps.has(step)
       == (step.choice.number != number and exists(step.choice.goal, result.steps))
@@ -191,7 +201,7 @@ pub fn Proof.without(self, number: Int) -> Proof {
 
   claim if has_board(@statement, @steps) { has_board(@statement, result.steps) }
 
-  var rest = Proof(@statement)
+  var rest = Proof(@statement, @theorem)
   for at, step in @steps {
     invariant every kept in rest.steps {
       any done in 0..at { @steps[done] == kept }

@@ -10,6 +10,7 @@ pub type Request =
   | withdraw_rule(Text)
   | list_rules
   | add_proof(name: Text, statement: Term)
+  | add_theorem(Rule)
   | list_proofs
   | join(proof: Text)
   | show
@@ -19,7 +20,7 @@ pub type Request =
 // It names none of a step's own unknowns.
 pub spec fn Request.is_as_written(self) -> Bool {
   match self {
-    :add_rule(rule) => rule_belongs_to(rule, 0)
+    :add_rule(rule) | :add_theorem(rule) => rule_belongs_to(rule, 0)
     :add_proof(_, statement) => belongs_to(statement, 0)
     else => true
   }
@@ -34,6 +35,7 @@ pub fn parse(line: Str) -> Request {
     "WITHDRAW" => :withdraw_rule(read_name(edit input))
     "RULES" => :list_rules
     "PROVE" => :add_proof(read_name(edit input), read_term(edit input))
+    "THEOREM" => :add_theorem(read_rule(edit input))
     "PROOFS" => :list_proofs
     "JOIN" => :join(read_name(edit input))
     "SHOW" => :show

@@ -77,6 +77,7 @@ test "a request means the same whatever blanks are between its words" {
     "WITHDRAW r",
     "RULES",
     "PROVE p f(a, ?x)",
+    "THEOREM t f(a, ?x) IF b, c",
     "PROOFS",
     "JOIN p",
     "SHOW",

@@ -10,6 +10,7 @@ import ./news
 import ./protocol { Request }
 import ./refusal { Refusal }
 import ./state { database, State }
+import ./terms { Rule }
 
 // The proof that a member has joined, and the last revision that they were sent, if any.
 data Seat { proof: Text, seen: Int? = none }
@@ -46,6 +47,7 @@ fn Session.run(edit self, request: Request) -> Text {
       and request is :add_rule(_)
         | :withdraw_rule(_)
         | :add_proof(_, _)
+        | :add_theorem(_)
         | :apply(_, _)
         | :retract(_) {
     saved_state.Database.change returned _
@@ -63,6 +65,10 @@ fn Session.run(edit self, request: Request) -> Text {
     :list_rules => listing(database.state().all_rules().map(rule => "RULE {rule}"))
     :add_proof(name, statement) => {
       change(state => state.add_proof(name, statement))
+      "OK\n"
+    }
+    :add_theorem(Rule { name, conclusion, premises }) => {
+      change(state => state.add_proof(name, conclusion, Frozen.of(premises)))
       "OK\n"
     }
     :list_proofs => listing(database.state().proof_names().map(name => "PROOF {name}"))

@@ -19,8 +19,12 @@ const max_rules = 2_000
 const max_proofs = 10_000
 const max_remembered_steps = 2_000  // For each proof, of the steps that were retracted.
 
+// A theorem has these, even if the list is empty, and a PROVE doesn't.
+type Premises = Frozen<List<Term>>
+
 // `revision` counts the changes to a proof. A step's number is the revision that it made.
-data SavedProof { statement: Term, revision: Int = 0 }
+// The statement and the premises are as they were written.
+data SavedProof { statement: Term, premises: Premises? = none, revision: Int = 0 }
 data SavedStep { author: Text, goal: GoalId, rule: Text }
 
 data StepIndexes { rule: store.Index<Text> }
@@ -99,7 +103,16 @@ pub fn State.rule(self, name: Str) -> Rule {
 
 // ## Proofs
 
-pub fn State.add_proof(edit self, name: Str, statement: Term) {
+fn without_steps(name: Str, statement: Term, premises: Premises?) -> Proof {
+  given = premises else return Proof(statement)
+  Proof(statement.with_unknowns_fixed(), Rule {
+    name,
+    conclusion: statement,
+    premises: given.value,
+  })
+}
+
+pub fn State.add_proof(edit self, name: Str, statement: Term, premises: Premises? = none) {
   proved require belongs_to(statement, 0)
   claim if (old self).is_valid() { @is_valid() and @announces_changes(old self) }
   claim succeeds
@@ -108,16 +121,17 @@ pub fn State.add_proof(edit self, name: Str, statement: Term) {
       and weight(statement) <= 4_000)
   claim if fails { identical(self, old self) }
   claim if succeeds and (old self).is_valid() {
-    @holds(name, Proof(statement)) and @differs_only_in(old self, name)
+    @holds(name, without_steps(name, statement, premises)) and @differs_only_in(old self, name)
   }
 
   spec before = self
   if @proofs.has(name) { fail Refusal.name_in_use(name) }
   if @proofs.size() >= max_proofs { fail Refusal.full("proofs", max_proofs) }
   if statement.size() > max_term_size { fail Refusal.too_large(none) }
-  @proofs.insert(name, SavedProof { statement })
-  proof limits.statement_has_board(statement)
-  proof stays_valid(before, self, name, Proof(statement))
+  @proofs.insert(name, SavedProof { statement, premises })
+  spec start = without_steps(name, statement, premises)
+  proof limits.statement_has_board(start.statement)
+  proof stays_valid(before, self, name, start)
 }
 
 pub fn State.has_proof(self, name: Str) -> Bool { @proofs.has(name) }
@@ -129,7 +143,7 @@ pub fn State.proof(self, name: Str) -> Proof {
   claim if @is_valid() and succeeds { @holds(name, result) and is_sound(result) }
   claim every saved: Proof {
     if @holds(name, saved) {
-      succeeds and result.statement == saved.statement and result.steps == saved.steps
+      succeeds and result.has_aim_of(saved) and result.steps == saved.steps
     }
   }
 
@@ -137,7 +151,7 @@ pub fn State.proof(self, name: Str) -> Proof {
   claim before damaged(_) { not @is_valid() }
   claim before Proof.add(so_far, step) { so_far.can_add(step) or not @is_valid() }
 
-  statement = @proofs.get(name)?.statement else fail Refusal.missing("proof {name}")
+  stated = @proofs.get(name) else fail Refusal.missing("proof {name}")
   rows = @step_rows(name)
   prove every saved: Proof {
     if @holds(name, saved) {
@@ -148,9 +162,10 @@ pub fn State.proof(self, name: Str) -> Proof {
     rows_line_up(self, name, saved, rows)
   }
 
-  var proof = Proof(statement)
+  var proof = without_steps(name, stated.statement, stated.premises)
+  spec start = proof
   for at, ((_, number), step) in rows {
-    invariant proof.statement == statement
+    invariant proof.has_aim_of(start)
     invariant every saved: Proof {
       if @holds(name, saved) { proof.steps == saved.steps[..at] }
     }
@@ -184,7 +199,7 @@ pub fn State.save_step(edit self, name: Str, step: Step) {
   claim if (old self).has_proof(name) { @saved_revision(name) == step.choice.number }
   claim every before: Proof, after: Proof {
     if (old self).holds(name, before)
-        and after.statement == before.statement
+        and after.has_aim_of(before)
         and after.steps == before.steps + [step]
         and (old self).supplies_rule(step) {
       @holds(name, after)
@@ -203,7 +218,7 @@ pub fn State.save_retraction(edit self, name: Str, rest: Proof, retraction: Retr
   claim if (old self).has_proof(name) { @saved_revision(name) == retraction.revision }
   claim every before: Proof {
     if (old self).holds(name, before)
-        and rest.statement == before.statement
+        and rest.has_aim_of(before)
         and every step in rest.steps { before.steps.has(step) } {
       @holds(name, rest)
     }

@@ -107,11 +107,12 @@ fn Term.write_to(self, edit text: Text) {
 }
 
 pub Rule is Shown {
-  fn text(self) -> Text {
-    head = "{@name} {@conclusion}"
-    if @premises.is_empty() { return head }
-    "{head} IF {@premises.map(premise => "{premise}").join(", ")}"
-  }
+  fn text(self) -> Text { "{@name} {with_premises(@conclusion, @premises)}" }
+}
+
+pub fn with_premises(conclusion: Term, premises: [Term]) -> Text {
+  if premises.is_empty() { return "{conclusion}" }
+  "{conclusion} IF {premises.map(premise => "{premise}").join(", ")}"
 }
 
 const max_excerpt_size = 1_000

@@ -26,7 +26,7 @@ pub spec fn is_sound(proof: Proof) -> Bool {
 // This is the proof that's saved under the name, with all of its steps and no others.
 pub spec fn State.holds(self, name: Text, proof: Proof) -> Bool {
   @proofs.row(name) is some(saved)
-    and saved.statement == proof.statement
+    and saved.states(name, proof)
     and saved.revision >= 0
     and (every step in proof.steps {
       step.choice.number <= saved.revision and @holds_step(name, step)
@@ -36,6 +36,11 @@ pub spec fn State.holds(self, name: Text, proof: Proof) -> Bool {
         any step in proof.steps { step.choice.number == number }
       }
     }
+}
+
+spec fn SavedProof.states(self, name: Text, proof: Proof) -> Bool {
+  theorem = proof.theorem else return @premises is none and @statement == proof.statement
+  theorem.name == name and theorem.conclusion == @statement and @premises?.value == theorem.premises
 }
 
 spec fn State.holds_step(self, name: Text, step: Step) -> Bool {
@@ -152,7 +157,7 @@ spec fn State.lists_steps(self, name: Text, rows: [((Text, Int), SavedStep)]) ->
 // Only one proof is saved under a name.
 proof fn holds_one(state: State, name: Text, first: Proof, second: Proof) {
   require state.holds(name, first), state.holds(name, second)
-  claim first.statement == second.statement and first.steps == second.steps
+  claim first.has_aim_of(second) and first.steps == second.steps
 
   same_members_sorted(
     first.steps.map(step => step.choice.number),
