@@ -34,7 +34,7 @@ pub fn apply(edit state: State, name: Str, member: Str, goal: GoalId, rule_name:
       and after.steps.last() is some(step)
       and after.steps == before.steps + [step]
       and step.choice == Choice { number: result, author: member, goal }
-      and start.group_rule(rule_name) is some(rule)
+      and start.usable_rule(before.theorem, rule_name) is some(rule)
       and before.step_for(step.choice, rule) == step
   }
 
@@ -43,7 +43,7 @@ pub fn apply(edit state: State, name: Str, member: Str, goal: GoalId, rule_name:
   claim every step: Step {
     if start.is_valid()
         and start.proof(name) returns before
-        and start.group_rule(rule_name) is some(rule)
+        and start.usable_rule(before.theorem, rule_name) is some(rule)
         and step.choice.number == start.saved_revision(name) + 1
         and step.choice.author == member
         and step.choice.goal == goal
@@ -67,7 +67,8 @@ pub fn apply(edit state: State, name: Str, member: Str, goal: GoalId, rule_name:
   }
 
   // If the goal is closed, the step that closed it is named.
-  claim if start.proof(name) returns before and start.group_rule(rule_name) is not none {
+  claim if start.proof(name) returns before
+      and start.usable_rule(before.theorem, rule_name) is not none {
     every step in before.steps {
       if step.choice.goal == goal { fails refusal and refusal == :taken(step) }
     }
@@ -80,8 +81,8 @@ pub fn apply(edit state: State, name: Str, member: Str, goal: GoalId, rule_name:
 
   proof = state.proof(name)
   choice = Choice { number: state.revision(name) + 1, author: member, goal }
-  step =
-    proof.step_for(choice, state.rule(rule_name)) else fail why_not_open(state, name, proof, goal)
+  rule = state.rule_for(proof, rule_name) else fail Refusal.missing("rule {rule_name}")
+  step = proof.step_for(choice, rule) else fail why_not_open(state, name, proof, goal)
   if proof.steps.size >= max_steps { fail Refusal.full("steps in a proof", max_steps) }
 
   var extended = copy proof

@@ -1,6 +1,6 @@
 // What it means for a step to have its own copy of a rule. Only claims use this.
 import ./fillings { occurs }
-import ./terms { Rule, Term, Unknown }
+import ./terms { hypothesis_number, Rule, Term, Unknown }
 
 // Every unknown in the term that can be set is this step's. Those that a member wrote belong to
 // step 0.
@@ -33,6 +33,17 @@ pub spec fn fixed(term: Term) -> Term {
   match term {
     :unknown(unknown) | :fixed(unknown) => :fixed(unknown)
     :symbol(name, parts) => :symbol(name, Frozen.of(parts.map(part => fixed(part))))
+  }
+}
+
+// The axiom that the name stands for in a theorem's proof, if it's the name of a hypothesis.
+pub spec fn hypothesis_of(theorem: Rule?, name: Text) -> Rule? {
+  if theorem is some(rule)
+      and hypothesis_number(name) is some(number)
+      and 1 <= number <= rule.premises.size {
+    Rule { name, conclusion: fixed(rule.premises[number - 1]), premises: [] }
+  } else {
+    none
   }
 }
 

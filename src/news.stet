@@ -48,15 +48,16 @@ pub fn board_of(state: State, name: Str) -> Board {
 }
 
 // A client is left with FINISHED exactly when no goal remains. Every step then checks, and what it
-// shows is the proof's statement, which follows from the group's rules.
+// shows is the proof's statement, which follows from the group's rules and the hypotheses shown.
 pub proof fn finished_means_proved(state: State, name: Text, proof: Proof, shown: Board) {
   require state.holds(name, proof), shown.is_of(proof)
   claim (line_on(:status, shown) is some(:finished(_, _))) == proof.open.is_empty()
-  claim if line_on(:status, shown) is some(:finished(statement, _)) {
+  claim if line_on(:status, shown) is some(:finished(statement, hypotheses)) {
     all_check(shown.filling, proof.steps)
       and statement == filled(proof.statement, shown.filling)
+      and hypotheses == (proof.theorem?.premises else [])
       and follows(statement, proof.steps, 0, shown.filling)
-      and every step in proof.steps { state.supplies_rule(step) }
+      and every step in proof.steps { state.supplies_rule(proof.theorem, step) }
   }
 
   proofs.follows_when_no_goal_remains(proof, shown.filling)

@@ -1,7 +1,7 @@
 // A proof's shape: its steps, and the goals that are still open. It holds no substitutions. Those
 // are worked out from the steps in board.stet, so none can outlive the steps that require it.
 import bytes { Bytes }
-import ./copies { belongs_to, fixed, is_copy, rule_belongs_to }
+import ./copies { belongs_to, fixed, hypothesis_of, is_copy, rule_belongs_to }
 import ./fillings { equates, filled, Filling, occurs }
 import ./limits { filled_size, goals_fit, goals_size, has_board, term_fits, total_size }
 import ./terms { Rule, Term, Unknown }
@@ -115,6 +115,15 @@ pub fn Proof.new(statement: Term, theorem: Rule? = none) -> Proof {
 // They set out to prove the same thing.
 pub spec fn Proof.has_aim_of(self, other: Proof) -> Bool {
   @statement == other.statement and @theorem == other.theorem
+}
+
+// A theorem's premise is an axiom in that theorem's own proof.
+pub fn Proof.hypothesis(self, name: Str) -> Rule? {
+  claim result == hypothesis_of(@theorem, name)
+
+  number = try terms.hypothesis_number(name)
+  premise = try @theorem?.premises.get(number - 1)
+  Rule { name, conclusion: premise.with_unknowns_fixed(), premises: [] }
 }
 
 // Returns the step that the choice would make, or none if its goal isn't open.

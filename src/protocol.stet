@@ -2,7 +2,7 @@
 import scan
 import ./copies { belongs_to, rule_belongs_to }
 import ./proofs { GoalId }
-import ./syntax { read_goal, read_name, read_number, read_rule, read_term }
+import ./syntax { read_goal, read_name, read_number, read_rule, read_rule_name, read_term }
 import ./terms { Rule, Term }
 
 pub type Request =
@@ -39,7 +39,7 @@ pub fn parse(line: Str) -> Request {
     "PROOFS" => :list_proofs
     "JOIN" => :join(read_name(edit input))
     "SHOW" => :show
-    "APPLY" => :apply(read_goal(edit input), read_name(edit input))
+    "APPLY" => :apply(read_goal(edit input), read_rule_name(edit input))
     "RETRACT" => :retract(read_number(edit input))
     else => fail input.error_at(0, "there's no such command")
   }

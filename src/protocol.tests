@@ -71,6 +71,15 @@ test "root is a word like any other" {
   expect fault("APPLY rooted split") == "7: expected a number from 1 up"
 }
 
+test "only APPLY can name a hypothesis" {
+  expect parse("APPLY root given.12") == Request.apply(proofs.root, "given.12")
+  expect parse("APPLY root given") == Request.apply(proofs.root, "given")
+  expect fault("APPLY root given.") == "18: expected a hypothesis's number"
+  for line in ["APPLY root up.1", "RULE given.1 a", "THEOREM given.1 a", "WITHDRAW given.1"] {
+    expect parse(line) fails scan.ParseError { .. }
+  }
+}
+
 test "a request means the same whatever blanks are between its words" {
   request = each(
     "RULE r f(a, ?x) IF b, c",
@@ -83,6 +92,7 @@ test "a request means the same whatever blanks are between its words" {
     "SHOW",
     "APPLY root r",
     "APPLY 3.1 r",
+    "APPLY 3.1 given.2",
     "RETRACT 3",
   )
   blank = each("  ", "\t", "\t ", " \t")

@@ -4,7 +4,7 @@ part validity
 import server/saved_state
 import server/store
 import ./clients { is_update }
-import ./copies { belongs_to, is_copy, rule_belongs_to }
+import ./copies { belongs_to, hypothesis_of, is_copy, rule_belongs_to }
 import ./damage { damaged }
 import ./feed { Feed }
 import ./fillings { weight }
@@ -97,8 +97,11 @@ pub fn State.withdraw_rule(edit self, name: Str) {
 
 pub fn State.all_rules(self) -> List<Rule> { @rules.all().values() }
 
-pub fn State.rule(self, name: Str) -> Rule {
-  @rules.get(name) else fail Refusal.missing("rule {name}")
+// What a step of this proof means by the name.
+pub fn State.rule_for(self, proof: Proof, name: Str) -> Rule? {
+  claim result == @usable_rule(proof.theorem, name)
+
+  proof.hypothesis(name) else @rules.get(name)
 }
 
 // ## Proofs
@@ -177,7 +180,7 @@ pub fn State.proof(self, name: Str) -> Proof {
     }
 
     choice = Choice { number, author: step.author, goal: step.goal }
-    rule = @rules.get(step.rule) else damaged("a saved step's rule is missing")
+    rule = @rule_for(proof, step.rule) else damaged("a saved step's rule is missing")
     proof.add(proof.step_for(choice, rule) else damaged("a saved step's goal isn't open"))
   }
 
@@ -201,7 +204,7 @@ pub fn State.save_step(edit self, name: Str, step: Step) {
     if (old self).holds(name, before)
         and after.has_aim_of(before)
         and after.steps == before.steps + [step]
-        and (old self).supplies_rule(step) {
+        and (old self).supplies_rule(before.theorem, step) {
       @holds(name, after)
     }
   }

@@ -31,6 +31,15 @@ pub fn read_name(edit input: Scanner) -> Text {
   name
 }
 
+// Reads the name of one of the group's rules, or of a hypothesis, as in `given.1`.
+pub fn read_rule_name(edit input: Scanner) -> Text {
+  name = read_name(edit input)
+  if name != "given" or not input.eat(".") { return name }
+  number = input.eat_while(digits)
+  if number.is_empty() { fail input.error("expected a hypothesis's number") }
+  "given.{number}"
+}
+
 // allow(may-not-terminate): `depth` is limited here, where the error can give a column.
 pub fn read_term(edit input: Scanner, depth: Int = 1) -> Term {
   claim if succeeds { belongs_to(result, 0) }

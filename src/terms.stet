@@ -75,6 +75,12 @@ pub fn Rule.for_step(self, step: Int) -> Rule {
   }
 }
 
+// It's 1 for `given.1`. The dot keeps these names apart from those of the group's rules.
+pub fn hypothesis_number(name: Str) -> Int? {
+  number = try name.strip_prefix("given.")?.to_int()
+  if number >= 1 and name == "given.{number}" { number } else { none }
+}
+
 // ## Printing
 
 pub Unknown is Shown {

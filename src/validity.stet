@@ -29,7 +29,9 @@ pub spec fn State.holds(self, name: Text, proof: Proof) -> Bool {
     and saved.states(name, proof)
     and saved.revision >= 0
     and (every step in proof.steps {
-      step.choice.number <= saved.revision and @holds_step(name, step)
+      step.choice.number <= saved.revision
+        and @holds_step(name, step)
+        and @supplies_rule(proof.theorem, step)
     })
     and every number: Int {
       if @steps.row((name, number)) is not none {
@@ -48,12 +50,17 @@ spec fn State.holds_step(self, name: Text, step: Step) -> Bool {
     and saved.author == step.choice.author
     and saved.goal == step.choice.goal
     and saved.rule == step.rule.name
-    and @supplies_rule(step)
 }
 
-// The step's rule is one of the group's, with its unknowns renamed.
-pub spec fn State.supplies_rule(self, step: Step) -> Bool {
-  @rules.row(step.rule.name) is some(rule) and is_copy(step.rule, rule, step.choice.number)
+// The step's rule is one of the theorem's hypotheses, or one of the group's rules with its unknowns
+// renamed.
+pub spec fn State.supplies_rule(self, theorem: Rule?, step: Step) -> Bool {
+  @usable_rule(theorem, step.rule.name) is some(rule)
+    and is_copy(step.rule, rule, step.choice.number)
+}
+
+pub spec fn State.usable_rule(self, theorem: Rule?, name: Text) -> Rule? {
+  hypothesis_of(theorem, name) else @rules.row(name)
 }
 
 pub spec fn State.group_rule(self, name: Text) -> Rule? { @rules.row(name) }
