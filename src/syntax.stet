@@ -6,7 +6,8 @@ import ./terms { Rule, Term, Unknown }
 
 // These limits are this server's choices. The store can't save an expression that's much deeper.
 const max_name_size = 32
-const max_nesting = 100
+pub const max_nesting = 100
+pub const max_line_size = 4_096
 
 const digits = ascii_set("0123456789")
 

@@ -5,8 +5,7 @@ import server/config
 import server/listener { Connection }
 import server/saved_state
 import ./session { Session }
-
-const max_line_size = 4_096
+import ./syntax { max_line_size }
 
 pub const options: listener.Options = listener.Options {
   request_read_timeout: 60s,

@@ -1,0 +1,54 @@
+// The rule that a finished proof becomes, and how it's listed.
+import ./board { Board }
+import ./syntax { max_line_size, max_nesting }
+import ./terms { Rule, Term, Unknown }
+
+// A line of RULES.
+pub data Listed { rule: Rule, is_lemma: Bool }
+
+pub Listed is Shown {
+  fn text(self) -> Text {
+    if @is_lemma { "LEMMA {@rule}" } else { "RULE {@rule}" }
+  }
+}
+
+// Returns none if the proof isn't finished.
+pub fn lemma_of(name: Str, board: Board) -> Rule? {
+  statement = try board.proved()
+  board.theorem else Rule { name, conclusion: renumbered(statement), premises: [] }
+}
+
+// Whether it's within the limits on what a member may write.
+pub fn fits_a_line(lemma: Rule) -> Bool {
+  "{Listed { rule: lemma, is_lemma: true }}".size <= max_line_size
+    and ([lemma.conclusion] + lemma.premises).all(term => nesting(term) <= max_nesting)
+}
+
+fn nesting(term: Term) -> Int {
+  :symbol(_, arguments) = term else return 1
+  1 + (arguments.map(argument => nesting(argument)).max() else 0)
+}
+
+// Renames its unknowns to ?1, ?2 and so on, in the order that they first appear.
+fn renumbered(term: Term) -> Term {
+  var names = Map<Unknown, Text>()
+  choose_names(term, edit names)
+  with_names(term, names)
+}
+
+fn choose_names(term: Term, edit names: Map<Unknown, Text>) {
+  match term {
+    :unknown(unknown) | :fixed(unknown) => if not names.has(unknown) {
+      names[unknown] = "{names.size + 1}"
+    }
+    :symbol(_, arguments) => for argument in arguments { choose_names(argument, edit names) }
+  }
+}
+
+fn with_names(term: Term, names: Map<Unknown, Text>) -> Term {
+  match term {
+    :unknown(unknown) | :fixed(unknown) => :unknown(Unknown { step: 0, name: names[unknown] })
+    :symbol(name, arguments) =>
+      :symbol(name, Frozen.of(arguments.map(argument => with_names(argument, names))))
+  }
+}
