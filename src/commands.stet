@@ -1,8 +1,10 @@
-// The commands that change a proof. Each one checks the whole proof again before it's saved.
+// The commands that change or publish a proof. Each one checks the whole proof again before it's
+// saved.
 import ./board { Board }
 import ./damage { damaged }
 import ./display
 import ./fillings { Filling }
+import ./lemmas
 import ./limits { has_board }
 import ./obstacles
 import ./proofs { all_check, Choice, GoalId, Proof, Step }
@@ -112,9 +114,12 @@ pub fn retract(edit state: State, name: Str, member: Str, number: Int) {
       and state.saved_revision(name) == start.saved_revision(name) + 1
   }
 
-  // Any step can be retracted, and what's read back is the proof without it.
+  // Any step can be retracted unless the proof is published, and what's read back is the proof
+  // without it.
   claim if start.proof(name) returns before {
-    succeeds == any step in before.steps { step.choice.number == number }
+    succeeds
+      == (not start.is_published(name)
+        and any step in before.steps { step.choice.number == number })
   }
 
   claim if succeeds
@@ -126,6 +131,7 @@ pub fn retract(edit state: State, name: Str, member: Str, number: Int) {
 
   proof = state.proof(name)
   if proof.step(number) is none { fail why_gone(state, name, number, "step {number}") }
+  if state.is_published(name) { fail Refusal.published(name) }
 
   rest = proof.without(number)
   revision = state.revision(name) + 1
@@ -134,6 +140,14 @@ pub fn retract(edit state: State, name: Str, member: Str, number: Int) {
   state.feed.publish(name, revision, update)
   proof stays_valid(start, state, name, rest)
   proof is_announced(start, state, name, proof, rest)
+}
+
+pub fn publish(edit state: State, name: Str) {
+  proof = state.proof(name)
+  lemma = lemmas.lemma_of(name, Board.of_checked(proof)) else fail Refusal.unfinished(name)
+  if state.has_rule(name) { fail Refusal.name_in_use(name) }
+  if not lemmas.fits_a_line(lemma) { fail Refusal.lemma_too_large }
+  state.add_lemma(lemma)
 }
 
 fn why_not_open(state: State, name: Str, proof: Proof, goal: GoalId) -> Refusal {

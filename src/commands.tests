@@ -74,6 +74,33 @@ test "a statement that's too large for a board isn't saved, whatever a line may 
   expect state.add_proof("larger", term("f({"a, ".repeat(3_999)}a)")) fails Refusal.too_large(none)
 }
 
+test "PUBLISH's refusals come in order, and lemmas count among the 2,000 rules" {
+  var state = State.new()
+  for at in 0..1_998 { state.add_rule(rule("r{at} ?p")) }
+  long = "f({"a,".repeat(1_500)}a)"
+  for (name, statement) in [
+    ("r1", long[..]),
+    ("long", long[..]),
+    ("a", "p"),
+    ("b", "p"),
+    ("c", "p"),
+  ] {
+    state.add_proof(name, term(statement))
+    expect publish(edit state, name) fails :unfinished(_)
+    _ = apply(edit state, name, "ann", proofs.root, "r0")
+  }
+
+  for name in ["a", "b"] { publish(edit state, name) }
+  expect publish(edit state, "r2") fails Refusal.missing("proof r2")
+  expect publish(edit state, "r1") fails Refusal.name_in_use("r1")
+  expect reply_to(() => publish(edit state, "long")).starts_with("REFUSED large ")
+  expect publish(edit state, "c") fails Refusal.full("rules", 2_000)
+  expect state.add_rule(rule("more p")) fails Refusal.full("rules", 2_000)
+
+  state.withdraw_rule("a")
+  expect publish(edit state, "c") succeeds
+}
+
 // ## Against the model
 
 fn random_expression(edit rng: random.Rng, depth: Int) -> Expression {

@@ -591,3 +591,97 @@ test "FINISHED gives every hypothesis, whether it was used twice or never" {
     expect send("bo", "JOIN twice") == board
   })
 }
+
+// The theorem is finished with steps 1, 4 and 5, and not yet published.
+fn with_finished_theorem(scenario: fn()) {
+  with_theorem(() => {
+    expect send("ann", "PUBLISH weak") == "REFUSED unfinished the proof weak still has an open goal"
+    carry_out([
+      "APPLY root trans", "APPLY 1.1 up", "RETRACT 2", "APPLY 1.1 given.1", "APPLY 1.2 up",
+    ])
+    scenario()
+  })
+}
+
+// The lemma `two` uses the lemma `weak`.
+fn with_two_lemmas(scenario: fn()) {
+  with_finished_theorem(() => {
+    expect send("bo", "PUBLISH weak") == "OK"
+    expect send("ann", "PUBLISH weak") == "REFUSED exists the name weak is in use"
+    carry_out(["THEOREM two le(?k, s(s(?k)))", "JOIN two"])
+    expect send("ann", "APPLY root weak")
+      .contains("\nSET ?a.1 ?k\nSET ?b.1 s(?k)\nUNGOAL root\nGOAL 1.1 le(?k, s(?k))\n")
+    expect send("ann", "APPLY 1.1 given.1") == "REFUSED missing there's no rule given.1"
+    expect send("ann", "APPLY 1.1 up").ends_with("\nFINISHED le(?k, s(s(?k)))\nOK 2")
+    expect send("ann", "PUBLISH two") == "OK"
+    scenario()
+  })
+}
+
+test "a published proof is locked, even after a power failure" {
+  with_two_lemmas(() => {
+    restart()
+    expect send("ann", "RULES") == """
+      RULE {trans}
+      LEMMA two le(?k, s(s(?k)))
+      RULE {up}
+      LEMMA {weak}
+      RULE zero le(z, ?n)
+      OK
+      """
+    carry_out(["JOIN weak"])
+    expect send("ann", "RETRACT 5") == "REFUSED used the lemma weak rests on that step"
+    expect send("ann", "RETRACT 2") == "REFUSED retracted step 2 went when ann retracted step 2"
+    expect send("ann", "RETRACT 9") == "REFUSED missing there's no step 9"
+    expect send("ann", "WITHDRAW weak") == "REFUSED used step 1 of two uses that rule"
+  })
+}
+
+test "a withdrawn lemma's proof stays finished, and can be changed and published again" {
+  with_two_lemmas(() => {
+    expect send("ann", "WITHDRAW two") == "OK"
+    expect send("ann", "JOIN two").ends_with("\nFINISHED le(?k, s(s(?k)))\nOK")
+    carry_out(["RETRACT 1", "WITHDRAW weak", "JOIN weak"])
+    expect send("ann", "RETRACT 5").ends_with("\nGOAL 1.2 le(?b, s(?b))\nOPEN 1\nOK")
+    expect send("ann", "APPLY 1.2 weak") == "REFUSED missing there's no rule weak"
+    expect send("ann", "APPLY 1.2 up").ends_with("\nOK 7")
+    expect send("ann", "PUBLISH weak") == "OK"
+  })
+}
+
+// The finished proof `use` has one step, which applies a PROVE's lemma.
+fn with_published_prove(scenario: fn()) {
+  with_server(() => {
+    carry_out(["RULE pair pair(?m, s(?n))", "PROVE some pair(?n, ?w)", "JOIN some"])
+    expect send("ann", "APPLY root pair").ends_with("\nFINISHED pair(?n, s(?n.1))\nOK 1")
+    carry_out(["PUBLISH some", "PROVE use pair(a, s(b))", "JOIN use"])
+    expect send("ann", "APPLY root some")
+      .ends_with("\nSET ?1.1 a\nSET ?2.1 b\nUNGOAL root\nFINISHED pair(a, s(b))\nOK 1")
+    scenario()
+  })
+}
+
+test "a supplied rule that shares a proof's name is no lemma, and locks nothing" {
+  with_published_prove(() => {
+    carry_out(["RULE use false"])
+    expect send("ann", "RULES")
+      == "RULE pair pair(?m, s(?n))\nLEMMA some pair(?1, s(?2))\nRULE use false\nOK"
+    expect send("ann", "PUBLISH use") == "REFUSED exists the name use is in use"
+    expect send("ann", "PUBLISH nothing") == "REFUSED missing there's no proof nothing"
+    carry_out(["RETRACT 1"])
+
+    // Nor is one that says just what a withdrawn lemma did.
+    carry_out(["WITHDRAW some", "RULE some pair(?1, s(?2))", "JOIN some", "RETRACT 1"])
+    expect not send("ann", "RULES").contains("LEMMA")
+  })
+}
+
+test "the deepest theorem and its lemma survive a power failure" {
+  with_server(() => {
+    deep = "{"s(".repeat(99)}?n{")".repeat(99)}"
+    carry_out(["THEOREM deep {deep} IF {deep}", "JOIN deep", "APPLY root given.1", "PUBLISH deep"])
+    restart()
+    expect send("bo", "RULES") == "LEMMA deep {deep} IF {deep}\nOK"
+    expect send("bo", "JOIN deep").ends_with("\nFINISHED {deep} IF {deep}\nOK")
+  })
+}

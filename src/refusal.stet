@@ -10,6 +10,9 @@ pub data Retraction { member: Text, step: Int, revision: Int = 0 }
 pub type Refusal =
   | name_in_use(Text)
   | rule_in_use(proof: Text, step: Int)
+  | published(lemma: Text)
+  | unfinished(proof: Text)
+  | lemma_too_large
   | full(what: Text, limit: Int)
   | missing(what: Text)
   | not_joined
@@ -34,6 +37,9 @@ pub fn Refusal.reply(self) -> Text {
   match self {
     :name_in_use(name) => "REFUSED exists the name {name} is in use\n"
     :rule_in_use(proof, step) => "REFUSED used step {step} of {proof} uses that rule\n"
+    :published(lemma) => "REFUSED used the lemma {lemma} rests on that step\n"
+    :unfinished(proof) => "REFUSED unfinished the proof {proof} still has an open goal\n"
+    :lemma_too_large => "REFUSED large the lemma would be too long or too deep for a rule\n"
     :full(what, limit) => "REFUSED full there's only room for {limit} {what}\n"
     :missing(what) => "REFUSED missing there's no {what}\n"
     :not_joined => "REFUSED unjoined JOIN a proof first\n"

@@ -49,7 +49,8 @@ fn Session.run(edit self, request: Request) -> Text {
         | :add_proof(_, _)
         | :add_theorem(_)
         | :apply(_, _)
-        | :retract(_) {
+        | :retract(_)
+        | :publish(_) {
     saved_state.Database.change returned _
   }
 
@@ -62,7 +63,7 @@ fn Session.run(edit self, request: Request) -> Text {
       change(state => state.withdraw_rule(name))
       "OK\n"
     }
-    :list_rules => listing(database.state().all_rules().map(rule => "RULE {rule}"))
+    :list_rules => listing(database.state().all_rules().map(listed => "{listed}"))
     :add_proof(name, statement) => {
       change(state => state.add_proof(name, statement))
       "OK\n"
@@ -86,6 +87,10 @@ fn Session.run(edit self, request: Request) -> Text {
     :retract(step) => {
       name = @joined_proof()
       change(state => commands.retract(edit state, name, @member, step))
+      "OK\n"
+    }
+    :publish(proof) => {
+      change(state => commands.publish(edit state, proof))
       "OK\n"
     }
   }

@@ -8,6 +8,7 @@ import ./copies { belongs_to, hypothesis_of, is_copy, rule_belongs_to }
 import ./damage { damaged }
 import ./feed { Feed }
 import ./fillings { weight }
+import ./lemmas { Listed }
 import ./limits { has_board }
 import ./proofs { Choice, GoalId, Proof, Step }
 import ./refusal { Refusal, Retraction }
@@ -36,6 +37,7 @@ StepIndexes is store.Indexes<(Text, Int), SavedStep> {
 // The keys of `steps` and `retractions` are a proof's name and the number of a step.
 pub type State {
   rules: store.Table<Text, Rule> = store.Table(max_rows: max_rules),
+  published: store.Table<Text, ()> = store.Table(),  // The rules that are lemmas.
   proofs: store.Table<Text, SavedProof> = store.Table(max_rows: max_proofs),
   steps: store.Table<(Text, Int), SavedStep, store.InMemory, StepIndexes> = store.Table(),
   retractions: store.Table<(Text, Int), Retraction> = store.Table(),
@@ -75,6 +77,12 @@ pub fn State.add_rule(edit self, rule: Rule) {
   @rules.insert(rule.name, rule)
 }
 
+// The lemma has the name of its proof.
+pub fn State.add_lemma(edit self, lemma: Rule) {
+  @add_rule(lemma)
+  @published.insert(lemma.name, ())
+}
+
 pub fn State.withdraw_rule(edit self, name: Str) {
   claim if (old self).is_valid() { @is_valid() and @announces_changes(old self) }
   claim succeeds == ((old self).group_rule(name) is not none and not (old self).uses_rule(name))
@@ -83,7 +91,7 @@ pub fn State.withdraw_rule(edit self, name: Str) {
     @group_rule(name) is none and @rules.differs_only_at(old @rules, name)
   }
 
-  claim identical(self, State { ..old self, rules: @rules })
+  claim identical(self, State { ..old self, rules: @rules, published: @published })
 
   spec before = self
   if not @rules.has(name) { fail Refusal.missing("rule {name}") }
@@ -92,10 +100,18 @@ pub fn State.withdraw_rule(edit self, name: Str) {
   }
 
   @rules.remove(name)
+  @published.remove(name)
   proof keeps_proofs(before, self)
 }
 
-pub fn State.all_rules(self) -> List<Rule> { @rules.all().values() }
+pub fn State.has_rule(self, name: Str) -> Bool { @rules.has(name) }
+
+// Whether the rule of this name is the lemma of the proof of this name.
+pub fn State.is_published(self, name: Str) -> Bool { @published.has(name) }
+
+pub fn State.all_rules(self) -> List<Listed> { @rules.all().values().map(rule => @listed(rule)) }
+
+fn State.listed(self, rule: Rule) -> Listed { Listed { rule, is_lemma: @is_published(rule.name) } }
 
 // What a step of this proof means by the name.
 pub fn State.rule_for(self, proof: Proof, name: Str) -> Rule? {
