@@ -685,3 +685,46 @@ test "the deepest theorem and its lemma survive a power failure" {
     expect send("bo", "JOIN deep").ends_with("\nFINISHED {deep} IF {deep}\nOK")
   })
 }
+
+test "a proof with no steps rests on nothing" {
+  with_theorem(() => { expect send("bo", "BASIS weak") == "OK" })
+}
+
+test "BASIS lists what a proof's present steps rest on, through its lemmas" {
+  with_two_lemmas(() => {
+    basis = "RULE {trans}\nRULE {up}\nLEMMA {weak}\nOK"
+    expect send("bo", "BASIS two") == basis
+    restart()
+    expect send("bo", "BASIS two") == basis
+
+    carry_out(["WITHDRAW two", "JOIN two", "RETRACT 2"])
+    expect send("bo", "BASIS two") == basis
+    carry_out(["RETRACT 1"])
+    expect send("bo", "BASIS two") == "OK"
+    expect send("bo", "BASIS nothing") == "REFUSED missing there's no proof nothing"
+    expect send("bo", "BASIS up") == "REFUSED missing there's no proof up"
+  })
+}
+
+test "BASIS doesn't take a supplied rule for the proof that shares its name" {
+  with_published_prove(() => {
+    carry_out(["RULE use false"])
+    expect send("bo", "BASIS use") == "RULE pair pair(?m, s(?n))\nLEMMA some pair(?1, s(?2))\nOK"
+    carry_out(["PROVE other false", "JOIN other", "APPLY root use"])
+    expect send("bo", "BASIS other") == "RULE use false\nOK"
+    carry_out(["PROVE pair ?x", "JOIN pair", "APPLY root pair"])
+    expect send("bo", "BASIS pair") == "RULE pair pair(?m, s(?n))\nOK"
+  })
+}
+
+test "BASIS has the order that RULES has" {
+  with_server(() => {
+    carry_out(["PROVE all p", "JOIN all"])
+    for at, name in ["≤", "b", "a10", "𝔸", "a9", "B", "a", "ａ", "é", "+", "given"] {
+      goal: Text = if at == 0 { "root" } else { "{at}.1" }
+      carry_out(["RULE {name} p IF p", "APPLY {goal} {name}"])
+    }
+
+    expect send("bo", "BASIS all") == send("bo", "RULES")
+  })
+}

@@ -17,6 +17,7 @@ pub type Request =
   | apply(goal: GoalId, rule: Text)
   | retract(step: Int)
   | publish(proof: Text)
+  | basis(proof: Text)
 
 // It names none of a step's own unknowns.
 pub spec fn Request.is_as_written(self) -> Bool {
@@ -43,6 +44,7 @@ pub fn parse(line: Str) -> Request {
     "APPLY" => :apply(read_goal(edit input), read_rule_name(edit input))
     "RETRACT" => :retract(read_number(edit input))
     "PUBLISH" => :publish(read_name(edit input))
+    "BASIS" => :basis(read_name(edit input))
     else => fail input.error_at(0, "there's no such command")
   }
 

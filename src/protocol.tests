@@ -95,6 +95,7 @@ test "a request means the same whatever blanks are between its words" {
     "APPLY 3.1 given.2",
     "RETRACT 3",
     "PUBLISH p",
+    "BASIS p",
   )
   blank = each("  ", "\t", "\t ", " \t")
   expect parse(" {request} ".replace(" ", blank)) == parse(request)

@@ -93,6 +93,7 @@ fn Session.run(edit self, request: Request) -> Text {
       change(state => commands.publish(edit state, proof))
       "OK\n"
     }
+    :basis(proof) => listing(database.state().basis(proof).map(listed => "{listed}"))
   }
 }
 

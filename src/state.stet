@@ -284,3 +284,25 @@ fn remember(
 pub fn State.retraction_of(self, name: Str, step: Int) -> Retraction? {
   @retractions.get((name, step))
 }
+
+// ## What a proof rests on
+
+pub fn State.basis(self, name: Str) -> List<Listed> {
+  if not @proofs.has(name) { fail Refusal.missing("proof {name}") }
+
+  // A hypothesis has no row among the rules, so it's left out.
+  @names_used(name).keys().sorted().filter_map(used => @listed(try @rules.get(used)))
+}
+
+// The names that the proof's steps give, and its lemmas' steps, to any depth. Each lemma's proof is
+// read once, however often it's used.
+fn State.names_used(self, name: Str) -> Set<Text> {
+  var used = Set<Text>(), unread: List<Text> = [name]
+  while unread.pop() is some(proof) {
+    for (_, step) in @step_rows(proof) {
+      if used.add(step.rule) and @is_published(step.rule) { unread.push(step.rule) }
+    }
+  }
+
+  used
+}
