@@ -728,3 +728,60 @@ test "BASIS has the order that RULES has" {
     expect send("bo", "BASIS all") == send("bo", "RULES")
   })
 }
+
+// Ann and Bo each send a request at the same moment.
+fn race(first: Str, second: Str) -> (Text, Text) {
+  simulate(only: [], () => tasks.all(() => send("ann", first), () => send("bo", second)))
+}
+
+test "a proof is either published or reopened, when two members try both at once" {
+  with_finished_theorem(() => {
+    (retraction, publication) = race("RETRACT 5", "PUBLISH weak")
+    if publication == "OK" {
+      expect retraction.starts_with("REFUSED used ")
+    } else {
+      expect publication.starts_with("REFUSED unfinished ") and retraction.ends_with("\nOPEN 1\nOK")
+    }
+
+    expect send("bo", "RULES").contains("LEMMA") == (publication == "OK")
+  })
+}
+
+test "a name goes to either a lemma or a supplied rule, when two members try both at once" {
+  with_finished_theorem(() => {
+    (publication, supply) = race("PUBLISH weak", "RULE weak false")
+    is_lemma = publication == "OK"
+    expect [publication, supply].sorted() == ["OK", "REFUSED exists the name weak is in use"]
+    expect send("bo", "RULES").contains(if is_lemma { "LEMMA weak le(" } else { "RULE weak false" })
+    expect send("ann", "RETRACT 5").starts_with("REFUSED used ") == is_lemma
+  })
+}
+
+test "a lemma is either used or withdrawn, when two members try both at once" {
+  with_finished_theorem(() => {
+    carry_out(["PUBLISH weak", "PROVE user le(z, s(z))", "JOIN user"])
+    (step, withdrawal) = race("APPLY root weak", "WITHDRAW weak")
+    if step.ends_with("\nOK 1") {
+      expect withdrawal == "REFUSED used step 1 of user uses that rule"
+    } else {
+      expect step == "REFUSED missing there's no rule weak" and withdrawal == "OK"
+    }
+  })
+}
+
+test "whatever fails, a lemma and its lock come and go together, and a confirmed change is kept" {
+  publishes = each(true, false)
+  with_finished_theorem(() => {
+    if not publishes { carry_out(["PUBLISH weak"]) }
+    reply = simulate(() => send("ann", if publishes { "PUBLISH weak" } else { "WITHDRAW weak" }))
+
+    wait(30s)  // A save goes on when its connection is cut.
+    sign_in("cy")
+    rules = send("cy", "RULES")
+    is_lemma = rules.contains("\nLEMMA {weak}\n")
+    expect rules.ends_with("\nOK") and not rules.contains("RULE weak")
+    expect if is_lemma == publishes { not reply.contains("REFUSED") } else { reply != "OK" }
+    expect send("cy", "JOIN weak").contains("\nFINISHED ")
+    expect send("cy", "RETRACT 5").starts_with("REFUSED used ") == is_lemma
+  })
+}
