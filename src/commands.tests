@@ -1,6 +1,6 @@
 import random
 import ./helpers { rule, term }
-import ./model { Expression, Model, Move }
+import ./model { Expression, Group, Inference, Model, Move }
 import ./news
 import ./protocol
 
@@ -199,8 +199,8 @@ fn play_a_session(seed: u64) {
     }
 
     mirror.read(state.feed.between("demo", seen, state.revision("demo")) else panic("no update"))
-    expect mirror.lines.values().sorted() == model.lines()
-    expect whole_board(state).lines()[1..].sorted().join("\n") == model.lines().join("\n")
+    expect mirror.lines.values().sorted() == model.lines("demo")
+    expect whole_board(state).lines()[1..].sorted().join("\n") == model.lines("demo").join("\n")
   }
 }
 
@@ -238,4 +238,105 @@ test "a member who is any number of updates behind catches up to the same board"
 test "boards, updates and refusals agree with the model" {
   set_time_limit(120s)
   for seed in 0..500 { play_a_session(u64(seed)) }
+}
+
+// ## Theorems and lemmas, against the model
+
+// The server, the model, and a client for each proof.
+type Trial {
+  rng: random.Rng,
+  state: State = State.new(),
+  group: Group = Group {},
+  mirrors: Map<Text, Mirror> = Map(),
+}
+
+fn word_for(command: fn() fails Refusal) -> Text { reply_to(command).words().get(1) else "OK" }
+
+fn Trial.random_rule(edit self) -> Inference {
+  var premises = List<Expression>()
+  for _ in 0..[0, 0, 1, 2][@rng.below(4)] { premises.push(random_call(edit @rng, "p", 2, 0)) }
+  Inference { conclusion: random_call(edit @rng, "p", 2, 1), premises }
+}
+
+fn Trial.start_proof(edit self, name: Str) {
+  stated = @random_rule()
+  written = rule("{name} {stated.written()}")
+  if @rng.below(2) == 0 {
+    @state.add_proof(name, written.conclusion)
+    @group.proofs[name] = Model { statement: stated.conclusion }
+  } else {
+    @state.add_proof(name, written.conclusion, Frozen.of(written.premises))
+    @group.proofs[name] = Model.of_theorem(stated)
+  }
+
+  @mirrors.get_or_insert(name, Mirror {}).read(news.since(@state, name, none))
+}
+
+fn Trial.try_to_supply(edit self, name: Str, supplied: Inference) {
+  expect word_for(() => @state.add_rule(rule("{name} {supplied.written()}")))
+    == @group.supply(name, supplied)
+}
+
+fn Trial.try_a_step(edit self, name: Str) {
+  model = copy @group.proofs[name]
+  open = model.open_goals()
+  goal = @rng.choice(open) else return
+  names = @group.rules.keys() + ["given.1", "given.2"]
+  :apply(goal_id, rule_name) =
+    protocol.parse("APPLY {goal} {names[@rng.below(names.size)]}") else panic("it's an APPLY")
+  usable = @group.usable(name)
+  Inference { conclusion, premises } = usable.get(rule_name) else {
+    expect apply(edit @state, name, "ann", goal_id, rule_name) fails :missing(_)
+    return
+  }
+
+  move = Move { number: @state.revision(name) + 1, goal, rule: rule_name, conclusion, premises }
+  _ = apply(edit @state, name, "ann", goal_id, rule_name) catch refusal {
+    return expect_fair(refusal, model, move)
+  }
+
+  @group.proofs[name] = model.with_move(move)
+}
+
+fn Trial.try_a_command(edit self, name: Str) {
+  match @rng.below(32) {
+    0 => @try_to_supply(name, @random_rule())
+    1..=3 => expect word_for(() => @state.withdraw_rule(name)) == @group.withdraw(name)
+    4..=13 => expect word_for(() => publish(edit @state, name)) == @group.publish(name)
+    14..=17 => {
+      number = @rng.choice(@group.proofs[name].moves)?.number else return
+      expect word_for(() => retract(edit @state, name, "bo", number))
+        == @group.retract(name, number)
+    }
+    else => @try_a_step(name)
+  }
+}
+
+test "theorems, lemmas and what they rest on agree with the model" {
+  set_time_limit(120s)
+  names: List<Text> = ["a", "b", "c", "d", "e", "f", "g", "h"]  // Rules and proofs share them.
+  var towers = 0
+  for seed in 0..100 {
+    var trial = Trial { rng: random.new(u64(seed)) }
+    for name in names { trial.start_proof(name) }
+
+    // Without an axiom that fits any goal, few proofs would ever be finished.
+    trial.try_to_supply("axiom", Inference { conclusion: Expression { name: "?p" } })
+    for _ in 0..200 {
+      name = names[trial.rng.below(names.size)]
+      seen = trial.state.revision(name)
+      trial.try_a_command(name)
+      trial.mirrors[name].read(news.since(trial.state, name, seen))
+
+      Trial { state, group, mirrors, .. } = trial
+      rules = group.rules.keys().sorted()
+      basis = rules.filter(used => group.rests_on(name, used))
+      expect mirrors[name].lines.values().sorted() == group.proofs[name].lines(name)
+      expect state.all_rules().map(listed => "{listed}") == rules.map(it => group.line(it))
+      expect state.basis(name).map(listed => "{listed}") == basis.map(it => group.line(it))
+      if basis.count(used => group.lemmas.has(used)) > 1 { towers += 1 }
+    }
+  }
+
+  expect towers > 100  // The sessions do get as far as proofs that rest on several lemmas.
 }
