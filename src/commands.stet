@@ -143,6 +143,11 @@ pub fn retract(edit state: State, name: Str, member: Str, number: Int) {
 }
 
 pub fn publish(edit state: State, name: Str) {
+  spec start = old state
+  claim if start.is_valid() { state.is_valid() and state.announces_changes(start) }
+  claim before damaged(_) { not start.is_valid() }
+  claim if fails { identical(state, start) }
+
   proof = state.proof(name)
   lemma = lemmas.lemma_of(name, Board.of_checked(proof)) else fail Refusal.unfinished(name)
   if state.has_rule(name) { fail Refusal.name_in_use(name) }

@@ -265,7 +265,7 @@ fn Trial.start_proof(edit self, name: Str) {
     @state.add_proof(name, written.conclusion)
     @group.proofs[name] = Model { statement: stated.conclusion }
   } else {
-    @state.add_proof(name, written.conclusion, Frozen.of(written.premises))
+    @state.add_theorem(written)
     @group.proofs[name] = Model.of_theorem(stated)
   }
 

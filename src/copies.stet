@@ -1,5 +1,5 @@
 // What it means for a step to have its own copy of a rule. Only claims use this.
-import ./fillings { occurs }
+import ./fillings { occurs, weight }
 import ./terms { hypothesis_number, Rule, Term, Unknown }
 
 // Every unknown in the term that can be set is this step's. Those that a member wrote belong to
@@ -29,6 +29,7 @@ pub spec fn renamed(term: Term, step: Int) -> Term {
 // Part of a theorem, as it is in that theorem's own proof.
 pub spec fn fixed(term: Term) -> Term {
   claim belongs_to(result, 0)
+  claim weight(result) == weight(term)
 
   match term {
     :unknown(unknown) | :fixed(unknown) => :fixed(unknown)

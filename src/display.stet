@@ -85,6 +85,9 @@ fn update_lines(revision: Int, member: Str, before: Board, after: Board) -> List
 }
 
 fn theorem_lines(board: Board) -> List<Line> {
+  claim are_true_of(result, board)
+  claim board.theorem is none or mention(result, :theorem)
+
   if board.theorem is some(theorem) { [:theorem(theorem)] } else { [] }
 }
 

@@ -43,7 +43,7 @@ pub spec fn occurs(unknown: Unknown, term: Term) -> Bool {
 
 // ## Lemmas
 
-// Filling in a term keeps its symbol, and fills in each of its parts.
+// Filling in a term keeps its symbol, and fills in each of its parts. A fixed unknown stays.
 pub proof fn fills_parts(term: Term, filling: Filling) {
   claim if term is :symbol(name, parts) {
     filled(term, filling) is :symbol(new_name, new_parts)
@@ -51,6 +51,8 @@ pub proof fn fills_parts(term: Term, filling: Filling) {
       and new_parts.size == parts.size
       and every at in 0..parts.size { new_parts[at] == filled(parts[at], filling) }
   }
+
+  claim if term is :fixed(_) { filled(term, filling) == term }
 
   if filling is :then(earlier, _, _) { fills_parts(term, earlier) }
 }

@@ -1,5 +1,6 @@
 // The rule that a finished proof becomes, and how it's listed.
 import ./board { Board }
+import ./copies { belongs_to }
 import ./syntax { max_line_size, max_nesting }
 import ./terms { Rule, Term, Unknown }
 
@@ -46,6 +47,8 @@ fn choose_names(term: Term, edit names: Map<Unknown, Text>) {
 }
 
 fn with_names(term: Term, names: Map<Unknown, Text>) -> Term {
+  claim belongs_to(result, 0)
+
   match term {
     :unknown(unknown) | :fixed(unknown) => :unknown(Unknown { step: 0, name: names[unknown] })
     :symbol(name, arguments) =>

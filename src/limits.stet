@@ -103,12 +103,14 @@ proof fn leave_alike(first: Filling, second: Filling, term: Term) {
   claim filled(term, second) == term
 
   fillings.fills_parts(term, first)
+  fillings.fills_parts(term, second)
   if term is :symbol(_, parts) {
     prove every part in parts { filled(part, second) == part } by {
       leave_alike(first, second, part)
     }
   } else {
     fillings.absorbs(first, second, term)
+    fillings.fills_parts(filled(term, second), first)
   }
 }
 

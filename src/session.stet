@@ -10,7 +10,6 @@ import ./news
 import ./protocol { Request }
 import ./refusal { Refusal }
 import ./state { database, State }
-import ./terms { Rule }
 
 // The proof that a member has joined, and the last revision that they were sent, if any.
 data Seat { proof: Text, seen: Int? = none }
@@ -68,8 +67,8 @@ fn Session.run(edit self, request: Request) -> Text {
       change(state => state.add_proof(name, statement))
       "OK\n"
     }
-    :add_theorem(Rule { name, conclusion, premises }) => {
-      change(state => state.add_proof(name, conclusion, Frozen.of(premises)))
+    :add_theorem(theorem) => {
+      change(state => state.add_theorem(theorem))
       "OK\n"
     }
     :list_proofs => listing(database.state().proof_names().map(name => "PROOF {name}"))

@@ -72,6 +72,10 @@ pub fn State.add_rule(edit self, rule: Rule) {
 
   claim identical(self, State { ..old self, rules: @rules })
 
+  @insert_rule(rule)
+}
+
+fn State.insert_rule(edit self, rule: Rule) {
   if @rules.has(rule.name) { fail Refusal.name_in_use(rule.name) }
   if @rules.size() >= max_rules { fail Refusal.full("rules", max_rules) }
   @rules.insert(rule.name, rule)
@@ -79,8 +83,25 @@ pub fn State.add_rule(edit self, rule: Rule) {
 
 // The lemma has the name of its proof.
 pub fn State.add_lemma(edit self, lemma: Rule) {
-  @add_rule(lemma)
+  claim if (old self).is_valid() and rule_belongs_to(lemma, 0) {
+    @is_valid() and @announces_changes(old self)
+  }
+
+  claim succeeds == ((old self).group_rule(lemma.name) is none and old @rules.size() < max_rules)
+  claim if fails { identical(self, old self) }
+  claim if succeeds {
+    @group_rule(lemma.name) == lemma
+      and @rules.differs_only_at(old @rules, lemma.name)
+      and @is_published(lemma.name)
+      and @published.differs_only_at(old @published, lemma.name)
+  }
+
+  claim identical(self, State { ..old self, rules: @rules, published: @published })
+
+  spec before = self
+  @insert_rule(lemma)
   @published.insert(lemma.name, ())
+  proof keeps_proofs(before, self)
 }
 
 pub fn State.withdraw_rule(edit self, name: Str) {
@@ -133,6 +154,10 @@ fn without_steps(name: Str, statement: Term, premises: Premises?) -> Proof {
 
 pub fn State.add_proof(edit self, name: Str, statement: Term, premises: Premises? = none) {
   proved require belongs_to(statement, 0)
+  proved require if premises is some(given) {
+    every premise in given { belongs_to(premise, 0) }
+  }
+
   claim if (old self).is_valid() { @is_valid() and @announces_changes(old self) }
   claim succeeds
     == (not (old self).has_proof(name)
@@ -151,6 +176,13 @@ pub fn State.add_proof(edit self, name: Str, statement: Term, premises: Premises
   spec start = without_steps(name, statement, premises)
   proof limits.statement_has_board(start.statement)
   proof stays_valid(before, self, name, start)
+}
+
+pub fn State.add_theorem(edit self, theorem: Rule) {
+  proved require rule_belongs_to(theorem, 0)
+  claim if (old self).is_valid() { @is_valid() and @announces_changes(old self) }
+
+  @add_proof(theorem.name, theorem.conclusion, Frozen.of(theorem.premises))
 }
 
 pub fn State.has_proof(self, name: Str) -> Bool { @proofs.has(name) }

@@ -130,6 +130,8 @@ fn Solution.unify_parts(edit self, left: Term, right: Term, edit room: Int) {
 
       prove every other: Filling {
         filled_size(left_head, other) == 1 + left_parts.sum(part => filled_size(part, other))
+      } by {
+        limits.adds_up_parts(left_head, other)
       }
 
       use_room(edit room)
@@ -157,6 +159,14 @@ fn Solution.unify_parts(edit self, left: Term, right: Term, edit room: Int) {
     (:unknown(unknown), _) => @bind_to_symbol(unknown, right_head, edit room)
     (_, :unknown(unknown)) => @bind_to_symbol(unknown, left_head, edit room)
     (:fixed(_), _) | (_, :fixed(_)) => {
+      prove every other: Filling {
+        equates(other, left_head, right_head) == (left_head == right_head)
+          and (left_head != right_head or filled_size(left_head, other) == 1)
+      } by {
+        fillings.fills_parts(left_head, other)
+        fillings.fills_parts(right_head, other)
+      }
+
       if left_head != right_head {
         fail Conflict.clash(left_head.outline(), right_head.outline())
       }
@@ -273,8 +283,8 @@ fn Solution.expand(edit self, term: Term, edit room: Int) -> Term {
 
   use_room(edit room)
   head = @follow(term)
-  :symbol(name, arguments) = head else return head
   proof fillings.fills_parts(head, @filling)
+  :symbol(name, arguments) = head else return head
   proof limits.adds_up_parts(head, @filling)
   if arguments.is_empty() { return head }
 

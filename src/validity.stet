@@ -20,7 +20,9 @@ spec fn State.has_sound_proof(self, name: Text) -> Bool {
 }
 
 pub spec fn is_sound(proof: Proof) -> Bool {
-  belongs_to(proof.statement, 0) and has_board(proof.statement, proof.steps)
+  belongs_to(proof.statement, 0)
+    and has_board(proof.statement, proof.steps)
+    and if proof.theorem is some(theorem) { rule_belongs_to(theorem, 0) }
 }
 
 // This is the proof that's saved under the name, with all of its steps and no others.
