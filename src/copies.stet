@@ -16,6 +16,21 @@ pub spec fn rule_belongs_to(rule: Rule, step: Int) -> Bool {
   belongs_to(rule.conclusion, step) and every premise in rule.premises { belongs_to(premise, step) }
 }
 
+// It's as a member could write it, so no unknown in it is fixed, or a step's own.
+pub spec fn is_written(term: Term) -> Bool {
+  claim if result { belongs_to(term, 0) }
+
+  match term {
+    :unknown(unknown) => unknown.step == 0
+    :symbol(_, parts) => every part in parts { is_written(part) }
+    :fixed(_) => false
+  }
+}
+
+pub spec fn rule_is_written(rule: Rule) -> Bool {
+  is_written(rule.conclusion) and every premise in rule.premises { is_written(premise) }
+}
+
 pub spec fn renamed(term: Term, step: Int) -> Term {
   claim belongs_to(result, step)
 

@@ -1,9 +1,11 @@
 // What a member is sent of a saved proof.
 import ./board { Board }
 import ./clients { Client, line_on }
+import ./copies { fixed }
 import ./damage { damaged }
 import ./display
 import ./fillings { filled }
+import ./instances
 import ./lines { Line, written }
 import ./proofs { all_check, follows, Proof }
 import ./state { State }
@@ -61,4 +63,17 @@ pub proof fn finished_means_proved(state: State, name: Text, proof: Proof, shown
   }
 
   proofs.follows_when_no_goal_remains(proof, shown.filling)
+}
+
+// What a theorem's FINISHED gives is exactly what was stated.
+pub proof fn finishes_as_stated(proof: Proof, shown: Board) {
+  require shown.is_of(proof)
+  claim if proof.theorem is some(theorem)
+      and line_on(:status, shown) is some(:finished(statement, hypotheses)) {
+    statement == fixed(theorem.conclusion) and hypotheses == theorem.premises
+  }
+
+  if proof.theorem is some(theorem) {
+    instances.fixed_is_never_set(theorem.conclusion, shown.filling, 0)
+  }
 }

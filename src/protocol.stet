@@ -1,6 +1,6 @@
 // Parses a line into a request. README.md lists the commands.
 import scan
-import ./copies { belongs_to, rule_belongs_to }
+import ./copies { is_written, rule_is_written }
 import ./proofs { GoalId }
 import ./syntax { read_goal, read_name, read_number, read_rule, read_rule_name, read_term }
 import ./terms { Rule, Term }
@@ -22,8 +22,8 @@ pub type Request =
 // It names none of a step's own unknowns.
 pub spec fn Request.is_as_written(self) -> Bool {
   match self {
-    :add_rule(rule) | :add_theorem(rule) => rule_belongs_to(rule, 0)
-    :add_proof(_, statement) => belongs_to(statement, 0)
+    :add_rule(rule) | :add_theorem(rule) => rule_is_written(rule)
+    :add_proof(_, statement) => is_written(statement)
     else => true
   }
 }

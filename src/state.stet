@@ -4,7 +4,7 @@ part validity
 import server/saved_state
 import server/store
 import ./clients { is_update }
-import ./copies { belongs_to, hypothesis_of, is_copy, rule_belongs_to }
+import ./copies { belongs_to, hypothesis_of, is_copy, is_written, rule_is_written }
 import ./damage { damaged }
 import ./feed { Feed }
 import ./fillings { weight }
@@ -62,7 +62,7 @@ pub fn State.new() -> State { State {} }
 
 // A rule is never edited, or withdrawn while in use, since steps rely on what it said.
 pub fn State.add_rule(edit self, rule: Rule) {
-  proved require rule_belongs_to(rule, 0)
+  proved require rule_is_written(rule)
   claim if (old self).is_valid() { @is_valid() and @announces_changes(old self) }
   claim succeeds == ((old self).group_rule(rule.name) is none and old @rules.size() < max_rules)
   claim if fails { identical(self, old self) }
@@ -83,7 +83,7 @@ fn State.insert_rule(edit self, rule: Rule) {
 
 // The lemma has the name of its proof.
 pub fn State.add_lemma(edit self, lemma: Rule) {
-  claim if (old self).is_valid() and rule_belongs_to(lemma, 0) {
+  claim if (old self).is_valid() and rule_is_written(lemma) {
     @is_valid() and @announces_changes(old self)
   }
 
@@ -153,9 +153,9 @@ fn without_steps(name: Str, statement: Term, premises: Premises?) -> Proof {
 }
 
 pub fn State.add_proof(edit self, name: Str, statement: Term, premises: Premises? = none) {
-  proved require belongs_to(statement, 0)
+  proved require is_written(statement)
   proved require if premises is some(given) {
-    every premise in given { belongs_to(premise, 0) }
+    every premise in given { is_written(premise) }
   }
 
   claim if (old self).is_valid() { @is_valid() and @announces_changes(old self) }
@@ -179,7 +179,7 @@ pub fn State.add_proof(edit self, name: Str, statement: Term, premises: Premises
 }
 
 pub fn State.add_theorem(edit self, theorem: Rule) {
-  proved require rule_belongs_to(theorem, 0)
+  proved require rule_is_written(theorem)
   claim if (old self).is_valid() { @is_valid() and @announces_changes(old self) }
 
   @add_proof(theorem.name, theorem.conclusion, Frozen.of(theorem.premises))

@@ -1,6 +1,6 @@
 // Reads names, expressions, rules and goals from a request.
 import scan { Scanner }
-import ./copies { belongs_to }
+import ./copies { is_written }
 import ./proofs { GoalId }
 import ./terms { Rule, Term, Unknown }
 
@@ -43,7 +43,7 @@ pub fn read_rule_name(edit input: Scanner) -> Text {
 
 // allow(may-not-terminate): `depth` is limited here, where the error can give a column.
 pub fn read_term(edit input: Scanner, depth: Int = 1) -> Term {
-  claim if succeeds { belongs_to(result, 0) }
+  claim if succeeds { is_written(result) }
 
   if depth > max_nesting {
     fail input.error("an expression nests at most {max_nesting} deep")
@@ -62,7 +62,7 @@ pub fn read_term(edit input: Scanner, depth: Int = 1) -> Term {
 
 fn read_terms(edit input: Scanner, depth: Int) -> List<Term> {
   claim if succeeds {
-    every term in result { belongs_to(term, 0) }
+    every term in result { is_written(term) }
   }
 
   var terms: List<Term> = [read_term(edit input, depth)]

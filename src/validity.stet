@@ -5,7 +5,7 @@ part of state
 // stands on a goal that exists, and names a rule that exists.
 pub spec fn State.is_valid(self) -> Bool {
   (every name: Text {
-    if @rules.row(name) is some(rule) { rule.name == name and rule_belongs_to(rule, 0) }
+    if @rules.row(name) is some(rule) { rule.name == name and rule_is_written(rule) }
   })
     and (every name: Text {
       if @proofs.row(name) is not none { @has_sound_proof(name) }
@@ -22,7 +22,7 @@ spec fn State.has_sound_proof(self, name: Text) -> Bool {
 pub spec fn is_sound(proof: Proof) -> Bool {
   belongs_to(proof.statement, 0)
     and has_board(proof.statement, proof.steps)
-    and if proof.theorem is some(theorem) { rule_belongs_to(theorem, 0) }
+    and if proof.theorem is some(theorem) { rule_is_written(theorem) }
 }
 
 // This is the proof that's saved under the name, with all of its steps and no others.
