@@ -9,7 +9,7 @@ import ./limits { has_board }
 import ./obstacles
 import ./proofs { all_check, Choice, GoalId, Proof, Step }
 import ./refusal { Refusal, Retraction }
-import ./state { is_announced, State, stays_valid }
+import ./state { is_announced, lemma_is_finished, spares_lemmas, State, stays_valid }
 
 // This server's choice.
 const max_steps = 1_000
@@ -18,6 +18,7 @@ const max_steps = 1_000
 pub fn apply(edit state: State, name: Str, member: Str, goal: GoalId, rule_name: Str) -> Int {
   spec start = old state
   claim if start.is_valid() { state.is_valid() and state.announces_changes(start) }
+  claim if start.is_founded() { state.is_founded() }
   claim before damaged(_) { not start.is_valid() }
   claim if fails { identical(state, start) }
   claim if succeeds {
@@ -101,12 +102,15 @@ pub fn apply(edit state: State, name: Str, member: Str, goal: GoalId, rule_name:
   prove if start.is_valid() { state.holds(name, extended) }
   proof stays_valid(start, state, name, extended)
   proof is_announced(start, state, name, proof, extended)
+  proof lemma_is_finished(start, name, proof)
+  proof spares_lemmas(start, state, name)
   choice.number
 }
 
 pub fn retract(edit state: State, name: Str, member: Str, number: Int) {
   spec start = old state
   claim if start.is_valid() { state.is_valid() and state.announces_changes(start) }
+  claim if start.is_founded() { state.is_founded() }
   claim before damaged(_) { not start.is_valid() }
   claim if fails { identical(state, start) }
   claim if succeeds {
@@ -118,8 +122,7 @@ pub fn retract(edit state: State, name: Str, member: Str, number: Int) {
   // without it.
   claim if start.proof(name) returns before {
     succeeds
-      == (not start.is_published(name)
-        and any step in before.steps { step.choice.number == number })
+      == (not start.is_lemma(name) and any step in before.steps { step.choice.number == number })
   }
 
   claim if succeeds
@@ -140,11 +143,13 @@ pub fn retract(edit state: State, name: Str, member: Str, number: Int) {
   state.feed.publish(name, revision, update)
   proof stays_valid(start, state, name, rest)
   proof is_announced(start, state, name, proof, rest)
+  proof spares_lemmas(start, state, name)
 }
 
 pub fn publish(edit state: State, name: Str) {
   spec start = old state
   claim if start.is_valid() { state.is_valid() and state.announces_changes(start) }
+  claim if start.is_founded() { state.is_founded() }
   claim before damaged(_) { not start.is_valid() }
   claim if fails { identical(state, start) }
 

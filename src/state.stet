@@ -1,5 +1,5 @@
 // The group's saved data. A change edits a draft, which is discarded if the change is refused.
-part validity
+part foundations, validity
 
 import server/saved_state
 import server/store
@@ -8,6 +8,7 @@ import ./copies { belongs_to, hypothesis_of, is_copy, is_written, rule_is_writte
 import ./damage { damaged }
 import ./feed { Feed }
 import ./fillings { weight }
+import ./instances { establishes }
 import ./lemmas { Listed }
 import ./limits { has_board }
 import ./proofs { Choice, GoalId, Proof, Step }
@@ -51,6 +52,7 @@ pub State is saved_state.Stored {
     // These are proved of every change that the server makes, and never run.
     proved require if before.is_valid() { after.is_valid() }
     proved require if before.is_valid() { after.announces_changes(before) }
+    proved require if before.is_founded() { after.is_founded() }
   }
 }
 
@@ -64,6 +66,7 @@ pub fn State.new() -> State { State {} }
 pub fn State.add_rule(edit self, rule: Rule) {
   proved require rule_is_written(rule)
   claim if (old self).is_valid() { @is_valid() and @announces_changes(old self) }
+  claim if (old self).is_founded() { @is_founded() }
   claim succeeds == ((old self).group_rule(rule.name) is none and old @rules.size() < max_rules)
   claim if fails { identical(self, old self) }
   claim if succeeds {
@@ -72,7 +75,10 @@ pub fn State.add_rule(edit self, rule: Rule) {
 
   claim identical(self, State { ..old self, rules: @rules })
 
+  spec before = self
   @insert_rule(rule)
+  proof keeps_proofs(before, self)
+  proof stays_founded(before, self)
 }
 
 fn State.insert_rule(edit self, rule: Rule) {
@@ -85,6 +91,15 @@ fn State.insert_rule(edit self, rule: Rule) {
 pub fn State.add_lemma(edit self, lemma: Rule) {
   claim if (old self).is_valid() and rule_is_written(lemma) {
     @is_valid() and @announces_changes(old self)
+  }
+
+  claim every proof: Proof {
+    if (old self).is_founded()
+        and rule_is_written(lemma)
+        and (old self).holds(lemma.name, proof)
+        and establishes(proof, lemma) {
+      @is_founded()
+    }
   }
 
   claim succeeds == ((old self).group_rule(lemma.name) is none and old @rules.size() < max_rules)
@@ -102,10 +117,22 @@ pub fn State.add_lemma(edit self, lemma: Rule) {
   @insert_rule(lemma)
   @published.insert(lemma.name, ())
   proof keeps_proofs(before, self)
+  prove if before.is_valid() and rule_is_written(lemma) { @is_valid() }
+  prove every proof: Proof {
+    if before.is_founded()
+        and @is_valid()
+        and before.holds(lemma.name, proof)
+        and establishes(proof, lemma) {
+      @is_founded()
+    }
+  } by {
+    new_lemma_comes_last(before, self, proof, lemma)
+  }
 }
 
 pub fn State.withdraw_rule(edit self, name: Str) {
   claim if (old self).is_valid() { @is_valid() and @announces_changes(old self) }
+  claim if (old self).is_founded() { @is_founded() }
   claim succeeds == ((old self).group_rule(name) is not none and not (old self).uses_rule(name))
   claim if fails { identical(self, old self) }
   claim if succeeds {
@@ -123,6 +150,7 @@ pub fn State.withdraw_rule(edit self, name: Str) {
   @rules.remove(name)
   @published.remove(name)
   proof keeps_proofs(before, self)
+  proof stays_founded(before, self)
 }
 
 pub fn State.has_rule(self, name: Str) -> Bool { @rules.has(name) }
@@ -159,6 +187,7 @@ pub fn State.add_proof(edit self, name: Str, statement: Term, premises: Premises
   }
 
   claim if (old self).is_valid() { @is_valid() and @announces_changes(old self) }
+  claim if (old self).is_founded() { @is_founded() }
   claim succeeds
     == (not (old self).has_proof(name)
       and old @proofs.size() < max_proofs
@@ -176,11 +205,13 @@ pub fn State.add_proof(edit self, name: Str, statement: Term, premises: Premises
   spec start = without_steps(name, statement, premises)
   proof limits.statement_has_board(start.statement)
   proof stays_valid(before, self, name, start)
+  proof spares_lemmas(before, self, name)
 }
 
 pub fn State.add_theorem(edit self, theorem: Rule) {
   proved require rule_is_written(theorem)
   claim if (old self).is_valid() { @is_valid() and @announces_changes(old self) }
+  claim if (old self).is_founded() { @is_founded() }
 
   @add_proof(theorem.name, theorem.conclusion, Frozen.of(theorem.premises))
 }

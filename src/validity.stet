@@ -73,9 +73,10 @@ spec fn State.uses_rule(self, name: Text) -> Bool {
   any key: (Text, Int) { @steps.row(key)?.rule == name }
 }
 
-// The rules and all the other proofs are as they were.
+// The rules, the lemmas and all the other proofs are as they were.
 pub spec fn State.differs_only_in(self, before: State, name: Text) -> Bool {
   identical(@rules, before.rules)
+    and identical(@published, before.published)
     and (every other: Text {
       other == name or @proofs.row(other) == before.proofs.row(other)
     })

@@ -1,0 +1,134 @@
+// What's always true of the saved lemmas. Only claims use this.
+part of state
+
+// The order in which lemmas were published. It isn't saved: it's enough that there is one.
+spec type History = start | then(earlier: History, lemma: Text)
+
+spec fn History.length(self) -> Int {
+  claim result >= 0
+
+  match self {
+    :start => 0
+    :then(earlier, _) => earlier.length() + 1
+  }
+}
+
+// When it was last published, or 0 if it never was.
+spec fn History.turn_of(self, name: Text) -> Int {
+  claim 0 <= result <= @length()
+
+  match self {
+    :start => 0
+    :then(earlier, lemma) => if lemma == name { @length() } else { earlier.turn_of(name) }
+  }
+}
+
+pub spec fn State.is_lemma(self, name: Text) -> Bool { @published.row(name) is not none }
+
+// The data is valid, and every lemma has a finished proof, which uses only earlier lemmas.
+pub spec fn State.is_founded(self) -> Bool {
+  @is_valid() and any history: History { @proves_lemmas(history) }
+}
+
+spec fn State.proves_lemmas(self, history: History) -> Bool {
+  every name: Text {
+    if @is_lemma(name) {
+      any proof: Proof { @proves_lemma(name, proof, history) }
+    }
+  }
+}
+
+spec fn State.proves_lemma(self, name: Text, proof: Proof, history: History) -> Bool {
+  @holds(name, proof)
+    and @rules.row(name) is some(lemma)
+    and establishes(proof, lemma)
+    and every step in proof.steps {
+      hypothesis_of(proof.theorem, step.rule.name) is not none
+        or history.turn_of(step.rule.name) < history.turn_of(name)
+    }
+}
+
+// ## Every change keeps it so
+
+pub proof fn new_state_is_founded() {
+  claim State {}.is_founded()
+
+  prove State {}.proves_lemmas(:start)
+}
+
+// No lemma is new, and none has had its proof changed.
+spec fn State.keeps_lemmas(self, before: State) -> Bool {
+  every name: Text {
+    if @is_lemma(name) {
+      before.is_lemma(name) and @rules.row(name) == before.rules.row(name) and every proof: Proof {
+        if before.holds(name, proof) { @holds(name, proof) }
+      }
+    }
+  }
+}
+
+proof fn stays_founded(before: State, after: State) {
+  claim if before.is_founded() and after.is_valid() and after.keeps_lemmas(before) {
+    after.is_founded()
+  }
+
+  prove every history: History {
+    if before.proves_lemmas(history) and after.keeps_lemmas(before) { after.proves_lemmas(history) }
+  }
+}
+
+pub proof fn spares_lemmas(before: State, after: State, name: Text) {
+  claim if before.is_founded()
+      and after.is_valid()
+      and after.differs_only_in(before, name)
+      and not before.is_lemma(name) {
+    after.is_founded()
+  }
+
+  prove every other: Text, saved: Proof {
+    if after.differs_only_in(before, name) and other != name and before.holds(other, saved) {
+      after.holds(other, saved)
+    }
+  }
+
+  stays_founded(before, after)
+}
+
+pub proof fn lemma_is_finished(state: State, name: Text, proof: Proof) {
+  claim if state.is_founded() and state.is_lemma(name) and state.holds(name, proof) {
+    proof.open.is_empty()
+  }
+
+  prove every other: Proof {
+    if state.holds(name, proof) and state.holds(name, other) and other.open.is_empty() {
+      proof.open.is_empty()
+    }
+  } by {
+    holds_one(state, name, proof, other)
+    proofs.has_the_same_goals(proof, other)
+  }
+}
+
+// No step can use the new lemma yet, since there was no rule of its name. So it can come last.
+proof fn new_lemma_comes_last(before: State, after: State, proof: Proof, lemma: Rule) {
+  require before.is_founded(),
+    after.is_valid(),
+    before.holds(lemma.name, proof),
+    establishes(proof, lemma)
+  require before.rules.row(lemma.name) is none, after.rules.row(lemma.name) == lemma
+  require after.rules.differs_only_at(before.rules, lemma.name)
+  require after.published.differs_only_at(before.published, lemma.name)
+  require identical(after.proofs, before.proofs), identical(after.steps, before.steps)
+  claim after.is_founded()
+
+  keeps_proofs(before, after)
+  prove every history: History {
+    if before.proves_lemmas(history) { after.proves_lemmas(:then(history, lemma.name)) }
+  } by {
+    spec later = History.then(history, lemma.name)
+    prove after.proves_lemma(lemma.name, proof, later)
+    prove every name: Text, other: Proof {
+      if before.proves_lemma(name, other, history) { after.proves_lemma(name, other, later) }
+    }
+  }
+}
