@@ -48,6 +48,104 @@ spec fn State.proves_lemma(self, name: Text, proof: Proof, history: History) -> 
     }
 }
 
+// ## What a lemma rests on
+
+// A step of the proof gives that name as its rule.
+spec fn State.cites(self, proof: Text, rule: Text) -> Bool {
+  any number: Int { @steps.row((proof, number))?.rule == rule }
+}
+
+spec fn State.cites_only(self, proof: Text, used: Set<Text>) -> Bool {
+  every number: Int {
+    if @steps.row((proof, number)) is some(step) { used.has(step.rule) }
+  }
+}
+
+// It's the proof that was asked about, or that of a lemma that's used.
+spec fn State.is_source(self, proof: Text, top: Text, used: Set<Text>) -> Bool {
+  proof == top or (used.has(proof) and @is_lemma(proof))
+}
+
+spec fn State.is_cited(self, rule: Text, top: Text, used: Set<Text>) -> Bool {
+  any proof: Text { @is_source(proof, top, used) and @cites(proof, rule) }
+}
+
+// It lists, as they really are, all of the rules that the proof uses, or that a listed lemma does.
+spec fn State.is_basis(self, name: Text, basis: [Listed]) -> Bool {
+  @lists_rules_of(name, basis) and every listed in basis {
+    @is_listed_as(listed) and if listed.is_lemma { @lists_rules_of(listed.rule.name, basis) }
+  }
+}
+
+spec fn State.is_listed_as(self, listed: Listed) -> Bool {
+  @rules.row(listed.rule.name) == listed.rule and listed.is_lemma == @is_lemma(listed.rule.name)
+}
+
+spec fn is_in_order(listing: [Listed]) -> Bool {
+  every at, later in listing {
+    every before in 0..at { listing[before].rule.name < later.rule.name }
+  }
+}
+
+spec fn State.lists_rules_of(self, name: Text, basis: [Listed]) -> Bool {
+  every number: Int {
+    if @steps.row((name, number)) is some(step) and @rules.row(step.rule) is some(rule) {
+      any listed in basis { listed.rule == rule }
+    }
+  }
+}
+
+// Every instance of a lemma follows from the supplied rules that BASIS lists for it.
+pub proof fn lemma_follows_from_basis(
+  state: State,
+  name: Text,
+  basis: [Listed],
+  is_true: fn(Term) -> Bool,
+) {
+  require state.is_founded(), state.is_lemma(name), state.is_basis(name, basis)
+  require every listed in basis { listed.is_lemma or respects(is_true, listed.rule) }
+  claim state.group_rule(name) is some(lemma) and respects(is_true, lemma)
+
+  prove every history: History {
+    if state.proves_lemmas(history) {
+      state.group_rule(name) is some(lemma) and respects(is_true, lemma)
+    }
+  } by {
+    follows_in_turn(state, name, basis, is_true, history)
+  }
+}
+
+proof fn follows_in_turn(
+  state: State,
+  name: Text,
+  basis: [Listed],
+  is_true: fn(Term) -> Bool,
+  history: History,
+) {
+  require state.is_valid(), state.proves_lemmas(history)
+  require state.is_lemma(name), state.is_basis(name, basis)
+  require every listed in basis { listed.is_lemma or respects(is_true, listed.rule) }
+  decreases history.turn_of(name)
+  claim state.group_rule(name) is some(lemma) and respects(is_true, lemma)
+
+  prove every listed in basis {
+    if listed.is_lemma and history.turn_of(listed.rule.name) < history.turn_of(name) {
+      respects(is_true, listed.rule)
+    }
+  } by {
+    follows_in_turn(state, listed.rule.name, basis, is_true, history)
+  }
+
+  if state.group_rule(name) is some(lemma) {
+    prove every proof: Proof {
+      if state.proves_lemma(name, proof, history) { respects(is_true, lemma) }
+    } by {
+      prove every step in proof.steps { is_justified(is_true, proof, step) }
+      instances.lemma_follows(is_true, proof, lemma)
+    }
+  }
+}
+
 // ## Every change keeps it so
 
 pub proof fn new_state_is_founded() {
