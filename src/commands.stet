@@ -152,6 +152,24 @@ pub fn publish(edit state: State, name: Str) {
   claim if start.is_founded() { state.is_founded() }
   claim before damaged(_) { not start.is_valid() }
   claim if fails { identical(state, start) }
+  claim if not start.has_proof(name) { fails :missing(_) }
+
+  // The other refusals come in this order, and without one, it adds just the proof's lemma.
+  claim if start.is_valid() and start.proof(name) returns saved and Board.of(saved) returns shown {
+    if lemmas.lemma_of(name, shown) is some(lemma) {
+      if start.group_rule(name) is not none {
+        fails :name_in_use(_)
+      } else if not lemmas.fits_a_line(lemma) {
+        fails :lemma_too_large
+      } else if start.rule_count() >= 2_000 {
+        fails :full(_, _)
+      } else {
+        succeeds and lemma.name == name and state.gains_lemma(start, lemma)
+      }
+    } else {
+      fails :unfinished(_)
+    }
+  }
 
   proof = state.proof(name)
   lemma = lemmas.lemma_of(name, Board.of_checked(proof)) else fail Refusal.unfinished(name)

@@ -25,6 +25,17 @@ spec fn History.turn_of(self, name: Text) -> Int {
 
 pub spec fn State.is_lemma(self, name: Text) -> Bool { @published.row(name) is not none }
 
+pub spec fn State.rule_count(self) -> Int { @rules.size() }
+
+// The only change is that there's now this lemma.
+pub spec fn State.gains_lemma(self, before: State, lemma: Rule) -> Bool {
+  @rules.row(lemma.name) == lemma
+    and @rules.differs_only_at(before.rules, lemma.name)
+    and @is_lemma(lemma.name)
+    and @published.differs_only_at(before.published, lemma.name)
+    and identical(self, State { ..before, rules: @rules, published: @published })
+}
+
 // The data is valid, and every lemma has a finished proof, which uses only earlier lemmas.
 pub spec fn State.is_founded(self) -> Bool {
   @is_valid() and any history: History { @proves_lemmas(history) }

@@ -104,14 +104,7 @@ pub fn State.add_lemma(edit self, lemma: Rule) {
 
   claim succeeds == ((old self).group_rule(lemma.name) is none and old @rules.size() < max_rules)
   claim if fails { identical(self, old self) }
-  claim if succeeds {
-    @group_rule(lemma.name) == lemma
-      and @rules.differs_only_at(old @rules, lemma.name)
-      and @is_published(lemma.name)
-      and @published.differs_only_at(old @published, lemma.name)
-  }
-
-  claim identical(self, State { ..old self, rules: @rules, published: @published })
+  claim if succeeds { @gains_lemma(old self, lemma) }
 
   spec before = self
   @insert_rule(lemma)
@@ -137,6 +130,10 @@ pub fn State.withdraw_rule(edit self, name: Str) {
   claim if fails { identical(self, old self) }
   claim if succeeds {
     @group_rule(name) is none and @rules.differs_only_at(old @rules, name)
+  }
+
+  claim if succeeds {
+    not @is_lemma(name) and @published.differs_only_at(old @published, name)
   }
 
   claim identical(self, State { ..old self, rules: @rules, published: @published })
@@ -212,6 +209,16 @@ pub fn State.add_theorem(edit self, theorem: Rule) {
   proved require rule_is_written(theorem)
   claim if (old self).is_valid() { @is_valid() and @announces_changes(old self) }
   claim if (old self).is_founded() { @is_founded() }
+  claim succeeds
+    == (not (old self).has_proof(theorem.name)
+      and old @proofs.size() < max_proofs
+      and weight(theorem.conclusion) <= 4_000)
+  claim if fails { identical(self, old self) }
+  claim if succeeds and (old self).is_valid() {
+    @differs_only_in(old self, theorem.name) and any proof: Proof {
+      @holds(theorem.name, proof) and proof.theorem == theorem and proof.steps.is_empty()
+    }
+  }
 
   @add_proof(theorem.name, theorem.conclusion, Frozen.of(theorem.premises))
 }
