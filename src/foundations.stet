@@ -151,6 +151,7 @@ proof fn follows_in_turn(
     prove every proof: Proof {
       if state.proves_lemma(name, proof, history) { respects(is_true, lemma) }
     } by {
+      // Each step uses a hypothesis, a supplied rule or an earlier lemma.
       prove every step in proof.steps { is_justified(is_true, proof, step) }
       instances.lemma_follows(is_true, proof, lemma)
     }
@@ -159,11 +160,7 @@ proof fn follows_in_turn(
 
 // ## Every change keeps it so
 
-pub proof fn new_state_is_founded() {
-  claim State {}.is_founded()
-
-  prove State {}.proves_lemmas(:start)
-}
+pub proof fn new_state_is_founded() { claim State {}.is_founded() }
 
 // No lemma is new, and none has had its proof changed.
 spec fn State.keeps_lemmas(self, before: State) -> Bool {
@@ -180,10 +177,6 @@ proof fn stays_founded(before: State, after: State) {
   claim if before.is_founded() and after.is_valid() and after.keeps_lemmas(before) {
     after.is_founded()
   }
-
-  prove every history: History {
-    if before.proves_lemmas(history) and after.keeps_lemmas(before) { after.proves_lemmas(history) }
-  }
 }
 
 pub proof fn spares_lemmas(before: State, after: State, name: Text) {
@@ -199,8 +192,6 @@ pub proof fn spares_lemmas(before: State, after: State, name: Text) {
       after.holds(other, saved)
     }
   }
-
-  stays_founded(before, after)
 }
 
 pub proof fn lemma_is_finished(state: State, name: Text, proof: Proof) {

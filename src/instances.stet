@@ -195,7 +195,7 @@ pub proof fn lemma_follows(is_true: fn(Term) -> Bool, proof: Proof, lemma: Rule)
 
       finished_is_true(is_true, proof, filling, unfixing)
       fixed_is_never_set(lemma.conclusion, filling, 0)
-      fixing_loses_nothing(lemma.conclusion)
+      fixing_loses_nothing(lemma.conclusion)  // As with the premises.
     }
   }
 }

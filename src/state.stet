@@ -77,7 +77,6 @@ pub fn State.add_rule(edit self, rule: Rule) {
 
   spec before = self
   @insert_rule(rule)
-  proof keeps_proofs(before, self)
   proof stays_founded(before, self)
 }
 
@@ -109,7 +108,6 @@ pub fn State.add_lemma(edit self, lemma: Rule) {
   spec before = self
   @insert_rule(lemma)
   @published.insert(lemma.name, ())
-  proof keeps_proofs(before, self)
   prove if before.is_valid() and rule_is_written(lemma) { @is_valid() }
   prove every proof: Proof {
     if before.is_founded()
