@@ -1,6 +1,6 @@
 # Shared Proof Blackboard
 
-A TCP server where mathematicians work on different branches of one proof. Members apply the group's inference rules to open goals, and the server matches them by unification. Filling in an unknown on one branch updates all the others, and a step that no longer fits is told whose choice got in its way. Rules and proofs are saved to disk.
+A TCP server where mathematicians work on different branches of one proof. Members apply the group's inference rules to open goals, and the server matches them by unification. Filling in an unknown on one branch updates all the others, and a step that no longer fits is told whose choice got in its way. A finished proof can be published as a lemma, for other proofs to use. Rules and proofs are saved to disk.
 
 ## Running it
     stet build
@@ -57,17 +57,24 @@ A request is one line of UTF-8. An expression is an unknown (`?x`), a constant (
 |-|-|
 | `HELLO token` | Signs in. It has to come first. |
 | `RULE name conclusion [IF premise, …]` | Adds a rule. |
-| `WITHDRAW name` | Removes a rule that no step uses. |
-| `RULES`, `PROOFS` | Lists them, in `RULE` or `PROOF` lines. |
+| `WITHDRAW name` | Removes a rule or lemma that no step uses. |
+| `RULES`, `PROOFS` | Lists them, in `RULE`, `LEMMA` or `PROOF` lines. |
 | `PROVE name statement` | Starts a proof. |
+| `THEOREM name conclusion [IF premise, …]` | Starts a proof of that rule. |
 | `JOIN name` | Sends that proof's whole board, and then its updates, in place of any other's. |
 | `APPLY goal rule` | Makes a step, and replies `OK` with its number. |
 | `RETRACT step` | Removes a step, and the steps that stand on it. |
 | `SHOW` | Draws the derivation, in `TREE` lines. A line that's more than 40 levels deep isn't indented further, and gives its depth, as in `(41)`. |
+| `PUBLISH name` | Makes a finished proof into a lemma, which is a rule of the same name. It needs no `JOIN`. |
+| `BASIS name` | Lists the rules and lemmas that the proof's steps use, and that those lemmas' proofs use, to any depth, as `RULES` would. It needs no `JOIN`. |
 
 The first goal is `root`. Goal `3.1` is the first premise of step 3, and `?n.3` is step 3's own copy of its rule's `?n`.
 
-A board begins with `BOARD proof revision`, and replaces all that the client knew. An update begins with `UPDATE revision member`. Either may arrive at any time between replies, and ends with `OPEN count` or `FINISHED statement`. The lines in between add, replace or remove one thing each:
+**Theorems.** The unknowns written in a theorem are fixed. They mean "for all", so they're never set, and each matches like a constant that no rule can name. Its premises are hypotheses, which its own steps may apply as `given.1`, `given.2` and so on.
+
+**Lemmas.** A theorem's lemma is the rule as written. A PROVE's is its finished statement, with the unknowns that remain renamed `?1`, `?2` and so on from the left. A published proof's steps can't be retracted until its lemma is withdrawn. A supplied rule that only shares a proof's name is no lemma.
+
+A board begins with `BOARD proof revision`, and replaces all that the client knew. A theorem's next line is `THEOREM` and the rule. An update begins with `UPDATE revision member`. Either may arrive at any time between replies, and ends with `OPEN count` or `FINISHED statement [IF hypothesis, …]`. The lines in between add, replace or remove one thing each:
 
 | Adds or replaces | Removes |
 |-|-|
@@ -83,29 +90,37 @@ Every reply ends with one line: `OK …`, `REFUSED word sentence`, or `UNSURE �
 | `mismatch` | The rule wouldn't fit even with the other branches empty. The blocker is on the goal's own branch, and `root` has none. |
 | `taken` | The blocker has already closed the goal. |
 | `retracted` | The goal or step is gone. The sentence says who retracted what. |
-| `large` | The proof would be over a limit on its size. If the step would fit with the other branches empty, the blocker is the step that takes the last of its room. Later steps may be in the way too. |
+| `large` | The proof would be over a limit on its size. If the step would fit with the other branches empty, the blocker is the step that takes the last of its room. Later steps may be in the way too. For `PUBLISH`, the lemma's line in `RULES` would be longer or deeper than a request may be. |
 | `full` | There are too many steps, rules or proofs. |
-| `syntax`, `missing`, `exists`, `used`, `unjoined` | The request is malformed, names nothing, reuses a name, withdraws a rule in use, or needs a `JOIN`. |
+| `used` | A step uses the rule that was to be withdrawn, or the step that was to be retracted is in a lemma's proof. |
+| `syntax`, `missing`, `exists`, `unfinished`, `unjoined` | The request is malformed, names nothing, reuses a name, publishes a proof with an open goal, or needs a `JOIN`. |
 | `down` | The change couldn't be saved. |
 | `stranger`, `later` | The token is wrong, or too many were. The connection is closed. |
 
-**Limits.** A line has up to 4,096 bytes, a name 32 bytes, and a written expression 100 levels. A group has up to 2,000 rules and 10,000 proofs. A proof has up to 1,000 steps and 10,000 set unknowns, and once it's filled in, 4,000 symbols in one expression and 200,000 in all. Each change checks the whole proof again, which at those limits takes about 0.1 s, or 0.7 s for a refusal, while other requests wait.
+**Limits.** A line has up to 4,096 bytes, a name 32 bytes, and a written expression 100 levels. A group has up to 2,000 rules, counting its lemmas, and 10,000 proofs. A proof has up to 1,000 steps and 10,000 set unknowns, and once it's filled in, 4,000 symbols in one expression and 200,000 in all. Each change checks the whole proof again, which at those limits takes about 0.1 s, or 0.7 s for a refusal, while other requests wait.
 
 ## What's proved
 The proofs take the store's word for what its tables do. They say nothing of a call that panics or never ends, except where a line says so.
 
 **Boards**
-- A board is finished exactly when no goal remains. Every step then checks, and the statement follows from the group's rules with no circular argument.
-- A step's rule is the group's rule of that name, with only its unknowns renamed, and no two merged. They appear in neither the statement nor any other step's rule.
+- A board is finished exactly when no goal remains. Every step then checks, and the statement follows from the group's rules and the hypotheses shown, with no circular argument.
+- A theorem's fixed unknowns are never set, and its `FINISHED` has exactly the conclusion and hypotheses that were stated.
+- A step's rule is one of its own theorem's hypotheses, unchanged, or else the group's rule of that name, with only its unknowns renamed, and no two merged. They appear in neither the statement nor any other step's rule.
 - No unknown is set to an expression that contains itself, or that contains any other unknown that's set.
 - A board's substitutions make every step check, and each one is required: any other way of making the steps check agrees with it. They're applied to every open goal, and of two equal unknowns the newer is set to the older. The same statement and steps always give the same board.
 
 **What's saved**
-- A new server's data is valid, and every change keeps it so. That is, each saved step stands on a goal that exists and that no other step closes, and names a rule that exists, and each proof's steps check together within the limits.
-- From valid data, a proof reads back with exactly its saved steps, and has a board. So APPLY, RETRACT and sending an existing proof's board never reach the panic for damaged data. Nothing checks at startup that the data is valid, so this doesn't cover data that another program wrote.
-- APPLY adds just the member's step. RETRACT takes any step that's there, and removes it and those that stand on it, and no others. The rest always have a board within the limits, of which the lines above hold. Neither touches a rule or another proof.
-- WITHDRAW removes a rule exactly when it exists and no step of any proof uses it. RULE and PROVE are refused only for their syntax, a name in use or a limit.
+- A new server's data is valid, and every change keeps it so. That is, each saved step stands on a goal that exists and that no other step closes, and names a rule or hypothesis that exists, and each proof's steps check together within the limits.
+- From valid data, a proof reads back with exactly its saved steps, and has a board. So APPLY, RETRACT, PUBLISH and sending an existing proof's board never reach the panic for damaged data. Nothing checks at startup that the data is valid, so this doesn't cover data that another program wrote.
+- APPLY adds just the member's step. RETRACT takes any step that's there, unless the proof is published, and removes it and those that stand on it, and no others. The rest always have a board within the limits, of which the lines above hold. Neither touches a rule or another proof.
+- WITHDRAW removes a rule or lemma exactly when it exists and no step of any proof uses it. RULE, PROVE and THEOREM are refused only for their syntax, a name in use or a limit.
 - A refused change leaves the data as it was. Apart from these refusals, the store may fail to save any change.
+
+**Lemmas**
+- After every change, each lemma has a finished proof, which uses only its own hypotheses, supplied rules and lemmas that don't rest on it.
+- Every instance of a lemma follows from the supplied rules that BASIS lists for it. That is, however statements are called true or false, if every instance of those rules leads from true premises to a true conclusion, so does every instance of the lemma.
+- BASIS lists each rule that the proof's steps use, or that a listed lemma's do, and no others. Each comes once, in the order of their names, and is called a lemma exactly if it is one.
+- PUBLISH is refused as `missing`, `unfinished`, `exists`, `large` or `full`, in that order, and otherwise adds just the lemma. A theorem's is the rule as written, and a PROVE's is an instance of its finished statement. How that's numbered, and what counts as `large`, are only tested.
 
 **Refusals**
 - In a proof with fewer than 1,000 steps, a rule on an open goal is accepted exactly when the steps can then check within the limits of 10,000 set unknowns, 4,000 symbols in an expression and 200,000 in all. It's only a `conflict` or a `mismatch` if they can't check at any size.
@@ -113,7 +128,7 @@ The proofs take the store's word for what its tables do. They say nothing of a c
 - In a `conflict`, the new step checks together with all the steps but the blockers. If any one blocker is put back it doesn't, or for one that was named for size, not within the limits. No step that leads from the root to its goal is a blocker.
 - In a `mismatch`, it doesn't check with the steps that lead from the root to its goal. The nearest one that it contradicts is named, or the one that opened the goal if it doesn't fit that as written.
 - A `large` names a blocker exactly when the step has a board with its own branch alone, and the blocker is on another. That it's the first step with which there's no board rests on a helper that's only tested.
-- One of the group's rules on a closed goal is refused as `taken`, and a `taken` names the step that closed the goal.
+- A hypothesis or one of the group's rules on a closed goal is refused as `taken`, and a `taken` names the step that closed the goal.
 - The reason on a `BLOCKER` line has at most 2,100 bytes.
 
 **What members are sent**
@@ -123,12 +138,12 @@ The proofs take the store's word for what its tables do. They say nothing of a c
 - A connection reaches the data only after the library has accepted a member's token on it. A change gets `OK` only after the store has said that it's saved.
 
 ## What's only tested
-- By examples and generated input: parsing, how each line, expression and refusal is spelled, that a name can't break a line, SHOW's tree and its size, who a `retracted` names and for how long, and how much memory the kept updates take.
-- On a simulated network and disk: that each request reaches the right command with the right arguments, that a connection keeps track of the revision it has sent and wakes for news, signing in, members who act at the same time, slow readers, and that a step which was confirmed, or named in a refusal, survives a crash or a power loss.
-- Against a plain model, on random sessions: the commands from their arguments to the text of boards and updates, that a small step which doesn't fit is never called `large`, and that after really retracting all of the blockers, with the steps that stand on them, the step fits, though not if one is kept.
-- On the built server: 100 members at once, and that the largest proofs within the limits are handled in time, without running out of stack.
+- By examples and generated input: parsing, how each line, expression and refusal is spelled, that a name can't break a line, which hypothesis a name such as `given.2` means, that BASIS has the order of RULES, SHOW's tree and its size, who a `retracted` names and for how long, and how much memory the kept updates take.
+- On a simulated network and disk: that each request reaches the right command with the right arguments, that a connection keeps track of the revision it has sent and wakes for news, signing in, members who act at the same time, slow readers, and that a step, theorem or lemma which was confirmed, or a step named in a refusal, survives a crash or a power loss.
+- Against a plain model, on random sessions: the commands from their arguments to the text of boards, updates, RULES and BASIS, that a small step which doesn't fit is never called `large`, and that after really retracting all of the blockers, with the steps that stand on them, the step fits, though not if one is kept.
+- On the built server: 100 members at once, that BASIS takes under a second on a chain of 1,999 lemmas, and that the largest proofs within the limits are handled in time, without running out of stack.
 
 Checked as it runs: a saved step that can't be read back, a step number that's already in use, or a step whose goal is missing in the search for a `large` blocker, ends that request with a panic and saves nothing.
 
 ## The code
-`unify`, `proofs`, `board` and `obstacles` in src/ are the logic. `commands` and `state` apply it to the saved data, `feed` holds the updates, and `display`, `lines` and `news` work out what members are sent. `talk`, `session`, `protocol`, `syntax` and `refusal` speak the protocol. `fillings`, `copies`, `limits`, `validity` and `clients` define what the claims mean, and are never run.
+`unify`, `proofs`, `board`, `obstacles` and `lemmas` in src/ are the logic. `commands` and `state` apply it to the saved data, `feed` holds the updates, and `display`, `lines` and `news` work out what members are sent. `talk`, `session`, `protocol`, `syntax` and `refusal` speak the protocol. `fillings`, `copies`, `instances`, `limits`, `validity`, `foundations` and `clients` define what the claims mean, and are never run.

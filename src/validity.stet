@@ -2,7 +2,7 @@
 part of state
 
 // Every saved proof is a Proof, whose steps check together within the limits. So each saved step
-// stands on a goal that exists, and names a rule that exists.
+// stands on a goal that exists, and names a rule or a hypothesis that exists.
 pub spec fn State.is_valid(self) -> Bool {
   (every name: Text {
     if @rules.row(name) is some(rule) { rule.name == name and rule_is_written(rule) }
