@@ -1,7 +1,7 @@
 # Notes
 
 ## Open questions
-None.
+- Should a published proof be droppable? The ticket has DROP remove any proof and never change RULES, but that would leave a lemma with no proof, against rule 8. So for now it's refused as `used`, until the lemma is withdrawn.
 
 ## What must always hold
 1. A proof is shown as finished only when every step checks and no goal remains.
@@ -13,12 +13,14 @@ None.
 7. Only the group's members can read or change anything.
 8. A lemma always has a finished proof, and every instance of it follows from the supplied rules that BASIS lists for it, with no circular argument, whatever members do at the same time.
 9. A theorem's fixed unknowns are never set, so what's finished is exactly what was stated.
+10. Dropping a proof changes no other proof's board, and nothing that RULES lists.
+11. A drop is all or nothing, and once confirmed it survives a crash.
 
 ## Other rules
 - A server is one group, with one set of members and rules. Its proofs share no unknowns.
-- Any member may supply or withdraw a rule, publish a proof, or retract anyone's step. Nothing judges whether a supplied rule is true.
+- Any member may supply or withdraw a rule, publish or drop a proof, or retract anyone's step. Nothing judges whether a supplied rule is true.
 - A proof may be finished with an unknown left unset, since it then holds for any value.
-- A member's share isn't limited, so one member can use up the 10,000 proofs for good.
+- A member's share isn't limited, so one member can use up the 10,000 proofs, until some are dropped.
 - Names are compared byte by byte, and may hold invisible characters such as U+200B. So two that look alike may differ.
 - A withdrawn name can be given to a new rule or lemma, and APPLY uses whichever has it when the step arrives. If none has, it's `missing`.
 - A hypothesis has just the one name, so `given.0` and `given.01` are `missing`. A rule may still be called `given`.
@@ -30,7 +32,9 @@ None.
 - A step that's both too large and in conflict is refused as a `conflict` or a `mismatch`, unless it runs out of room before the clash is reached. Then it's `large`.
 - A member who falls more than 64 updates or 256 KB behind is sent the whole board in their place. So is one whose next update isn't among the server's latest 1,024 and 32 MB, over all proofs. One who reads nothing for a minute while output waits is disconnected.
 - A proof remembers who removed the last 2,000 of its steps to go. A goal of a forgotten step is `missing`.
-- A rule is never edited. A proof is never removed or restated, and a finished one can be reopened by a retraction unless it's published.
+- A rule is never edited. A proof is never restated, and a finished one can be reopened by a retraction unless it's published.
+- A connection joins a proof, and not its name. An APPLY or RETRACT that a drop overtakes is `unjoined`, even if a new proof has the name by then.
+- However far behind a member is, `DROPPED` names who dropped the proof that they had joined. If their next request is a JOIN, it comes before the new board.
 - Publishing a proof, or withdrawing its lemma, makes no revision and sends no update.
 - A lemma's 4,096 bytes count the word `LEMMA` and its name, but not the line's end.
 - Proofs aren't checked again at startup. Damaged files stop the server, but sound files that another program wrote are trusted.
