@@ -101,6 +101,40 @@ test "PUBLISH's refusals come in order, and lemmas count among the 2,000 rules" 
   expect publish(edit state, "c") succeeds
 }
 
+test "a dropped proof leaves nothing to the next of its name, and takes nothing from another" {
+  var state = State.new()
+  state.add_rule(rule("axiom ?p"))
+  for name in ["dem", "demo", "demo2"] {
+    state.add_proof(name, term("old"))
+    retract(edit state, name, "bo", apply(edit state, name, "ann", proofs.root, "axiom"))
+    _ = apply(edit state, name, "ann", proofs.root, "axiom")
+  }
+
+  before = copy state
+  state.drop_proof("demo")
+  for name in ["dem", "demo2"] {
+    expect news.since(state, name, none) == news.since(before, name, none)
+    expect news.since(state, name, 0) == news.since(before, name, 0)
+    expect retract(edit state, name, "bo", 1) fails :retracted(_, _)
+  }
+
+  state.add_proof("demo", term("new"))
+  expect whole_board(state) == "BOARD demo 0\nGOAL root new\nOPEN 1\n"
+  expect retract(edit state, "demo", "bo", 1) fails Refusal.missing("step 1")
+  expect apply(edit state, "demo", "cy", proofs.root, "axiom") == 1
+  expect news.since(state, "demo", 0)
+    == "UPDATE 1 cy\nSTEP 1 cy root axiom\nSET ?p.1 new\nUNGOAL root\nFINISHED new\n"
+}
+
+test "a dropped proof no longer counts among the 10,000" {
+  var state = State.new()
+  for at in 0..10_000 { state.add_proof("p{at}", term("p")) }
+  expect state.add_proof("more", term("p")) fails Refusal.full("proofs", 10_000)
+  state.drop_proof("p7")
+  expect state.add_proof("more", term("p")) succeeds
+  expect state.add_proof("p7", term("p")) fails Refusal.full("proofs", 10_000)
+}
+
 // ## Against the model
 
 fn random_expression(edit rng: random.Rng, depth: Int) -> Expression {
@@ -298,8 +332,23 @@ fn Trial.try_a_step(edit self, name: Str) {
   @group.proofs[name] = model.with_move(move)
 }
 
+// If the proof goes, a new one takes its name.
+fn Trial.try_to_drop(edit self, name: Str) {
+  for _ in 0..2 {
+    expect word_for(() => @state.drop_proof(name)) == @group.drop_proof(name)
+  }
+
+  expect @state.proof_names() == @group.proofs.keys().sorted()
+  for other, model in @group.proofs {
+    expect news.since(@state, other, none).lines()[1..].sorted().join("\n")
+      == model.lines(other).join("\n")
+  }
+
+  if not @group.proofs.has(name) { @start_proof(name) }
+}
+
 fn Trial.try_a_command(edit self, name: Str) {
-  match @rng.below(32) {
+  match @rng.below(33) {
     0 => @try_to_supply(name, @random_rule())
     1..=3 => expect word_for(() => @state.withdraw_rule(name)) == @group.withdraw(name)
     4..=13 => expect word_for(() => publish(edit @state, name)) == @group.publish(name)
@@ -308,6 +357,7 @@ fn Trial.try_a_command(edit self, name: Str) {
       expect word_for(() => retract(edit @state, name, "bo", number))
         == @group.retract(name, number)
     }
+    18 => @try_to_drop(name)
     else => @try_a_step(name)
   }
 }

@@ -71,3 +71,8 @@ pub spec fn Feed.joined(self, proof: Text, seen: Int, latest: Int) -> [u8] {
   if latest <= seen { return [] }
   @joined(proof, seen, latest - 1) + (@update(proof, latest) else "").bytes
 }
+
+// ## Dropped proofs
+
+// Its updates go, since a new proof of that name will have the same revisions.
+pub fn Feed.drop_proof(edit self, proof: Str) { _ = @updates.remove_range(:under(proof)) }

@@ -198,6 +198,13 @@ pub fn Group.retract(edit self, name: Str, number: Int) -> Text {
   "OK"
 }
 
+pub fn Group.drop_proof(edit self, name: Str) -> Text {
+  if not @proofs.has(name) { return "missing" }
+  if @lemmas.has(name) { return "used" }
+  @proofs.swap_remove(name)
+  "OK"
+}
+
 // What a step of the proof may apply.
 pub fn Group.usable(self, proof: Str) -> Map<Text, Inference> {
   var usable = copy @rules

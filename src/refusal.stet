@@ -11,6 +11,7 @@ pub type Refusal =
   | name_in_use(Text)
   | rule_in_use(proof: Text, step: Int)
   | published(lemma: Text)
+  | proves_lemma(Text)
   | unfinished(proof: Text)
   | lemma_too_large
   | full(what: Text, limit: Int)
@@ -38,6 +39,7 @@ pub fn Refusal.reply(self) -> Text {
     :name_in_use(name) => "REFUSED exists the name {name} is in use\n"
     :rule_in_use(proof, step) => "REFUSED used step {step} of {proof} uses that rule\n"
     :published(lemma) => "REFUSED used the lemma {lemma} rests on that step\n"
+    :proves_lemma(lemma) => "REFUSED used the lemma {lemma} rests on that proof\n"
     :unfinished(proof) => "REFUSED unfinished the proof {proof} still has an open goal\n"
     :lemma_too_large => "REFUSED large the lemma would be too long or too deep for a rule\n"
     :full(what, limit) => "REFUSED full there's only room for {limit} {what}\n"
