@@ -111,7 +111,7 @@ test "a dropped proof leaves nothing to the next of its name, and takes nothing 
   }
 
   before = copy state
-  state.drop_proof("demo")
+  state.drop_proof("demo", "bo")
   for name in ["dem", "demo2"] {
     expect news.since(state, name, none) == news.since(before, name, none)
     expect news.since(state, name, 0) == news.since(before, name, 0)
@@ -130,7 +130,7 @@ test "a dropped proof no longer counts among the 10,000" {
   var state = State.new()
   for at in 0..10_000 { state.add_proof("p{at}", term("p")) }
   expect state.add_proof("more", term("p")) fails Refusal.full("proofs", 10_000)
-  state.drop_proof("p7")
+  state.drop_proof("p7", "bo")
   expect state.add_proof("more", term("p")) succeeds
   expect state.add_proof("p7", term("p")) fails Refusal.full("proofs", 10_000)
 }
@@ -335,7 +335,7 @@ fn Trial.try_a_step(edit self, name: Str) {
 // If the proof goes, a new one takes its name.
 fn Trial.try_to_drop(edit self, name: Str) {
   for _ in 0..2 {
-    expect word_for(() => @state.drop_proof(name)) == @group.drop_proof(name)
+    expect word_for(() => @state.drop_proof(name, "bo")) == @group.drop_proof(name)
   }
 
   expect @state.proof_names() == @group.proofs.keys().sorted()

@@ -1,5 +1,6 @@
 // Each proof's latest updates, for the members who have yet to be sent them. A member who falls
 // further behind is sent the whole board instead, so a slow one never holds up the others.
+// It also has who dropped a proof, for the members who have yet to be told.
 import server/store
 
 // How much is kept. A new update is kept whatever its size.
@@ -11,9 +12,15 @@ const all_proofs = Budget { updates: 1_024, bytes: 32 << 20 }  // A few times th
 // `turn` says in which order the updates of all the proofs were published.
 data Update { text: Frozen<Text>, turn: Int }
 
-// The keys are a proof and the revision that the update leads to. A restart ends every connection,
-// so none of this is saved.
-pub type Feed { updates: store.Table<(Text, Int), Update, store.Unsaved> = store.Table() }
+// A restart ends every connection, so none of this is saved.
+pub type Feed {
+  // The keys are a proof and the revision that the update leads to.
+  updates: store.Table<(Text, Int), Update, store.Unsaved> = store.Table(),
+
+  // Who made each drop. The keys are a proof and the drop's number, which counts those of all
+  // proofs.
+  drops: store.Table<(Text, Int), Text, store.Unsaved> = store.Table(),
+}
 
 pub Feed is store.Tables
 
@@ -74,5 +81,21 @@ pub spec fn Feed.joined(self, proof: Text, seen: Int, latest: Int) -> [u8] {
 
 // ## Dropped proofs
 
+// The proof that had this name after that many drops. A later one may have the same name.
+pub data ProofId { name: Text, drops_before: Int }
+
+pub fn Feed.drop_count(self) -> Int {
+  @drops.all().keys().map(((_, number)) => number).max() else 0
+}
+
 // Its updates go, since a new proof of that name will have the same revisions.
-pub fn Feed.drop_proof(edit self, proof: Str) { _ = @updates.remove_range(:under(proof)) }
+pub fn Feed.drop_proof(edit self, proof: Str, member: Str) {
+  _ = @updates.remove_range(:under(proof))
+  @drops.insert((proof, @drop_count() + 1), member)
+}
+
+// Returns who dropped the proof, or none if it's still there.
+pub fn Feed.dropper(self, proof: ProofId) -> Text? {
+  drops = @drops.all().under(proof.name).to_list()
+  drops.first_where((((_, number), _)) => number > proof.drops_before)?.1
+}

@@ -785,3 +785,108 @@ test "whatever fails, a lemma and its lock come and go together, and a confirmed
     expect send("cy", "RETRACT 5").starts_with("REFUSED used ") == is_lemma
   })
 }
+
+// ## Dropping a proof
+
+const unjoined = "REFUSED unjoined JOIN a proof first"
+
+test "a mistyped theorem can be dropped, and its name used again" {
+  with_server(() => {
+    expect send("ann", "THEOREM weak le(?a, s(?c)) IF le(?a, ?b)") == "OK"
+    expect send("ann", "DROP weak") == "OK"
+    expect send("ann", "PROOFS") == "OK"
+    for command in ["JOIN", "BASIS", "PUBLISH", "DROP"] {
+      expect send("ann", "{command} weak") == "REFUSED missing there's no proof weak"
+    }
+
+    expect send("ann", "THEOREM {weak}") == "OK"
+  })
+}
+
+// Ann and Bo have joined `try`, where step 1 stands and step 2 was retracted.
+fn with_false_start(scenario: fn()) {
+  with_theorem(() => {
+    carry_out(["PROVE try le(z, s(z))", "JOIN try"])
+    expect send("bo", "JOIN try").ends_with("\nOK")
+    expect send("ann", "APPLY root trans").ends_with("\nOK 1")
+    expect send("ann", "APPLY 1.1 up").ends_with("\nOK 2")
+    expect send("ann", "RETRACT 2").ends_with("\nOK")
+    expect receive("bo").contains("UPDATE 3 ann\n")
+    scenario()
+  })
+}
+
+test "everyone at a dropped proof is told once and unjoined, and nobody else is" {
+  with_false_start(() => {
+    sign_in("cy")
+    expect send("cy", "JOIN try").ends_with("OK") and send("cy", "JOIN weak").ends_with("OK")
+
+    expect send("bo", "DROP try") == "DROPPED try bo\nOK"
+    expect receive("ann") == "DROPPED try bo"
+    for request in ["SHOW", "APPLY 1.1 up", "RETRACT 1"] {
+      expect send("ann", request) == unjoined and send("bo", request) == unjoined
+    }
+
+    expect send("cy", "SHOW") == "TREE le(?a, s(?b))  [open: root]\nOK"
+  })
+}
+
+test "a dropped proof's rules stay, and can then be withdrawn" {
+  with_false_start(() => {
+    expect send("ann", "WITHDRAW trans") == "REFUSED used step 1 of try uses that rule"
+    carry_out(["DROP try"])
+    expect send("ann", "RULES") == "RULE {trans}\nRULE {up}\nRULE zero le(z, ?n)\nOK"
+    expect send("ann", "WITHDRAW trans") == "OK"
+  })
+}
+
+test "a new proof of a dropped one's name starts clean, and can be dropped for good from elsewhere" {
+  with_false_start(() => {
+    expect send("bo", "DROP try") == "DROPPED try bo\nOK"
+    expect send("ann", "PROVE try le(z, z)") == "DROPPED try bo\nOK"
+    expect send("ann", "JOIN try") == "BOARD try 0\nGOAL root le(z, z)\nOPEN 1\nOK"
+    expect send("ann", "RETRACT 2") == "REFUSED missing there's no step 2"
+    expect send("ann", "APPLY root zero").ends_with("\nFINISHED le(z, z)\nOK 1")
+
+    expect send("bo", "JOIN weak").starts_with("BOARD weak 0\n")
+    expect send("bo", "DROP try") == "OK"
+    expect receive("ann") == "DROPPED try bo"
+    expect send("bo", "SHOW") == "TREE le(?a, s(?b))  [open: root]\nOK"
+
+    restart()
+    expect send("ann", "PROOFS") == "PROOF weak\nOK"
+    expect send("ann", "JOIN try") == "REFUSED missing there's no proof try"
+  })
+}
+
+test "a bad DROP removes nothing" {
+  with_theorem(() => {
+    expect send("ann", "DROP") == "REFUSED syntax expected a name, at column 5"
+    expect send("ann", "DROP weak try").starts_with("REFUSED syntax ")
+    expect send("ann", "DROP up") == "REFUSED missing there's no proof up"
+    expect send("ann", "PROOFS") == "PROOF weak\nOK"
+    expect send("ann", "RULES") == "RULE {trans}\nRULE {up}\nRULE zero le(z, ?n)\nOK"
+  })
+}
+
+test "a published proof can't be dropped until its lemma is withdrawn" {
+  with_two_lemmas(() => {
+    rules = send("ann", "RULES")
+    for name in ["weak", "two"] {
+      expect send("ann", "DROP {name}") == "REFUSED used the lemma {name} rests on that proof"
+    }
+
+    expect send("ann", "RULES") == rules
+    expect send("ann", "BASIS two") == "RULE {trans}\nRULE {up}\nLEMMA {weak}\nOK"
+    carry_out(["WITHDRAW two", "DROP two", "WITHDRAW weak", "DROP weak"])
+    expect send("ann", "PROOFS") == "OK"
+  })
+}
+
+test "a supplied rule that shares a proof's name neither keeps it nor goes with it" {
+  with_theorem(() => {
+    carry_out(["THEOREM {up}", "JOIN up", "APPLY root up"])
+    expect send("ann", "DROP up") == "DROPPED up ann\nOK"
+    expect send("ann", "RULES").contains("\nRULE {up}\n")
+  })
+}

@@ -38,7 +38,7 @@ fn whole_board(state: State, name: Str) -> List<Line> {
   display.whole(name, state.revision(name), board_of(state, name))
 }
 
-// For a proof that's known to exist. None is ever removed.
+// For a proof that's known to exist.
 pub fn board_of(state: State, name: Str) -> Board {
   claim before damaged(_) { not (state.is_valid() and state.has_proof(name)) }
   claim if state.is_valid() {

@@ -11,6 +11,7 @@ pub type Request =
   | list_rules
   | add_proof(name: Text, statement: Term)
   | add_theorem(Rule)
+  | drop_proof(Text)
   | list_proofs
   | join(proof: Text)
   | show
@@ -38,6 +39,7 @@ pub fn parse(line: Str) -> Request {
     "RULES" => :list_rules
     "PROVE" => :add_proof(read_name(edit input), read_term(edit input))
     "THEOREM" => :add_theorem(read_rule(edit input))
+    "DROP" => :drop_proof(read_name(edit input))
     "PROOFS" => :list_proofs
     "JOIN" => :join(read_name(edit input))
     "SHOW" => :show

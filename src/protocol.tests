@@ -87,6 +87,7 @@ test "a request means the same whatever blanks are between its words" {
     "RULES",
     "PROVE p f(a, ?x)",
     "THEOREM t f(a, ?x) IF b, c",
+    "DROP p",
     "PROOFS",
     "JOIN p",
     "SHOW",

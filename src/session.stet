@@ -6,15 +6,17 @@ import server/rules
 import server/saved_state { Watch }
 import ./commands
 import ./display
+import ./feed { ProofId }
 import ./news
 import ./protocol { Request }
 import ./refusal { Refusal }
 import ./state { database, State }
 
 // The proof that a member has joined, and the last revision that they were sent, if any.
-data Seat { proof: Text, seen: Int? = none }
+data Seat { proof: ProofId, seen: Int? = none }
 
-pub type Session { member: Text, seat: Seat? = none }
+// `notice` is a DROPPED line that the member has yet to be sent.
+pub type Session { member: Text, seat: Seat? = none, notice: Text = "" }
 
 pub fn Session.new(member: Text) -> Session { Session { member } }
 
@@ -47,6 +49,7 @@ fn Session.run(edit self, request: Request) -> Text {
         | :withdraw_rule(_)
         | :add_proof(_, _)
         | :add_theorem(_)
+        | :drop_proof(_)
         | :apply(_, _)
         | :retract(_)
         | :publish(_) {
@@ -71,21 +74,31 @@ fn Session.run(edit self, request: Request) -> Text {
       change(state => state.add_theorem(theorem))
       "OK\n"
     }
-    :list_proofs => listing(database.state().proof_names().map(name => "PROOF {name}"))
-    :join(proof) => {
-      if not database.state().has_proof(proof) { fail Refusal.missing("proof {proof}") }
-      @seat = Seat { proof }
+    :drop_proof(name) => {
+      change(state => state.drop_proof(name, @member))
       "OK\n"
     }
-    :show => display.tree(news.board_of(database.state(), @joined_proof())) + "OK\n"
+    :list_proofs => listing(database.state().proof_names().map(name => "PROOF {name}"))
+    :join(name) => {
+      state = database.state()
+      if not state.has_proof(name) { fail Refusal.missing("proof {name}") }
+      @leave_if_dropped(state)
+      @seat = Seat { proof: ProofId { name, drops_before: state.feed.drop_count() } }
+      "OK\n"
+    }
+    :show => {
+      state = database.state()
+      display.tree(news.board_of(state, name_of(state, @joined_proof()))) + "OK\n"
+    }
     :apply(goal, rule) => {
-      name = @joined_proof()
-      number = change(state => commands.apply(edit state, name, @member, goal, rule))
+      proof = @joined_proof()
+      number =
+        change(state => commands.apply(edit state, name_of(state, proof), @member, goal, rule))
       "OK {number}\n"
     }
     :retract(step) => {
-      name = @joined_proof()
-      change(state => commands.retract(edit state, name, @member, step))
+      proof = @joined_proof()
+      change(state => commands.retract(edit state, name_of(state, proof), @member, step))
       "OK\n"
     }
     :publish(proof) => {
@@ -96,7 +109,13 @@ fn Session.run(edit self, request: Request) -> Text {
   }
 }
 
-fn Session.joined_proof(self) -> Text { @seat?.proof else fail Refusal.not_joined }
+fn Session.joined_proof(self) -> ProofId { @seat?.proof else fail Refusal.not_joined }
+
+// A drop may overtake a request, which then mustn't reach a new proof of the same name.
+fn name_of(state: State, proof: ProofId) -> Text {
+  if state.feed.dropper(proof) is not none { fail Refusal.not_joined }
+  proof.name
+}
 
 fn listing(lines: [Text]) -> Text { lines.map(line => "{line}\n").join("") + "OK\n" }
 
@@ -106,14 +125,28 @@ fn change<T: Copy + Owned>(apply: pure fn(edit State) -> T fails Refusal) -> T {
 
 // ## News
 
+fn Session.leave_if_dropped(edit self, state: State) {
+  seat = @seat else return
+  dropper = state.feed.dropper(seat.proof) else return
+  @notice.add("DROPPED {seat.proof.name} {dropper}\n")
+  @seat = none
+}
+
 // Returns the lines that bring the member up to date, and counts them as sent.
 pub fn Session.take_news(edit self) -> Text {
-  edit seat = @seat else return ""
   state = database.state()
-  news.since(state, seat.proof, replace(edit seat.seen, state.revision(seat.proof)))
+  @leave_if_dropped(state)
+  notice = replace(edit @notice, "")
+  edit seat = @seat else return notice
+  name = seat.proof.name
+  notice + news.since(state, name, replace(edit seat.seen, state.revision(name)))
 }
 
 // The Watch is due once there's news to take.
 pub fn Session.watch(self) -> Watch {
-  database.watch(state => @seat is some(seat) and seat.seen != state.revision(seat.proof))
+  database.watch(state => @seat is some(seat) and seat.has_news(state))
+}
+
+fn Seat.has_news(self, state: State) -> Bool {
+  state.feed.dropper(@proof) is not none or @seen != state.revision(@proof.name)
 }

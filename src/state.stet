@@ -222,14 +222,14 @@ pub fn State.add_theorem(edit self, theorem: Rule) {
 }
 
 // A lemma always has a proof, so it has to be withdrawn before its proof can go.
-pub fn State.drop_proof(edit self, name: Str) {
+pub fn State.drop_proof(edit self, name: Str, member: Str) {
   if not @proofs.has(name) { fail Refusal.missing("proof {name}") }
   if @is_published(name) { fail Refusal.proves_lemma(name) }
 
   @proofs.remove(name)
   _ = @steps.remove_range(:under(name))
   _ = @retractions.remove_range(:under(name))
-  @feed.drop_proof(name)
+  @feed.drop_proof(name, member)
 }
 
 pub fn State.has_proof(self, name: Str) -> Bool { @proofs.has(name) }
