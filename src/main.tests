@@ -890,3 +890,113 @@ test "a supplied rule that shares a proof's name neither keeps it nor goes with 
     expect send("ann", "RULES").contains("\nRULE {up}\n")
   })
 }
+
+test "a request that a drop overtakes doesn't reach the next proof of that name" {
+  request = each("APPLY root zero", "RETRACT 1")
+  with_false_start(() => {
+    sign_in("cy")
+    set_disk_fault(:slow(1s))
+    for (member, change) in [("bo", "DROP try"), ("cy", "PROVE try le(z, z)")] {
+      expect write_bytes(member, "{change}\n", 200ms).bytes().is_empty()
+    }
+
+    expect write_bytes("ann", "{request}\n", 200ms).bytes().is_empty()
+    wait(10s)
+    expect receive("ann") == "DROPPED try bo\n{unjoined}"
+    expect send("ann", "JOIN try") == "BOARD try 0\nGOAL root le(z, z)\nOPEN 1\nOK"
+  })
+}
+
+test "a member who joins while a drop is being saved is told of it" {
+  with_false_start(() => {
+    sign_in("cy")
+    set_disk_fault(:slow(1s))
+    expect write_bytes("bo", "DROP try\n", 200ms).bytes().is_empty()
+    expect send("cy", "JOIN try").starts_with("BOARD try 3\n")
+    wait(10s)
+    expect receive("cy") == "DROPPED try bo"
+  })
+}
+
+test "a member who is behind is told who dropped their proof, whatever has had its name since" {
+  (request, reply) =
+    each(("SHOW", unjoined), ("JOIN long", "BOARD long 0\nGOAL root p\nOPEN 1\nOK"))
+  with_server(() => {
+    carry_out([
+      "RULE again ?p IF ?p",
+      "PROVE long f({"abcdefghijklmnopqrstuvwxyz, ".repeat(140)}z)",
+    ])
+    expect send("bo", "JOIN long").ends_with("OK")
+    carry_out(["JOIN long", "APPLY root again"])
+    for step in 1..30 { carry_out(["APPLY {step}.1 again"]) }
+
+    carry_out(["DROP long", "PROVE long p"])
+    sign_in("cy")
+    for _ in 0..3 {
+      expect send("cy", "DROP long") == "OK" and send("cy", "PROVE long p") == "OK"
+    }
+
+    backlog = send("bo", request)
+    expect not backlog.contains("STEP 30 ") and backlog.count("DROPPED") == 1
+    expect backlog.ends_with("\nOPEN 1\nDROPPED long ann\n{reply}")
+  })
+}
+
+test "of two members who drop a proof at once, one is refused, and both are told who did" {
+  with_false_start(() => {
+    (first, second) = race("DROP try", "DROP try")
+    (winner, won, lost) = if first.ends_with("OK") {
+      ("ann", first, second)
+    } else {
+      ("bo", second, first)
+    }
+
+    expect won == "DROPPED try {winner}\nOK"
+    expect lost == "DROPPED try {winner}\nREFUSED missing there's no proof try"
+  })
+}
+
+test "a step that races with a drop is never left behind" {
+  with_false_start(() => {
+    (step, dropping) = race("APPLY 1.1 up", "DROP try")
+    expect dropping.ends_with("DROPPED try bo\nOK")
+    expect step.contains("\nOK 4") or step == "DROPPED try bo\n{unjoined}"
+    expect (step + receive("ann")).count("DROPPED try bo") == 1
+    expect send("ann", "WITHDRAW up") == "OK"
+  })
+}
+
+test "a proof is either published or dropped, when two members try both at once" {
+  with_finished_theorem(() => {
+    (publication, dropping) = race("PUBLISH weak", "DROP weak")
+    if publication == "OK" {
+      expect dropping == "REFUSED used the lemma weak rests on that proof"
+    } else {
+      expect publication == "DROPPED weak bo\nREFUSED missing there's no proof weak"
+      expect dropping == "OK"
+    }
+
+    expect send("bo", "RULES").contains("LEMMA") == (publication == "OK")
+    expect send("bo", "PROOFS").contains("weak") == (publication == "OK")
+  })
+}
+
+test "whatever fails, a drop is all or nothing, and one that anyone was told of is kept" {
+  with_false_start(() => {
+    board = send("ann", "JOIN try")
+    (reply, news) = simulate(() => (send("bo", "DROP try"), receive("ann")))
+
+    wait(30s)  // A save goes on when its connection is cut.
+    sign_in("cy")
+    if send("cy", "PROOFS") == "PROOF weak\nOK" {
+      expect not reply.contains("REFUSED")
+      expect send("cy", "WITHDRAW trans") == "OK" and send("cy", "PROVE try p") == "OK"
+      expect send("cy", "JOIN try") == "BOARD try 0\nGOAL root p\nOPEN 1\nOK"
+      expect send("cy", "RETRACT 2") == "REFUSED missing there's no step 2"
+    } else {
+      expect not reply.contains("OK") and not (reply + news).contains("DROPPED")
+      expect send("cy", "JOIN try") == board
+      expect send("cy", "RETRACT 2").starts_with("REFUSED retracted ")
+    }
+  })
+}
