@@ -12,14 +12,16 @@ const all_proofs = Budget { updates: 1_024, bytes: 32 << 20 }  // A few times th
 // `turn` says in which order the updates of all the proofs were published.
 data Update { text: Frozen<Text>, turn: Int }
 
+// A proof's name, and the drop's number among those of all the proofs.
+pub type DropId = (Text, Int)
+
 // A restart ends every connection, so none of this is saved.
 pub type Feed {
   // The keys are a proof and the revision that the update leads to.
   updates: store.Table<(Text, Int), Update, store.Unsaved> = store.Table(),
 
-  // Who made each drop. The keys are a proof and the drop's number, which counts those of all
-  // proofs.
-  drops: store.Table<(Text, Int), Text, store.Unsaved> = store.Table(),
+  // Who made each drop. The latest is always kept, so no number is used twice.
+  drops: store.Table<DropId, Text, store.Unsaved> = store.Table(),
 }
 
 pub Feed is store.Tables
@@ -88,14 +90,25 @@ pub fn Feed.drop_count(self) -> Int {
   @drops.all().keys().map(((_, number)) => number).max() else 0
 }
 
-// Its updates go, since a new proof of that name will have the same revisions.
-pub fn Feed.drop_proof(edit self, proof: Str, member: Str) {
+// Its updates go, since a new proof of that name will have the same revisions. So do the earlier
+// drops that are `stale`.
+pub fn Feed.drop_proof(edit self, proof: Str, member: Str, stale: [DropId]) {
+  number = @drop_count() + 1
   _ = @updates.remove_range(:under(proof))
-  @drops.insert((proof, @drop_count() + 1), member)
+  for id in stale { @drops.remove(id) }
+  @drops.insert((proof, number), member)
 }
 
 // Returns who dropped the proof, or none if it's still there.
-pub fn Feed.dropper(self, proof: ProofId) -> Text? {
-  drops = @drops.all().under(proof.name).to_list()
-  drops.first_where((((_, number), _)) => number > proof.drops_before)?.1
+pub fn Feed.dropper(self, proof: ProofId) -> Text? { @drops.get(try @drop_of(proof)) }
+
+fn Feed.drop_of(self, proof: ProofId) -> DropId? {
+  ids = @drops.all().under(proof.name).keys()
+  ids.first_where(((_, number)) => number > proof.drops_before)
+}
+
+// The drops that nobody is left to be told of.
+pub fn Feed.stale_drops(self, joined: [ProofId]) -> List<DropId> {
+  needed = Set.of(joined.filter_map(proof => @drop_of(proof)))
+  @drops.all().keys().filter(id => not needed.has(id))
 }

@@ -57,3 +57,27 @@ test "only so many updates are kept, however short they are" {
   for proof in 0..=1_024 { feed.publish("p{proof}", 1, "x") }
   expect feed.between("p0", 0, 1) is none and feed.between("p1", 0, 1) == "x"
 }
+
+type Name = a | b
+type Event = joins(Name) | drops(Name) | leaves(u8)
+
+test "a drop is kept while anyone has yet to be told, and then forgotten" (events: List<Event>) {
+  var feed = Feed.new()
+  var seats = List<(ProofId, Text?)>()  // Each with who dropped its proof.
+  for turn, event in events {
+    match event {
+      :joins(it) => seats.push((ProofId { name: it.name, drops_before: feed.drop_count() }, none))
+      :leaves(at) => if not seats.is_empty() { _ = seats.remove(Int(at) % seats.size) }
+      :drops(it) => {
+        feed.drop_proof(it.name, "m{turn}", feed.stale_drops(seats.map(seat => seat.0)))
+        for edit seat in seats {
+          if seat.0.name == it.name and seat.1 is none { seat.1 = "m{turn}" }
+        }
+
+        expect feed.drops.size() <= 1 + seats.count(seat => seat.1 is not none)
+      }
+    }
+
+    for (proof, dropper) in seats { expect feed.dropper(proof) == dropper }
+  }
+}

@@ -10,10 +10,8 @@ import ./feed { ProofId }
 import ./news
 import ./protocol { Request }
 import ./refusal { Refusal }
+import ./seats { Seat, Seats }
 import ./state { database, State }
-
-// The proof that a member has joined, and the last revision that they were sent, if any.
-data Seat { proof: ProofId, seen: Int? = none }
 
 // `notice` is a DROPPED line that the member has yet to be sent.
 pub type Session { member: Text, seat: Seat? = none, notice: Text = "" }
@@ -75,7 +73,9 @@ fn Session.run(edit self, request: Request) -> Text {
       "OK\n"
     }
     :drop_proof(name) => {
-      change(state => state.drop_proof(name, @member))
+      // Only a drop that's on disk can be stale, since until then its proof can still be joined.
+      stale = database.state().feed.stale_drops(Seats.proofs())
+      change(state => state.drop_proof(name, @member, stale))
       "OK\n"
     }
     :list_proofs => listing(database.state().proof_names().map(name => "PROOF {name}"))
@@ -83,7 +83,7 @@ fn Session.run(edit self, request: Request) -> Text {
       state = database.state()
       if not state.has_proof(name) { fail Refusal.missing("proof {name}") }
       @leave_if_dropped(state)
-      @seat = Seat { proof: ProofId { name, drops_before: state.feed.drop_count() } }
+      @seat = Seats.join(ProofId { name, drops_before: state.feed.drop_count() })
       "OK\n"
     }
     :show => {
@@ -144,9 +144,9 @@ pub fn Session.take_news(edit self) -> Text {
 
 // The Watch is due once there's news to take.
 pub fn Session.watch(self) -> Watch {
-  database.watch(state => @seat is some(seat) and seat.has_news(state))
+  database.watch(state => @seat is some(seat) and has_news(state, seat))
 }
 
-fn Seat.has_news(self, state: State) -> Bool {
-  state.feed.dropper(@proof) is not none or @seen != state.revision(@proof.name)
+fn has_news(state: State, seat: Seat) -> Bool {
+  state.feed.dropper(seat.proof) is not none or seat.seen != state.revision(seat.proof.name)
 }

@@ -6,7 +6,7 @@ import server/store
 import ./clients { is_update }
 import ./copies { belongs_to, hypothesis_of, is_copy, is_written, rule_is_written }
 import ./damage { damaged }
-import ./feed { Feed }
+import ./feed { DropId, Feed }
 import ./fillings { weight }
 import ./instances { establishes, is_justified, respects }
 import ./lemmas { Listed }
@@ -222,14 +222,14 @@ pub fn State.add_theorem(edit self, theorem: Rule) {
 }
 
 // A lemma always has a proof, so it has to be withdrawn before its proof can go.
-pub fn State.drop_proof(edit self, name: Str, member: Str) {
+pub fn State.drop_proof(edit self, name: Str, member: Str, stale: [DropId] = []) {
   if not @proofs.has(name) { fail Refusal.missing("proof {name}") }
   if @is_published(name) { fail Refusal.proves_lemma(name) }
 
   @proofs.remove(name)
   _ = @steps.remove_range(:under(name))
   _ = @retractions.remove_range(:under(name))
-  @feed.drop_proof(name, member)
+  @feed.drop_proof(name, member, stale)
 }
 
 pub fn State.has_proof(self, name: Str) -> Bool { @proofs.has(name) }
