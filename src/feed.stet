@@ -86,13 +86,53 @@ pub spec fn Feed.joined(self, proof: Text, seen: Int, latest: Int) -> [u8] {
 // The proof that had this name after that many drops. A later one may have the same name.
 pub data ProofId { name: Text, drops_before: Int }
 
+pub spec fn Feed.is_dropped(self, proof: ProofId) -> Bool {
+  any number: Int {
+    number > proof.drops_before and @drops.row((proof.name, number)) is not none
+  }
+}
+
+// Of the drops of that name, this is the first since the proof was joined.
+spec fn Feed.is_drop_of(self, id: DropId, proof: ProofId) -> Bool {
+  id.0 == proof.name
+    and id.1 > proof.drops_before
+    and @drops.row(id) is not none
+    and every number: Int {
+      if proof.drops_before < number < id.1 { @drops.row((proof.name, number)) is none }
+    }
+}
+
+// The member's drop of that name comes after all those before, and no other is added or changed.
+pub spec fn Feed.gains_drop(self, before: Feed, name: Text, member: Text) -> Bool {
+  any number: Int {
+    @drops.row((name, number)) == member and every id: DropId {
+      (before.drops.row(id) is none or id.1 < number)
+        and (id == (name, number)
+          or @drops.row(id) is none
+          or @drops.row(id) == before.drops.row(id))
+    }
+  }
+}
+
 pub fn Feed.drop_count(self) -> Int {
+  // One who joins now isn't told of an earlier drop.
+  claim every name: Text { not @is_dropped(ProofId { name, drops_before: result }) }
+
   @drops.all().keys().map(((_, number)) => number).max() else 0
 }
 
 // Its updates go, since a new proof of that name will have the same revisions. So do the earlier
 // drops that are `stale`.
 pub fn Feed.drop_proof(edit self, proof: Str, member: Str, stale: [DropId]) {
+  claim @gains_drop(old self, proof, member)
+  claim every id: DropId {
+    stale.has(id) or (old @drops).row(id) is none or @drops.row(id) is not none
+  }
+
+  claim every name: Text, revision: Int {
+    @update(name, revision) == if name == proof { none } else { (old self).update(name, revision) }
+  }
+
   number = @drop_count() + 1
   _ = @updates.remove_range(:under(proof))
   for id in stale { @drops.remove(id) }
@@ -100,15 +140,28 @@ pub fn Feed.drop_proof(edit self, proof: Str, member: Str, stale: [DropId]) {
 }
 
 // Returns who dropped the proof, or none if it's still there.
-pub fn Feed.dropper(self, proof: ProofId) -> Text? { @drops.get(try @drop_of(proof)) }
+pub fn Feed.dropper(self, proof: ProofId) -> Text? {
+  claim (result is not none) == @is_dropped(proof)
+  claim every id: DropId {
+    if @is_drop_of(id, proof) { result == @drops.row(id) }
+  }
+
+  @drops.get(try @drop_of(proof))
+}
 
 fn Feed.drop_of(self, proof: ProofId) -> DropId? {
+  claim if result is some(id) { @is_drop_of(id, proof) } else { not @is_dropped(proof) }
+
   ids = @drops.all().under(proof.name).keys()
   ids.first_where(((_, number)) => number > proof.drops_before)
 }
 
 // The drops that nobody is left to be told of.
 pub fn Feed.stale_drops(self, joined: [ProofId]) -> List<DropId> {
+  claim every id in result {
+    every proof in joined { not @is_drop_of(id, proof) }
+  }
+
   needed = Set.of(joined.filter_map(proof => @drop_of(proof)))
   @drops.all().keys().filter(id => not needed.has(id))
 }

@@ -113,6 +113,8 @@ fn Session.joined_proof(self) -> ProofId { @seat?.proof else fail Refusal.not_jo
 
 // A drop may overtake a request, which then mustn't reach a new proof of the same name.
 fn name_of(state: State, proof: ProofId) -> Text {
+  claim fails == state.feed.is_dropped(proof)
+
   if state.feed.dropper(proof) is not none { fail Refusal.not_joined }
   proof.name
 }

@@ -223,6 +223,22 @@ pub fn State.add_theorem(edit self, theorem: Rule) {
 
 // A lemma always has a proof, so it has to be withdrawn before its proof can go.
 pub fn State.drop_proof(edit self, name: Str, member: Str, stale: [DropId] = []) {
+  claim if (old self).is_valid() { @is_valid() and @announces_changes(old self) }
+  claim if (old self).is_founded() { @is_founded() }
+  claim succeeds == ((old self).has_proof(name) and not (old self).is_lemma(name))
+  claim if fails { identical(self, old self) }
+  claim if succeeds {
+    @has_nothing_of(name) and @feed.gains_drop(old @feed, name, member)
+  }
+
+  claim @differs_only_in(old self, name)
+
+  // Nobody's work on another proof is touched.
+  claim every other: Text, proof: Proof {
+    if other != name and (old self).holds(other, proof) { @holds(other, proof) }
+  }
+
+  spec before = self
   if not @proofs.has(name) { fail Refusal.missing("proof {name}") }
   if @is_published(name) { fail Refusal.proves_lemma(name) }
 
@@ -230,6 +246,8 @@ pub fn State.drop_proof(edit self, name: Str, member: Str, stale: [DropId] = [])
   _ = @steps.remove_range(:under(name))
   _ = @retractions.remove_range(:under(name))
   @feed.drop_proof(name, member, stale)
+  proof stays_valid_without(before, self, name)
+  proof spares_lemmas(before, self, name)
 }
 
 pub fn State.has_proof(self, name: Str) -> Bool { @proofs.has(name) }

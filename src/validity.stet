@@ -73,6 +73,14 @@ spec fn State.uses_rule(self, name: Text) -> Bool {
   any key: (Text, Int) { @steps.row(key)?.rule == name }
 }
 
+spec fn State.has_nothing_of(self, name: Text) -> Bool {
+  @proofs.row(name) is none and every number: Int {
+    @steps.row((name, number)) is none
+      and @retractions.row((name, number)) is none
+      and @feed.update(name, number) is none
+  }
+}
+
 // The rules, the lemmas and all the other proofs are as they were.
 pub spec fn State.differs_only_in(self, before: State, name: Text) -> Bool {
   identical(@rules, before.rules)
@@ -83,8 +91,9 @@ pub spec fn State.differs_only_in(self, before: State, name: Text) -> Bool {
     and every key: (Text, Int) { key.0 == name or @steps.row(key) == before.steps.row(key) }
 }
 
-// A proof stays as it was, or else its revision goes up by one, and that revision's update leads
-// from its old board to its new one. No other update is added or changed.
+// A proof stays as it was, or goes with a drop in the feed, or else its revision goes up by one,
+// and that revision's update leads from its old board to its new one. No other update is added or
+// changed.
 pub spec fn State.announces_changes(self, before: State) -> Bool {
   (every name: Text, was: Proof {
     if before.holds(name, was) { @announces(before, name, was) }
@@ -100,6 +109,10 @@ pub spec fn State.keeps_updates(self, before: State) -> Bool {
 }
 
 spec fn State.announces(self, before: State, name: Text, was: Proof) -> Bool {
+  if @proofs.row(name) is none {
+    return any member: Text { @feed.gains_drop(before.feed, name, member) }
+  }
+
   revision = @saved_revision(name)
   if revision == before.saved_revision(name) { return @holds(name, was) }
   revision == before.saved_revision(name) + 1
@@ -116,6 +129,20 @@ pub proof fn stays_valid(before: State, after: State, name: Text, proof: Proof) 
       and after.differs_only_in(before, name)
       and after.holds(name, proof)
       and is_sound(proof) {
+    after.is_valid()
+  }
+
+  prove every other: Text, saved: Proof {
+    if after.differs_only_in(before, name) and other != name and before.holds(other, saved) {
+      after.holds(other, saved)
+    }
+  }
+}
+
+proof fn stays_valid_without(before: State, after: State, name: Text) {
+  claim if before.is_valid()
+      and after.differs_only_in(before, name)
+      and after.has_nothing_of(name) {
     after.is_valid()
   }
 
