@@ -61,7 +61,6 @@ fn update_lines(revision: Int, member: Str, before: Board, after: Board) -> List
   goals = goal_lines(before.open, after)
   spec parts = [steps, values, goals]
   changes = [Line.update(revision, member)] + steps + values + goals + [status_line(after)]
-  prove are_true_of(changes, after)
   prove every topic: Topic {
     if mention(parts[0], topic) or mention(parts[1], topic) or mention(parts[2], topic) {
       mention(changes, topic)

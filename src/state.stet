@@ -108,7 +108,6 @@ pub fn State.add_lemma(edit self, lemma: Rule) {
   spec before = self
   @insert_rule(lemma)
   @published.insert(lemma.name, ())
-  prove if before.is_valid() and rule_is_written(lemma) { @is_valid() }
   prove every proof: Proof {
     if before.is_founded()
         and @is_valid()

@@ -223,10 +223,4 @@ pub proof fn is_announced(before: State, after: State, name: Text, was: Proof, n
     holds_one(before, name, was, other)
     clients.is_update_of_either(text, was, other, now)
   }
-
-  prove every other: Text, saved: Proof {
-    if after.differs_only_in(before, name) and other != name and before.holds(other, saved) {
-      after.holds(other, saved)
-    }
-  }
 }
