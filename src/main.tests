@@ -1000,3 +1000,18 @@ test "whatever fails, a drop is all or nothing, and one that anyone was told of 
     }
   })
 }
+
+test "a drop that can't be saved unjoins nobody, and they're told of the one that can" {
+  (fault, word) =
+    each((scenarios.DiskFault.full, "REFUSED down "), (scenarios.DiskFault.error, "UNSURE "))
+  with_false_start(() => {
+    carry_out(["DROP weak", "JOIN try"])
+    set_disk_fault(fault)
+    expect send("bo", "DROP try").starts_with(word)
+    set_disk_fault(:ok)
+    wait(1m)
+    expect send("ann", "APPLY 1.1 up").starts_with("UPDATE 4 ann\n")
+    expect send("bo", "DROP try").ends_with("\nDROPPED try bo\nOK")
+    expect receive("ann") == "DROPPED try bo"
+  })
+}
