@@ -61,6 +61,7 @@ A request is one line of UTF-8. An expression is an unknown (`?x`), a constant (
 | `RULES`, `PROOFS` | Lists them, in `RULE`, `LEMMA` or `PROOF` lines. |
 | `PROVE name statement` | Starts a proof. |
 | `THEOREM name conclusion [IF premise, …]` | Starts a proof of that rule. |
+| `DROP name` | Removes a proof that isn't published, with all its steps. It can't be undone. It needs no `JOIN`. |
 | `JOIN name` | Sends that proof's whole board, and then its updates, in place of any other's. |
 | `APPLY goal rule` | Makes a step, and replies `OK` with its number. |
 | `RETRACT step` | Removes a step, and the steps that stand on it. |
@@ -73,6 +74,8 @@ The first goal is `root`. Goal `3.1` is the first premise of step 3, and `?n.3` 
 **Theorems.** The unknowns written in a theorem are fixed. They mean "for all", so they're never set, and each matches like a constant that no rule can name. Its premises are hypotheses, which its own steps may apply as `given.1`, `given.2` and so on.
 
 **Lemmas.** A theorem's lemma is the rule as written. A PROVE's is its finished statement, with the unknowns that remain renamed `?1`, `?2` and so on from the left. A published proof's steps can't be retracted until its lemma is withdrawn. A supplied rule that only shares a proof's name is no lemma.
+
+**Dropping a proof.** A drop can't be undone. The name is free at once, and a new proof of that name remembers nothing of the old one. Each connection that had joined the proof is sent one line, `DROPPED name member`, which says who dropped it, and is then joined to nothing. Like an update, that line arrives unasked, and a member who is behind may get it in place of the updates that they missed. A drop never changes what `RULES` lists, so a published proof's lemma has to be withdrawn first.
 
 A board begins with `BOARD proof revision`, and replaces all that the client knew. A theorem's next line is `THEOREM` and the rule. An update begins with `UPDATE revision member`. Either may arrive at any time between replies, and ends with `OPEN count` or `FINISHED statement [IF hypothesis, …]`. The lines in between add, replace or remove one thing each:
 
@@ -92,7 +95,7 @@ Every reply ends with one line: `OK …`, `REFUSED word sentence`, or `UNSURE �
 | `retracted` | The goal or step is gone. The sentence says who retracted what. |
 | `large` | The proof would be over a limit on its size. If the step would fit with the other branches empty, the blocker is the step that takes the last of its room. Later steps may be in the way too. For `PUBLISH`, the lemma's line in `RULES` would be longer or deeper than a request may be. |
 | `full` | There are too many steps, rules or proofs. |
-| `used` | A step uses the rule that was to be withdrawn, or the step that was to be retracted is in a lemma's proof. |
+| `used` | A step uses the rule that was to be withdrawn, the step that was to be retracted is in a lemma's proof, or the proof that was to be dropped is a lemma's. |
 | `syntax`, `missing`, `exists`, `unfinished`, `unjoined` | The request is malformed, names nothing, reuses a name, publishes a proof with an open goal, or needs a `JOIN`. |
 | `down` | The change couldn't be saved. |
 | `stranger`, `later` | The token is wrong, or too many were. The connection is closed. |
@@ -114,6 +117,7 @@ The proofs take the store's word for what its tables do. They say nothing of a c
 - From valid data, a proof reads back with exactly its saved steps, and has a board. So APPLY, RETRACT, PUBLISH and sending an existing proof's board never reach the panic for damaged data. Nothing checks at startup that the data is valid, so this doesn't cover data that another program wrote.
 - APPLY adds just the member's step. RETRACT takes any step that's there, unless the proof is published, and removes it and those that stand on it, and no others. The rest always have a board within the limits, of which the lines above hold. Neither touches a rule or another proof.
 - WITHDRAW removes a rule or lemma exactly when it exists and no step of any proof uses it. RULE, PROVE and THEOREM are refused only for their syntax, a name in use or a limit.
+- DROP removes a proof exactly when it exists and isn't published. None of its steps, retractions or updates is left, and every rule, lemma and other proof's statement and steps are as they were, so no other board changes.
 - A refused change leaves the data as it was. Apart from these refusals, the store may fail to save any change.
 
 **Lemmas**
@@ -133,17 +137,18 @@ The proofs take the store's word for what its tables do. They say nothing of a c
 
 **What members are sent**
 - A client that reads a whole board's lines has that board, whatever it had before. One that has the board before an update has the board after it. `FINISHED` is among those lines only if that board is finished, and none of the others begins with that word.
-- Every change leaves a proof as it was, or else raises its revision by one and publishes the update between the two boards. A published update may be dropped, but is never changed.
-- A member who is behind is sent every update since the revision that they last saw, once and in order, or else the whole board.
+- Every change leaves a proof as it was, or removes it and records the drop, or else raises its revision by one and publishes the update between the two boards. A published update may be dropped, but is never changed.
+- A drop is recorded with its member's name. The one that's looked up for a connection is the first recorded drop of that name since it joined. That each connection is told of it, and that it's kept until then, are only tested.
+- While their proof exists, a member who is behind is sent every update since the revision that they last saw, once and in order, or else the whole board.
 - A connection reaches the data only after the library has accepted a member's token on it. A change gets `OK` only after the store has said that it's saved.
 
 ## What's only tested
-- By examples and generated input: parsing, how each line, expression and refusal is spelled, that a name can't break a line, which hypothesis a name such as `given.2` means, that BASIS has the order of RULES, SHOW's tree and its size, who a `retracted` names and for how long, and how much memory the kept updates take.
-- On a simulated network and disk: that each request reaches the right command with the right arguments, that a connection keeps track of the revision it has sent and wakes for news, signing in, members who act at the same time, slow readers, and that a step, theorem or lemma which was confirmed, or a step named in a refusal, survives a crash or a power loss.
+- By examples and generated input: parsing, how each line, expression and refusal is spelled, that a name can't break a line, which hypothesis a name such as `given.2` means, that BASIS has the order of RULES, SHOW's tree and its size, who a `retracted` names and for how long, and how much memory the kept updates and drops take.
+- On a simulated network and disk: that each request reaches the right command with the right arguments, that a connection keeps track of the revision it has sent and wakes for news, signing in, members who act at the same time, slow readers, that `DROPPED` is sent once and only to those who had joined, that a request which a drop overtakes never reaches a new proof of that name, that a drop is all or nothing in a crash, and that a step, theorem, lemma or drop which was confirmed, or a step named in a refusal, survives a crash or a power loss.
 - Against a plain model, on random sessions: the commands from their arguments to the text of boards, updates, RULES and BASIS, that a small step which doesn't fit is never called `large`, and that after really retracting all of the blockers, with the steps that stand on them, the step fits, though not if one is kept.
-- On the built server: 100 members at once, that BASIS takes under a second on a chain of 1,999 lemmas, and that the largest proofs within the limits are handled in time, without running out of stack.
+- On the built server: 100 members at once, 20 who drop and restate one name, that BASIS takes under a second on a chain of 1,999 lemmas, and that the largest proofs within the limits are handled in time, without running out of stack.
 
 Checked as it runs: a saved step that can't be read back, a step number that's already in use, or a step whose goal is missing in the search for a `large` blocker, ends that request with a panic and saves nothing.
 
 ## The code
-`unify`, `proofs`, `board`, `obstacles` and `lemmas` in src/ are the logic. `commands` and `state` apply it to the saved data, `feed` holds the updates, and `display`, `lines` and `news` work out what members are sent. `talk`, `session`, `protocol`, `syntax` and `refusal` speak the protocol. `fillings`, `copies`, `instances`, `limits`, `validity`, `foundations` and `clients` define what the claims mean, and are never run.
+`unify`, `proofs`, `board`, `obstacles` and `lemmas` in src/ are the logic. `commands` and `state` apply it to the saved data, `feed` holds the updates and drops, `seats` knows which proofs are joined, and `display`, `lines` and `news` work out what members are sent. `talk`, `session`, `protocol`, `syntax` and `refusal` speak the protocol. `fillings`, `copies`, `instances`, `limits`, `validity`, `foundations` and `clients` define what the claims mean, and are never run.
