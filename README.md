@@ -103,43 +103,43 @@ Every reply ends with one line: `OK â€¦`, `REFUSED word sentence`, or `UNSURE â€
 **Limits.** A line has up to 4,096 bytes, a name 32 bytes, and a written expression 100 levels. A group has up to 2,000 rules, counting its lemmas, and 10,000 proofs. A proof has up to 1,000 steps and 10,000 set unknowns, and once it's filled in, 4,000 symbols in one expression and 200,000 in all. Each change checks the whole proof again, which at those limits takes about 0.1 s, or 0.7 s for a refusal, while other requests wait.
 
 ## What's proved
-The proofs take the store's word for what its tables do. They say nothing of a call that panics or never ends, except where a line says so.
+The proofs are mostly about the code that works out boards, refusals and changes to the data. These jobs around it are only tested: reading a request, passing it to the right command, spelling the answer, and sending it to the right members at the right time. Surviving a crash is only tested too, since the proofs take the store's word for what it does. They say nothing of a call that panics or never ends, except where a line says so.
 
 **Boards**
 - A board is finished exactly when no goal remains. Every step then checks, and the statement follows from the group's rules and the hypotheses shown, with no circular argument.
 - A theorem's fixed unknowns are never set, and its `FINISHED` has exactly the conclusion and hypotheses that were stated.
-- A step's rule is one of its own theorem's hypotheses, unchanged, or else the group's rule of that name, with only its unknowns renamed, and no two merged. They appear in neither the statement nor any other step's rule.
+- A step uses one of its own theorem's hypotheses, unchanged, or else a copy of the group's rule of that name. The copy only renames the rule's unknowns, and merges none. Its unknowns are in neither the statement nor any other step's rule.
 - No unknown is set to an expression that contains itself, or that contains any other unknown that's set.
 - A board's substitutions make every step check, and each one is required: any other way of making the steps check agrees with it. They're applied to every open goal, and of two equal unknowns the newer is set to the older. The same statement and steps always give the same board.
 
 **What's saved**
 - A new server's data is valid, and every change keeps it so. That is, each saved step stands on a goal that exists and that no other step closes, and names a rule or hypothesis that exists, and each proof's steps check together within the limits.
 - From valid data, a proof reads back with exactly its saved steps, and has a board. So APPLY, RETRACT, PUBLISH and sending an existing proof's board never reach the panic for damaged data. Nothing checks at startup that the data is valid, so this doesn't cover data that another program wrote.
-- APPLY adds just the member's step. RETRACT takes any step that's there, unless the proof is published, and removes it and those that stand on it, and no others. The rest always have a board within the limits, of which the lines above hold. Neither touches a rule or another proof.
+- APPLY adds just the member's step. RETRACT takes any step that's there, unless the proof is published, and removes it and those that stand on it, and no others. The remaining steps always have a board within the limits, with just the substitutions that they require. Neither touches a rule or another proof.
 - WITHDRAW removes a rule or lemma exactly when it exists and no step of any proof uses it. RULE, PROVE and THEOREM are refused only for their syntax, a name in use or a limit.
 - DROP removes a proof exactly when it exists and isn't published. None of its steps, retractions or updates is left, and every rule, lemma and other proof's statement and steps are as they were, so no other board changes.
-- A refused change leaves the data as it was. Apart from these refusals, the store may fail to save any change.
+- A change that's refused for what it asks leaves the data as it was. Any change may also fail to be saved, and whether that's called `down` or `UNSURE` isn't proved.
 
 **Lemmas**
 - After every change, each lemma has a finished proof, which uses only its own hypotheses, supplied rules and lemmas that don't rest on it.
 - Every instance of a lemma follows from the supplied rules that BASIS lists for it. That is, however statements are called true or false, if every instance of those rules leads from true premises to a true conclusion, so does every instance of the lemma.
 - BASIS lists each rule that the proof's steps use, or that a listed lemma's do, and no others. Each comes once, in the order of their names, and is called a lemma exactly if it is one.
-- PUBLISH is refused as `missing`, `unfinished`, `exists`, `large` or `full`, in that order, and otherwise adds just the lemma. A theorem's is the rule as written, and a PROVE's is an instance of its finished statement. How that's numbered, and what counts as `large`, are only tested.
+- PUBLISH is refused as `missing`, `unfinished`, `exists`, `large` or `full`, in that order, and otherwise adds just the lemma. A theorem's is the rule as written, and a PROVE's is an instance of its finished statement. That it's the whole statement, with its unknowns only renamed, is only tested. So is what counts as `large`.
 
 **Refusals**
-- In a proof with fewer than 1,000 steps, a rule on an open goal is accepted exactly when the steps can then check within the limits of 10,000 set unknowns, 4,000 symbols in an expression and 200,000 in all. It's only a `conflict` or a `mismatch` if they can't check at any size.
+- In a proof with fewer than 1,000 steps, a rule on an open goal is accepted exactly when the steps can then check within the limits of 10,000 set unknowns, 4,000 symbols in an expression and 200,000 in all. It's only a `conflict` or a `mismatch` if they can't check at any size. That a small step which doesn't fit is never called `large` is only tested.
 - If such a rule is refused, but would be accepted with the other branches empty, a step on another branch is named.
-- In a `conflict`, the new step checks together with all the steps but the blockers. If any one blocker is put back it doesn't, or for one that was named for size, not within the limits. No step that leads from the root to its goal is a blocker.
-- In a `mismatch`, it doesn't check with the steps that lead from the root to its goal. The nearest one that it contradicts is named, or the one that opened the goal if it doesn't fit that as written.
-- A `large` names a blocker exactly when the step has a board with its own branch alone, and the blocker is on another. That it's the first step with which there's no board rests on a helper that's only tested.
+- In a `conflict`, the new step checks together with all the steps but the blockers. With any one blocker put back, they clash or go over a limit. No step that leads from the root to its goal is a blocker.
+- In a `mismatch`, the new step doesn't check with the steps that lead from the root to its goal. The blocker is the nearest of those that it contradicts. If it doesn't even fit the premise that its goal came from, the blocker is the step that opened the goal.
+- A `large` names a blocker exactly when the step would be accepted with the other branches empty. The blocker is on another branch. That it's the step that takes the last of the room is only tested.
 - A hypothesis or one of the group's rules on a closed goal is refused as `taken`, and a `taken` names the step that closed the goal.
-- The reason on a `BLOCKER` line has at most 2,100 bytes.
+- The reason on a `BLOCKER` line has at most 2,100 bytes. That it shows the expressions that really clash is only tested.
 
 **What members are sent**
-- A client that reads a whole board's lines has that board, whatever it had before. One that has the board before an update has the board after it. `FINISHED` is among those lines only if that board is finished, and none of the others begins with that word.
-- Every change leaves a proof as it was, or removes it and records the drop, or else raises its revision by one and publishes the update between the two boards. A published update may be dropped, but is never changed.
-- A drop is recorded with its member's name. The one that's looked up for a connection is the first recorded drop of that name since it joined. That each connection is told of it, and that it's kept until then, are only tested.
-- While their proof exists, a member who is behind is sent every update since the revision that they last saw, once and in order, or else the whole board.
+- A client that reads a whole board's lines has that board, whatever it had before. One that has the board before an update, and reads the update, has the board after it. `FINISHED` is among those lines only if that board is finished, and no other kind of line in them begins with that word.
+- Whenever a proof's board changes, its revision goes up by one, and the update from the old board to the new one is recorded. An old update may be forgotten, but is never changed.
+- Whenever a proof is dropped, who dropped it is recorded. That just those who had joined it are sent `DROPPED`, with that member's name, is only tested. So is keeping their later requests from a new proof of the same name.
+- What's prepared for a member who is behind is every update since a given revision, once and in order, or else the whole board. That it's the revision they last saw, and that they're sent it without asking, are only tested.
 - A connection reaches the data only after the library has accepted a member's token on it. A change gets `OK` only after the store has said that it's saved.
 
 ## What's only tested
