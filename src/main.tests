@@ -1015,3 +1015,30 @@ test "a drop that can't be saved unjoins nobody, and they're told of the one tha
     expect receive("ann") == "DROPPED try bo"
   })
 }
+
+// ## What a name may hold
+
+test "an operator that's written against an unknown is refused" {
+  with_server(() => {
+    for (request, fault) in [
+      ("RULE succ lt(?n, ?n+1)", "`+`, at column 20"),
+      ("RULE nonneg ?n≥0", "`≥`, at column 15"),
+      ("PROVE sq ge(?x², 0)", "`²`, at column 15"),
+      ("THEOREM fact p IF gt(?n!, 0)", "`!`, at column 24"),
+    ] {
+      expect send("ann", request) == "REFUSED syntax an unknown can't hold {fault}"
+    }
+
+    expect send("ann", "RULES") == "OK" and send("ann", "PROOFS") == "OK"
+  })
+}
+
+test "other names may have operators, and an unknown may have primes, subscripts and any script" {
+  with_server(() => {
+    carry_out(["RULE n<n+1 <(?n, +(?n, 1))", "RULE names p(?x', ?x′, ?x_1, ?x₁, ?α, ?名, ?1, ?2n)"])
+    carry_out(["PROVE five <(5, 0)", "JOIN five"])
+    expect send("ann", "APPLY root n<n+1").starts_with("REFUSED mismatch ")
+    carry_out(["PROVE six <(5, +(5, 1))", "JOIN six"])
+    expect send("ann", "APPLY root n<n+1").ends_with("\nFINISHED <(5, +(5, 1))\nOK 1")
+  })
+}
