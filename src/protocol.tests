@@ -1,3 +1,4 @@
+import unicode
 import ./proofs
 import ./syntax
 
@@ -100,4 +101,54 @@ test "a request means the same whatever blanks are between its words" {
   )
   blank = each("  ", "\t", "\t ", " \t")
   expect parse(" {request} ".replace(" ", blank)) == parse(request)
+}
+
+// ## What a name may hold
+
+// The characters that have one of Unicode's properties.
+fn characters_of(property: Str) -> List<Char> {
+  ranges = unicode.property_ranges(property) else panic("there's no such property")
+  var found = List<Char>()
+  for range in ranges.chunks(2) {
+    for code in range[0]..=range[1] {
+      if Char.of(u32(code)) is some(c) { found.push(c) }
+    }
+  }
+
+  found
+}
+
+fn characters_of_unknowns() -> Set<Char> {
+  Set.of(characters_of("L") + characters_of("M") + "0123456789₀₁₂₃₄₅₆₇₈₉_'′".char_list())
+}
+
+test "of all characters, an unknown holds just those that are listed" {
+  set_time_limit(120s)
+  listed = characters_of_unknowns()
+  misjudged = characters_of("Any").filter(c => (fault("RULE r ?a{c}b") == "none") != listed.has(c))
+  expect misjudged.first_items(5) == []
+}
+
+// Each has a # where an expression goes.
+const places: List<Text> = [
+  "RULE r #",
+  "RULE r ≤(?x, g(#)) IF a",
+  "RULE r a IF #, b",
+  "RULE r a IF b, f(#)",
+  "PROVE p #",
+  "PROVE p f(#, a)",
+  "THEOREM t #",
+  "THEOREM t a IF b, f(#)",
+]
+
+fn column_of(mark: Str, line: Str) -> Int { line.cut_text(mark).0.char_count() + 1 }
+
+test "wherever an unknown has a character that isn't listed, the member is told which and where" {
+  set_time_limit(120s)
+  line = places[each(0..places.size)].replace("#", each("?#", "?#n", "?α#1", "?n#"))
+  listed = characters_of_unknowns()
+  for c in characters_of("S") + characters_of("P") + characters_of("N") {
+    if listed.has(c) or c is '(' | ')' | ',' { continue }  // Those three end an unknown.
+    expect fault(line.replace("#", "{c}")) == "{column_of("#", line)}: an unknown can't hold `{c}`"
+  }
 }
