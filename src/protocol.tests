@@ -152,3 +152,10 @@ test "wherever an unknown has a character that isn't listed, the member is told 
     expect fault(line.replace("#", "{c}")) == "{column_of("#", line)}: an unknown can't hold `{c}`"
   }
 }
+
+test "an unknown has 1 to 32 bytes, and a control character in it is given by its code" {
+  expect fault("RULE r f(?)") == "11: expected a name"
+  expect fault("RULE r ?{"α".repeat(16)}") == "none"
+  expect fault("RULE r ?{"α".repeat(16)}x") == "9: a name has at most 32 bytes"
+  expect fault("RULE r ?x\u{1b}") == "10: an unknown can't hold U+001B"
+}

@@ -1,5 +1,6 @@
 // Reads names, expressions, rules and goals from a request.
 import scan { Scanner }
+import unicode
 import ./copies { is_written }
 import ./proofs { GoalId }
 import ./terms { Rule, Term, Unknown }
@@ -16,6 +17,13 @@ fn is_in_name(c: Char) -> Bool {
   not (c is '(' | ')' | ',' | '?' | '.' or c.is_space() or c.is_unsafe_to_print())
 }
 
+// An unknown holds no operator, or `?n+1` would look like a sum and match anything.
+fn is_in_unknown(c: Char) -> Bool {
+  unicode.is_letter(c)
+    or unicode.category(c) is :nonspacing_mark | :spacing_mark | :enclosing_mark
+    or c is '0'..='9' | '₀'..='₉' | '_' | '\'' | '′'
+}
+
 pub fn is_name(text: Str) -> Bool {
   1 <= text.size <= max_name_size and text.chars.all(is_in_name)
 }
@@ -24,13 +32,33 @@ pub fn read_name(edit input: Scanner) -> Text {
   _ = input.skip_to_token()
   start = input.offset()
   name = input.eat_chars_while(is_in_name)
-  if name.is_empty() { fail input.error("expected a name") }
-  if name.size > max_name_size {
-    fail input.error_at(start, "a name has at most {max_name_size} bytes")
-  }
-
+  check_name_size(input, start)
   name
 }
+
+// Reads what follows a question mark.
+fn read_unknown(edit input: Scanner) -> Unknown {
+  _ = input.skip_to_token()
+  start = input.offset()
+  name = input.eat_chars_while(is_in_unknown)
+  if input.peek() is some(c) and not (c is '(' | ')' | ',' or c.is_space()) {
+    shown = if c.is_unsafe_to_print() { code_of(c) } else { "`{c}`" }
+    fail input.error("an unknown can't hold {shown}")
+  }
+
+  check_name_size(input, start)
+  Unknown { step: 0, name }
+}
+
+fn check_name_size(input: Scanner, start: Size) {
+  size = input.offset() - start
+  if size == 0 { fail input.error("expected a name") }
+  if size > max_name_size {
+    fail input.error_at(start, "a name has at most {max_name_size} bytes")
+  }
+}
+
+fn code_of(c: Char) -> Text { "U+{Int(c).hex(4).upper_ascii()}" }
 
 // Reads the name of one of the group's rules, or of a hypothesis, as in `given.1`.
 pub fn read_rule_name(edit input: Scanner) -> Text {
@@ -49,9 +77,7 @@ pub fn read_term(edit input: Scanner, depth: Int = 1) -> Term {
     fail input.error("an expression nests at most {max_nesting} deep")
   }
 
-  if input.eat_token("?") {
-    return :unknown(Unknown { step: 0, name: read_name(edit input) })
-  }
+  if input.eat_token("?") { return :unknown(read_unknown(edit input)) }
 
   name = read_name(edit input)
   if not input.eat_token("(") { return :symbol(name, Frozen.of([])) }
