@@ -1042,3 +1042,21 @@ test "other names may have operators, and an unknown may have primes, subscripts
     expect send("ann", "APPLY root n<n+1").ends_with("\nFINISHED <(5, +(5, 1))\nOK 1")
   })
 }
+
+test "a name with an invisible character is refused" {
+  with_theorem(() => {
+    (rules, proofs) = (send("ann", "RULES"), send("ann", "PROOFS"))
+    for (request, code, column) in [
+      ("RULE refl eq(?x, ?x\u{200b})", "U+200B", 20),
+      ("PROVE t le(z\u{200b}, z)", "U+200B", 13),
+      ("THEOREM t\u{feff} p", "U+FEFF", 10),
+      ("RULE r p(?x\u{3164})", "U+3164", 12),
+      ("RULE r p(?x\u{fe0f})", "U+FE0F", 12),
+    ] {
+      expect send("ann", request)
+        == "REFUSED syntax a name can't hold the invisible character {code}, at column {column}"
+    }
+
+    expect send("ann", "RULES") == rules and send("ann", "PROOFS") == proofs
+  })
+}
