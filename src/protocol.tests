@@ -118,8 +118,11 @@ fn characters_of(property: Str) -> List<Char> {
   found
 }
 
+fn invisible_characters() -> List<Char> { characters_of("Default_Ignorable_Code_Point") }
+
 fn characters_of_unknowns() -> Set<Char> {
   Set.of(characters_of("L") + characters_of("M") + "0123456789₀₁₂₃₄₅₆₇₈₉_'′".char_list())
+    .difference(Set.of(invisible_characters()))
 }
 
 test "of all characters, an unknown holds just those that are listed" {
@@ -158,4 +161,26 @@ test "an unknown has 1 to 32 bytes, and a control character in it is given by it
   expect fault("RULE r ?{"α".repeat(16)}") == "none"
   expect fault("RULE r ?{"α".repeat(16)}x") == "9: a name has at most 32 bytes"
   expect fault("RULE r ?x\u{1b}") == "10: an unknown can't hold U+001B"
+}
+
+test "wherever a new name has an invisible character, the member is told which and where" {
+  set_time_limit(120s)
+  named = places
+    + places.map(place => place.replace("#", "?#"))
+    + places.map(place => place.replace("#", "#(a)"))
+    + ["RULE # a", "PROVE # a", "THEOREM # a"]
+  line = named[each(0..named.size)].replace("#", each("#", "#n", "α#1", "n#"))
+  for c in invisible_characters() {
+    code = "U+{Int(c).to_radix(16, 4).upper_ascii()}"
+    expect fault(line.replace("#", "{c}"))
+      == "{column_of("#", line)}: a name can't hold the invisible character {code}"
+  }
+}
+
+test "a symbol, a rule or a proof may have any other character that a name may" {
+  set_time_limit(120s)
+  invisible = Set.of(invisible_characters())
+  allowed = characters_of("Any").filter(c => syntax.is_name("{c}") and not invisible.has(c))
+  refused = allowed.filter(c => fault("RULE {c} {c}") != "none" or fault("PROVE {c} {c}") != "none")
+  expect refused.first_items(5) == []
 }
