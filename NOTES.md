@@ -15,14 +15,15 @@
 9. A theorem's fixed unknowns are never set, so what's finished is exactly what was stated.
 10. Dropping a proof changes no other proof's board, and nothing that RULES lists.
 11. A drop is all or nothing, and once confirmed it survives a crash.
-12. No RULE, PROVE or THEOREM is accepted with an unknown that holds a character outside README.md's list.
+12. No RULE, PROVE or THEOREM is accepted with an invisible character, or with an unknown that holds a character outside README.md's list.
 
 ## Other rules
 - A server is one group, with one set of members and rules. Its proofs share no unknowns.
 - Any member may supply or withdraw a rule, publish or drop a proof, or retract anyone's step. Nothing judges whether a supplied rule is true.
 - A proof may be finished with an unknown left unset, since it then holds for any value.
 - A member's share isn't limited, so one member can use up the 10,000 proofs, until some are dropped.
-- Names are compared byte by byte, and may hold invisible characters such as U+200B. So two that look alike may differ.
+- Names are compared byte by byte. An invisible character is reported before any other fault in the syntax of a RULE, PROVE or THEOREM.
+- What older versions saved is listed, applied, published, withdrawn and dropped by the same names, even if it would now be refused.
 - An unknown runs up to a space, a parenthesis or a comma, so `?n.3` is refused for its `.`. A character that isn't safe to print is given by its code.
 - A withdrawn name can be given to a new rule or lemma, and APPLY uses whichever has it when the step arrives. If none has, it's `missing`.
 - A hypothesis has just the one name, so `given.0` and `given.01` are `missing`. A rule may still be called `given`.

@@ -73,6 +73,8 @@ The first goal is `root`. Goal `3.1` is the first premise of step 3, and `?n.3` 
 
 **Unknowns.** An unknown's name holds only letters and accents of any script (Unicode's categories L and M), `0` to `9`, `₀` to `₉`, `_`, `'` and `′`. Anything else, as in `?n+1` or `?x²`, is `syntax`. The server gives those characters no meaning: `?2n`, `?xⁿ` and `?x'` are each one unknown, unrelated to `?n` or `?x`. A sum is written `+(?n, 1)`.
 
+**Invisible characters.** A `RULE`, `PROVE` or `THEOREM` with an invisible character (Unicode's Default_Ignorable_Code_Point) in any name is `syntax`, even if it's a letter or an accent. The sentence gives its code, as in `U+200B`, and its column. Visible characters that look alike may still differ, as Latin `a` and Cyrillic `а` do, or `é` and an `e` with a separate accent.
+
 **Theorems.** The unknowns written in a theorem are fixed. They mean "for all", so they're never set, and each matches like a constant that no rule can name. Its premises are hypotheses, which its own steps may apply as `given.1`, `given.2` and so on.
 
 **Lemmas.** A theorem's lemma is the rule as written. A PROVE's is its finished statement, with the unknowns that remain renamed `?1`, `?2` and so on from the left. A published proof's steps can't be retracted until its lemma is withdrawn. A supplied rule that only shares a proof's name is no lemma.

@@ -33,7 +33,12 @@ pub fn parse(line: Str) -> Request {
   claim if succeeds { result.is_as_written() }
 
   var input = scan.new(line)
-  request: Request = match read_name(edit input) {
+  command = read_name(edit input)
+
+  // Only these make new names. The others have to reach any name that older data has.
+  if command is "RULE" | "PROVE" | "THEOREM" { syntax.check_visible(line) }
+
+  request: Request = match command {
     "RULE" => :add_rule(read_rule(edit input))
     "WITHDRAW" => :withdraw_rule(read_name(edit input))
     "RULES" => :list_rules

@@ -58,6 +58,15 @@ fn check_name_size(input: Scanner, start: Size) {
   }
 }
 
+// Two names that differed only by an invisible character would look the same.
+pub fn check_visible(line: Str) {
+  var input = scan.new(line)
+  _ = input.eat_chars_while(c => not unicode.is_default_ignorable(c))
+  if input.peek() is some(c) {
+    fail input.error("a name can't hold the invisible character {code_of(c)}")
+  }
+}
+
 fn code_of(c: Char) -> Text { "U+{Int(c).hex(4).upper_ascii()}" }
 
 // Reads the name of one of the group's rules, or of a hypothesis, as in `given.1`.
