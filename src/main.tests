@@ -1060,3 +1060,23 @@ test "a name with an invisible character is refused" {
     expect send("ann", "RULES") == rules and send("ann", "PROOFS") == proofs
   })
 }
+
+// ## Copying the rules
+
+test "a rule is refused if its line in RULES would be too long to send back" {
+  with_server(() => {
+    longest = "a IF {"a,".repeat(1_361)}a"
+    expect send("ann", "RULE w {longest}") == "OK"
+    line: Text = send("ann", "RULES").trim_suffix("\nOK")
+    expect line.size == 4_096
+    expect send("ann", "RULE ww {longest}")
+      == "REFUSED large the rule's line in RULES would be over 4096 bytes"
+    expect send("ann", "RULE w {longest},a") == "REFUSED exists the name w is in use"
+    expect send("ann", "THEOREM ww {longest},a") == "OK"
+
+    for ending in ["", "\r"] {
+      carry_out(["WITHDRAW w", line + ending])
+      expect send("ann", "RULES") == "{line}\nOK"
+    }
+  })
+}
