@@ -390,3 +390,52 @@ test "theorems, lemmas and what they rest on agree with the model" {
 
   expect towers > 100  // The sessions do get as far as proofs that rest on several lemmas.
 }
+
+// ## Copying the rules
+
+fn random_spelling(edit rng: random.Rng, depth: Int) -> Text {
+  if rng.below(3) == 0 {
+    return ["?x", "?IF", "?α₁′", "?e\u{301}", "?1"][rng.below(5)]
+  }
+
+  name = ["a", "IF", "RULE", "≤", "n+1", "𝔸"][rng.below(6)]
+  if depth == 0 or rng.below(2) == 0 { return name }
+  var arguments = List<Text>()
+  for _ in 0..=rng.below(4) { arguments.push(random_spelling(edit rng, depth - 1)) }
+  "{name}({arguments.join(", ")})"
+}
+
+// A line of exactly this size, spaced as RULES would print it.
+fn random_rule_line(edit rng: random.Rng, size: Int) -> Text {
+  var line = "RULE {["r", "IF", "n<n+1", "名"][rng.below(4)]} {random_spelling(edit rng, 3)} IF "
+  while size - line.size > 32 {
+    premise = "{random_spelling(edit rng, rng.below(4))}, "
+    if line.size + premise.size < size { line.add(premise) }
+  }
+
+  line + "z".repeat(size - line.size)
+}
+
+// What a new server lists after the request, or else its refusal's word.
+fn listing_after(request: Str) -> Text {
+  expect request.size <= 4_096
+  :add_rule(parsed) = protocol.parse(request) else panic("it's a RULE")
+  var state = State.new()
+  word = word_for(() => state.add_rule(parsed))
+  if word == "OK" { state.all_rules().map(listed => "{listed}").join("\n") } else { word }
+}
+
+test "a rule is accepted exactly when it can be sent to a new server as RULES prints it" {
+  for seed in 0..300 {
+    var rng = random.new(u64(seed))
+    size = 4_090 + rng.below(12)
+    line = random_rule_line(edit rng, size)
+    typed = line.replace(", ", ",")
+    if line.size > 4_096 {
+      expect listing_after(typed) == "large"
+    } else {
+      expect listing_after(typed) == line and listing_after(line) == line
+      expect protocol.parse(line) == protocol.parse(typed)
+    }
+  }
+}

@@ -75,6 +75,9 @@ pub fn State.add_rule(edit self, rule: Rule) {
 
   claim identical(self, State { ..old self, rules: @rules })
 
+  // What RULES prints for it is never too long to send back.
+  claim if succeeds and (old self).is_founded() { @listed(rule).text().size <= 4_096 }
+
   spec before = self
   @insert_rule(rule)
   proof stays_founded(before, self)
