@@ -16,6 +16,7 @@
 10. Dropping a proof changes no other proof's board, and nothing that RULES lists.
 11. A drop is all or nothing, and once confirmed it survives a crash.
 12. No RULE, PROVE or THEOREM is accepted with an invisible character, or with an unknown that holds a character outside README.md's list.
+13. Any rule that RULE accepts can be sent to a new server as RULES prints it, and is the same rule there.
 
 ## Other rules
 - A server is one group, with one set of members and rules. Its proofs share no unknowns.

@@ -58,7 +58,7 @@ A request is one line of UTF-8. An expression is an unknown (`?x`), a constant (
 | `HELLO token` | Signs in. It has to come first. |
 | `RULE name conclusion [IF premise, …]` | Adds a rule. |
 | `WITHDRAW name` | Removes a rule or lemma that no step uses. |
-| `RULES`, `PROOFS` | Lists them, in `RULE`, `LEMMA` or `PROOF` lines. |
+| `RULES`, `PROOFS` | Lists them, in `RULE`, `LEMMA` or `PROOF` lines. A `RULE` line can be sent to another server as it is, unless an older version saved a rule that would now be refused. `LEMMA` isn't a request. |
 | `PROVE name statement` | Starts a proof. |
 | `THEOREM name conclusion [IF premise, …]` | Starts a proof of that rule. |
 | `DROP name` | Removes a proof that isn't published, with all its steps. It can't be undone. It needs no `JOIN`. |
@@ -97,7 +97,7 @@ Every reply ends with one line: `OK …`, `REFUSED word sentence`, or `UNSURE �
 | `mismatch` | The rule wouldn't fit even with the other branches empty. The blocker is on the goal's own branch, and `root` has none. |
 | `taken` | The blocker has already closed the goal. |
 | `retracted` | The goal or step is gone. The sentence says who retracted what. |
-| `large` | The proof would be over a limit on its size. If the step would fit with the other branches empty, the blocker is the step that takes the last of its room. Later steps may be in the way too. For `PUBLISH`, the lemma's line in `RULES` would be longer or deeper than a request may be. |
+| `large` | The proof would be over a limit on its size. If the step would fit with the other branches empty, the blocker is the step that takes the last of its room. Later steps may be in the way too. For `RULE`, the rule's line in `RULES`, which has a space after each comma, would be over 4,096 bytes, not counting its end. For `PUBLISH`, the lemma's line in `RULES` would be longer or deeper than a request may be. |
 | `full` | There are too many steps, rules or proofs. |
 | `used` | A step uses the rule that was to be withdrawn, the step that was to be retracted is in a lemma's proof, or the proof that was to be dropped is a lemma's. |
 | `syntax`, `missing`, `exists`, `unfinished`, `unjoined` | The request is malformed, names nothing, reuses a name, publishes a proof with an open goal, or needs a `JOIN`. |

@@ -74,6 +74,15 @@ test "a statement that's too large for a board isn't saved, whatever a line may 
   expect state.add_proof("larger", term("f({"a, ".repeat(3_999)}a)")) fails Refusal.too_large(none)
 }
 
+test "RULE's refusals come in order" {
+  var state = State.new()
+  for at in 0..2_000 { state.add_rule(rule("r{at} ?p")) }
+  long = "f({"a,".repeat(1_500)}a)"
+  expect state.add_rule(rule("r1 {long}")) fails Refusal.name_in_use("r1")
+  expect state.add_rule(rule("more {long}")) fails Refusal.rule_too_long
+  expect state.add_rule(rule("more p")) fails Refusal.full("rules", 2_000)
+}
+
 test "PUBLISH's refusals come in order, and lemmas count among the 2,000 rules" {
   var state = State.new()
   for at in 0..1_998 { state.add_rule(rule("r{at} ?p")) }

@@ -15,6 +15,8 @@ pub Listed is Shown {
   }
 }
 
+pub fn Listed.is_too_long(self) -> Bool { @text().size > max_line_size }
+
 // Returns none if the proof isn't finished.
 pub fn lemma_of(name: Str, board: Board) -> Rule? {
   claim every proof: Proof {
@@ -37,7 +39,7 @@ pub fn lemma_of(name: Str, board: Board) -> Rule? {
 
 // Whether it's within the limits on what a member may write.
 pub fn fits_a_line(lemma: Rule) -> Bool {
-  "{Listed { rule: lemma, is_lemma: true }}".size <= max_line_size
+  not Listed { rule: lemma, is_lemma: true }.is_too_long()
     and ([lemma.conclusion] + lemma.premises).all(term => nesting(term) <= max_nesting)
 }
 

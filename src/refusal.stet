@@ -1,6 +1,7 @@
 // Why a request was refused. A refused request changes nothing.
 import ./obstacles { Obstacle }
 import ./proofs { Step }
+import ./syntax { max_line_size }
 import ./unify { Conflict }
 
 // A member retracted this step, and so removed it and those that stood on it. `revision` is the one
@@ -13,6 +14,7 @@ pub type Refusal =
   | published(lemma: Text)
   | proves_lemma(Text)
   | unfinished(proof: Text)
+  | rule_too_long
   | lemma_too_large
   | full(what: Text, limit: Int)
   | missing(what: Text)
@@ -41,6 +43,7 @@ pub fn Refusal.reply(self) -> Text {
     :published(lemma) => "REFUSED used the lemma {lemma} rests on that step\n"
     :proves_lemma(lemma) => "REFUSED used the lemma {lemma} rests on that proof\n"
     :unfinished(proof) => "REFUSED unfinished the proof {proof} still has an open goal\n"
+    :rule_too_long => "REFUSED large the rule's line in RULES would be over {max_line_size} bytes\n"
     :lemma_too_large => "REFUSED large the lemma would be too long or too deep for a rule\n"
     :full(what, limit) => "REFUSED full there's only room for {limit} {what}\n"
     :missing(what) => "REFUSED missing there's no {what}\n"

@@ -67,7 +67,18 @@ pub fn State.add_rule(edit self, rule: Rule) {
   proved require rule_is_written(rule)
   claim if (old self).is_valid() { @is_valid() and @announces_changes(old self) }
   claim if (old self).is_founded() { @is_founded() }
-  claim succeeds == ((old self).group_rule(rule.name) is none and old @rules.size() < max_rules)
+
+  // The refusals come in this order, and there are no others.
+  claim if (old self).group_rule(rule.name) is not none {
+    fails :name_in_use(_)
+  } else if Listed { rule, is_lemma: false }.text().size > 4_096 {
+    fails :rule_too_long
+  } else if old @rules.size() >= max_rules {
+    fails :full(_, _)
+  } else {
+    succeeds
+  }
+
   claim if fails { identical(self, old self) }
   claim if succeeds {
     @group_rule(rule.name) == rule and @rules.differs_only_at(old @rules, rule.name)
@@ -79,6 +90,8 @@ pub fn State.add_rule(edit self, rule: Rule) {
   claim if succeeds and (old self).is_founded() { @listed(rule).text().size <= 4_096 }
 
   spec before = self
+  if @rules.has(rule.name) { fail Refusal.name_in_use(rule.name) }
+  if Listed { rule, is_lemma: false }.is_too_long() { fail Refusal.rule_too_long }
   @insert_rule(rule)
   proof stays_founded(before, self)
 }
