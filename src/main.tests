@@ -1080,3 +1080,29 @@ test "a rule is refused if its line in RULES would be too long to send back" {
     }
   })
 }
+
+// ## Goals that never were
+
+test "only a goal that a removed step really had is retracted, even after a power failure" {
+  with_server(() => {
+    carry_out(["RULE {trans}", "RULE {up}", "PROVE try le(z, s(z))", "JOIN try"])
+    expect send("ann", "APPLY root trans").ends_with("\nOK 1")
+    expect send("ann", "APPLY 1.1 up").ends_with("\nOK 2")
+    carry_out(["RETRACT 1"])
+
+    for _ in 0..2 {
+      for (request, reply) in [
+        ("APPLY 1.1 up", "REFUSED retracted goal 1.1 went when ann retracted step 1"),
+        ("APPLY 1.2 up", "REFUSED retracted goal 1.2 went when ann retracted step 1"),
+        ("RETRACT 2", "REFUSED retracted step 2 went when ann retracted step 1"),
+        ("APPLY 1.3 up", "REFUSED missing there's no goal 1.3"),
+        ("APPLY 2.1 up", "REFUSED missing there's no goal 2.1"),
+      ] {
+        expect send("ann", request) == reply
+      }
+
+      restart()
+      carry_out(["JOIN try", "WITHDRAW trans", "RULE trans p IF p, p, p"])
+    }
+  })
+}
