@@ -400,6 +400,34 @@ test "theorems, lemmas and what they rest on agree with the model" {
   expect towers > 100  // The sessions do get as far as proofs that rest on several lemmas.
 }
 
+test "a goal that's not there is called retracted exactly when it once was" {
+  set_time_limit(120s)
+  names: List<Text> = ["a", "b", "c"]
+  var retracted = 0
+  for seed in 0..100 {
+    var trial = Trial { rng: random.new(u64(seed)) }
+    trial.try_to_supply("axiom", Inference { conclusion: Expression { name: "?p" } })
+    for name in names { trial.start_proof(name) }
+
+    for _ in 0..100 {
+      // A withdrawn rule is soon replaced, by one that may have more premises or fewer.
+      name = names[trial.rng.below(names.size)]
+      trial.try_to_supply(name, trial.random_rule())
+      trial.try_a_command(name)
+      for step in 1..=trial.state.revision(name) + 1 {
+        for premise in 1..=3 {
+          goal = GoalId { step, premise }
+          word = trial.group.proofs[name].why_absent("{goal}") else continue
+          expect word_for(() => { _ = apply(edit trial.state, name, "ann", goal, "axiom") }) == word
+          if word == "retracted" { retracted += 1 }
+        }
+      }
+    }
+  }
+
+  expect retracted > 1_000
+}
+
 // ## Copying the rules
 
 fn random_spelling(edit rng: random.Rng, depth: Int) -> Text {

@@ -93,7 +93,12 @@ pub data Move {
   premises: List<Expression>,
 }
 
-pub data Model { statement: Expression, theorem: Inference? = none, moves: List<Move> = [] }
+pub data Model {
+  statement: Expression,
+  theorem: Inference? = none,
+  moves: List<Move> = [],
+  past_goals: List<Text> = [],  // Those that it had just before each retraction.
+}
 
 pub fn Model.of_theorem(theorem: Inference) -> Model {
   Model { statement: theorem.conclusion.fixed(), theorem }
@@ -115,6 +120,12 @@ fn Model.all_goals(self) -> Map<Text, Expression> {
 
 pub fn Model.open_goals(self) -> List<Text> {
   @all_goals().keys().filter(goal => not @moves.any(move => move.goal == goal))
+}
+
+// The refusal's word, if the goal doesn't exist.
+pub fn Model.why_absent(self, goal: Str) -> Text? {
+  if @all_goals().has(goal) { return none }
+  if @past_goals.has(goal) { "retracted" } else { "missing" }
 }
 
 // Returns none if the moves don't check together.
@@ -194,6 +205,7 @@ pub fn Group.publish(edit self, name: Str) -> Text {
 
 pub fn Group.retract(edit self, name: Str, number: Int) -> Text {
   if @lemmas.has(name) { return "used" }
+  @proofs[name].past_goals += @proofs[name].all_goals().keys()
   @proofs[name] = @proofs[name].without([number])
   "OK"
 }
