@@ -17,6 +17,7 @@
 11. A drop is all or nothing, and once confirmed it survives a crash.
 12. No RULE, PROVE or THEOREM is accepted with an invisible character, or with an unknown that holds a character outside README.md's list.
 13. Any rule that RULE accepts can be sent to a new server as RULES prints it, and is the same rule there.
+14. A goal is called `retracted` only if it once existed, unless its step was removed by a version that didn't count goals.
 
 ## Other rules
 - A server is one group, with one set of members and rules. Its proofs share no unknowns.

@@ -96,7 +96,7 @@ Every reply ends with one line: `OK â€¦`, `REFUSED word sentence`, or `UNSURE â€
 | `conflict` | Steps on other branches are in the way. Retracting all of the blockers removes the conflict. |
 | `mismatch` | The rule wouldn't fit even with the other branches empty. The blocker is on the goal's own branch, and `root` has none. |
 | `taken` | The blocker has already closed the goal. |
-| `retracted` | The goal or step is gone. The sentence says who retracted what. |
+| `retracted` | The goal or step is gone. The sentence says who retracted what. A goal that the removed step never had is `missing`, unless a version that didn't count goals removed the step. |
 | `large` | The proof would be over a limit on its size. If the step would fit with the other branches empty, the blocker is the step that takes the last of its room. Later steps may be in the way too. For `RULE`, the rule's line in `RULES`, which has a space after each comma, would be over 4,096 bytes, not counting its end. For `PUBLISH`, the lemma's line in `RULES` would be longer or deeper than a request may be. |
 | `full` | There are too many steps, rules or proofs. |
 | `used` | A step uses the rule that was to be withdrawn, the step that was to be retracted is in a lemma's proof, or the proof that was to be dropped is a lemma's. |

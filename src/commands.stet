@@ -138,7 +138,7 @@ pub fn retract(edit state: State, name: Str, member: Str, number: Int) {
 
   rest = proof.without(number)
   revision = state.revision(name) + 1
-  state.save_retraction(name, rest, Retraction { member, step: number, revision })
+  state.save_retraction(name, proof, rest, Retraction { member, step: number, revision })
   update = display.update(revision, member, Board.of_checked(proof), Board.of_checked(rest))
   state.feed.publish(name, revision, update)
   proof stays_valid(start, state, name, rest)
@@ -180,6 +180,10 @@ pub fn publish(edit state: State, name: Str) {
 
 fn why_not_open(state: State, name: Str, proof: Proof, goal: GoalId) -> Refusal {
   if proof.steps.first_where(step => step.choice.goal == goal) is some(step) { return :taken(step) }
+  if state.retraction_of(name, goal.step)?.goal_count is some(count) and goal.premise > count {
+    return :missing("goal {goal}")
+  }
+
   why_gone(state, name, goal.step, "goal {goal}")
 }
 

@@ -17,6 +17,7 @@ test "only so many retracted steps are remembered" {
     member: "bo",
     step: 3,
     revision: 4,
+    goal_count: 0,
   })
 }
 

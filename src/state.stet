@@ -342,8 +342,14 @@ pub fn State.save_step(edit self, name: Str, step: Step) {
   _ = @proofs.update(name, proof => { proof.revision = number })
 }
 
-// Removes the saved steps that aren't in `rest`.
-pub fn State.save_retraction(edit self, name: Str, rest: Proof, retraction: Retraction) {
+// Removes the saved steps that aren't in `rest`. `whole` is the proof as it's saved now.
+pub fn State.save_retraction(
+  edit self,
+  name: Str,
+  whole: Proof,
+  rest: Proof,
+  retraction: Retraction,
+) {
   proved require retraction.revision == @saved_revision(name) + 1
   claim @differs_only_in(old self, name) and identical(@feed, old @feed)
   claim if (old self).has_proof(name) { @saved_revision(name) == retraction.revision }
@@ -355,8 +361,10 @@ pub fn State.save_retraction(edit self, name: Str, rest: Proof, retraction: Retr
     }
   }
 
+  removed = whole.steps.filter(step => rest.step(step.choice.number) is none)
+  remember(edit @retractions, name, removed, retraction)
+
   gone = @steps.all().under(name).keys().filter(((_, number)) => rest.step(number) is none)
-  remember(edit @retractions, name, gone, retraction)
   for at, key in gone {
     invariant every other: (Text, Int) {
       @steps.row(other) == if gone[..at].has(other) { none } else { (old @steps).row(other) }
@@ -381,7 +389,7 @@ pub fn State.save_retraction(edit self, name: Str, rest: Proof, retraction: Retr
 fn remember(
   edit retractions: store.Table<(Text, Int), Retraction>,
   name: Str,
-  gone: [(Text, Int)],
+  gone: [Step],
   retraction: Retraction,
 ) {
   excess = retractions.count_under(name) + gone.size - max_remembered_steps
@@ -390,7 +398,10 @@ fn remember(
     for (key, _) in oldest_first.first_items(excess) { retractions.remove(key) }
   }
 
-  for key in gone { retractions.insert(key, retraction) }
+  for step in gone {
+    row = Retraction { ..retraction, goal_count: step.rule.premises.size }
+    retractions.insert((name, step.choice.number), row)
+  }
 }
 
 pub fn State.retraction_of(self, name: Str, step: Int) -> Retraction? {
