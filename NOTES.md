@@ -42,7 +42,8 @@
 - However far behind a member is, `DROPPED` names who dropped the proof that they had joined. If their next request is a JOIN, it comes before the new board.
 - Publishing a proof, or withdrawing its lemma, makes no revision and sends no update.
 - A lemma's 4,096 bytes count the word `LEMMA` and its name, but not the line's end.
-- Proofs aren't checked again at startup. Damaged files stop the server, but sound files that another program wrote are trusted.
+- Proofs aren't checked again at startup. Sound files that another program wrote are trusted.
+- Damaged files stop the server, except one that's cut short when the server hadn't stopped cleanly. That can't be told from a write that a crash interrupted, so the server starts without the work that was cut off.
 - A member may be silent for any length of time between requests, and may have several connections. Their mistakes don't close the connection, apart from a line that's too long or takes over a minute to arrive.
 - A new connection has a minute to begin its `HELLO`, which has exactly one space before the token and none after.
 - The members are read at startup, so removing one takes a restart.

@@ -50,6 +50,20 @@ Bo joins and sends `APPLY 1.2 positive`, just before Ann takes the other branch:
     BLOCKER 2 bo 1.2 positive z would have to equal s(_)
     REFUSED conflict the rule doesn't fit what was chosen on another branch
 
+## Backing up
+A damaged data file stops the server, with exit code 4, but there's a limit. A file that's cut short after a crash or a kill, or in a copy of a running server's folder, can't be told from a write that a crash interrupted. The server then starts without the work that was cut off. So only copy the folder after a clean stop:
+
+1. Stop the server with SIGTERM, and wait for it to exit with 0. If it crashed or was killed, start it and stop it again.
+2. Archive the whole folder, and keep the archive on another machine. The server can then be started again.
+
+       (umask 077; tar -czf backup.tar.gz -C data .)
+
+To restore, unpack the archive into a new folder, and start the server with `--data restored` and the same `MEMBERS`, which aren't in the backup. If the archive is damaged or cut short, `tar` fails, and that folder mustn't be used.
+
+    mkdir restored && tar -xzf backup.tar.gz -C restored
+
+Back up before an upgrade too, since an older version may refuse what a newer one has saved.
+
 ## The protocol
 A request is one line of UTF-8. An expression is an unknown (`?x`), a constant (`z`) or a symbol with arguments (`≤(?x, s(z))`). A name may have any printable characters except spaces and `( ) , ? .`
 

@@ -8,12 +8,16 @@ PORT = int(os.environ["PORT"])
 TOKEN = "0123456789abcdef0123456789abcdef"
 
 
-def start_server():
-    server = subprocess.Popen(
-        [os.environ["PROGRAM"], "--listen", f"127.0.0.1:{PORT}"],
+def launch_server(data):
+    return subprocess.Popen(
+        [os.environ["PROGRAM"], "--listen", f"127.0.0.1:{PORT}", "--data", data],
         env={**os.environ, "MEMBERS": f"ann:{TOKEN}"},
         stdout=subprocess.PIPE,
     )
+
+
+def start_server(data="data"):
+    server = launch_server(data)
     assert server.stdout.readline().startswith(b"listening"), "the server didn't start"
     return server
 
