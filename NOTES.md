@@ -1,7 +1,7 @@
 # Notes
 
 ## Open questions
-- Should a published proof be droppable? The ticket has DROP remove any proof and never change RULES, but that would leave a lemma with no proof, against rule 8. So for now it's refused as `used`, until the lemma is withdrawn.
+None.
 
 ## What must always hold
 1. A proof is shown as finished only when every step checks and no goal remains.

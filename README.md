@@ -93,7 +93,7 @@ The first goal is `root`. Goal `3.1` is the first premise of step 3, and `?n.3` 
 
 **Lemmas.** A theorem's lemma is the rule as written. A PROVE's is its finished statement, with the unknowns that remain renamed `?1`, `?2` and so on from the left. A published proof's steps can't be retracted until its lemma is withdrawn. A supplied rule that only shares a proof's name is no lemma.
 
-**Dropping a proof.** A drop can't be undone. The name is free at once, and a new proof of that name remembers nothing of the old one. Each connection that had joined the proof is sent one line, `DROPPED name member`, which says who dropped it, and is then joined to nothing. Like an update, that line arrives unasked, and a member who is behind may get it in place of the updates that they missed. A drop never changes what `RULES` lists, so a published proof's lemma has to be withdrawn first.
+**Dropping a proof.** A drop can't be undone. The name is free at once, and a new proof of that name remembers nothing of the old one. Each connection that had joined the proof is sent one line, `DROPPED name member`, which says who dropped it, and is then joined to nothing. Like an update, that line arrives unasked, and a member who is behind may get it in place of the updates that they missed. A drop never changes what `RULES` lists, so a published proof's lemma has to be withdrawn first. `DROP` takes whichever proof has the name when it arrives. So after `UNSURE` or a lost connection, look with `JOIN` before you repeat one, since someone may have used the name again.
 
 A board begins with `BOARD proof revision`, and replaces all that the client knew. A theorem's next line is `THEOREM` and the rule. An update begins with `UPDATE revision member`. Either may arrive at any time between replies, and ends with `OPEN count` or `FINISHED statement [IF hypothesis, …]`. The lines in between add, replace or remove one thing each:
 
@@ -111,7 +111,7 @@ Every reply ends with one line: `OK …`, `REFUSED word sentence`, or `UNSURE �
 | `mismatch` | The rule wouldn't fit even with the other branches empty. The blocker is on the goal's own branch, and `root` has none. |
 | `taken` | The blocker has already closed the goal. |
 | `retracted` | The goal or step is gone. The sentence says who retracted what. A goal that the removed step never had is `missing`, unless a version that didn't count goals removed the step. |
-| `large` | The proof would be over a limit on its size. If the step would fit with the other branches empty, the blocker is the step that takes the last of its room. Later steps may be in the way too. For `RULE`, the rule's line in `RULES`, which has a space after each comma, would be over 4,096 bytes, not counting its end. For `PUBLISH`, the lemma's line in `RULES` would be longer or deeper than a request may be. |
+| `large` | The proof would be over a limit on its size. If the step would fit with the other branches empty, the blocker is the step that takes the last of its room. It names one blocker at a time, so later steps may be in the way too. For `RULE`, the rule's line in `RULES`, which has a space after each comma, would be over 4,096 bytes, not counting its end. For `PUBLISH`, the lemma's line in `RULES` would be longer or deeper than a request may be. |
 | `full` | There are too many steps, rules or proofs. |
 | `used` | A step uses the rule that was to be withdrawn, the step that was to be retracted is in a lemma's proof, or the proof that was to be dropped is a lemma's. |
 | `syntax`, `missing`, `exists`, `unfinished`, `unjoined` | The request is malformed, names nothing, reuses a name, publishes a proof with an open goal, or needs a `JOIN`. |
