@@ -1,5 +1,6 @@
 // Parses a line into a request. README.md lists the commands.
 import scan
+import unicode
 import ./copies { is_written, rule_is_written }
 import ./proofs { GoalId }
 import ./syntax { read_goal, read_name, read_number, read_rule, read_rule_name, read_term }
@@ -29,8 +30,24 @@ pub spec fn Request.is_as_written(self) -> Bool {
   }
 }
 
+// What a RULE, PROVE or THEOREM states. Other requests state nothing.
+spec fn Request.statements(self) -> [Term] {
+  match self {
+    :add_rule(rule) | :add_theorem(rule) => [rule.conclusion] + rule.premises
+    :add_proof(_, statement) => [statement]
+    else => []
+  }
+}
+
 pub fn parse(line: Str) -> Request {
   claim if succeeds { result.is_as_written() }
+  claim if succeeds {
+    every term in result.statements() { syntax.has_plain_unknowns(term) }
+  }
+
+  claim if succeeds and not result.statements().is_empty() {
+    every c in line.char_list() { not unicode.is_default_ignorable(c) }
+  }
 
   var input = scan.new(line)
   command = read_name(edit input)

@@ -24,6 +24,13 @@ fn is_in_unknown(c: Char) -> Bool {
     or c is '0'..='9' | '₀'..='₉' | '_' | '\'' | '′'
 }
 
+pub spec fn has_plain_unknowns(term: Term) -> Bool {
+  match term {
+    :unknown(unknown) | :fixed(unknown) => every c in unknown.name.char_list() { is_in_unknown(c) }
+    :symbol(_, parts) => every part in parts { has_plain_unknowns(part) }
+  }
+}
+
 pub fn is_name(text: Str) -> Bool {
   1 <= text.size <= max_name_size and text.chars.all(is_in_name)
 }
@@ -38,12 +45,14 @@ pub fn read_name(edit input: Scanner) -> Text {
 
 // Reads what follows a question mark.
 fn read_unknown(edit input: Scanner) -> Unknown {
+  claim if succeeds { has_plain_unknowns(:unknown(result)) }
+
   _ = input.skip_to_token()
   start = input.offset()
-  name = input.eat_chars_while(is_in_unknown)
-  if input.peek() is some(c) and not (c is '(' | ')' | ',' or c.is_space()) {
+  name = input.eat_chars_while(c => not (c is '(' | ')' | ',' or c.is_space()))
+  if first_char_outside(name, is_in_unknown) is some((at, c)) {
     shown = if c.is_unsafe_to_print() { code_of(c) } else { "`{c}`" }
-    fail input.error("an unknown can't hold {shown}")
+    fail input.error_at(start + at, "an unknown can't hold {shown}")
   }
 
   check_name_size(input, start)
@@ -60,11 +69,24 @@ fn check_name_size(input: Scanner, start: Size) {
 
 // Two names that differed only by an invisible character would look the same.
 pub fn check_visible(line: Str) {
-  var input = scan.new(line)
-  _ = input.eat_chars_while(c => not unicode.is_default_ignorable(c))
-  if input.peek() is some(c) {
-    fail input.error("a name can't hold the invisible character {code_of(c)}")
+  claim fails == any c in line.char_list() { unicode.is_default_ignorable(c) }
+
+  if first_char_outside(line, c => not unicode.is_default_ignorable(c)) is some((at, c)) {
+    fail scan.new(line).error_at(at, "a name can't hold the invisible character {code_of(c)}")
   }
+}
+
+// Returns the first character that isn't allowed, with its offset.
+fn first_char_outside(text: Str, is_allowed: pure fn(Char) -> Bool) -> (Size, Char)? {
+  claim (result is none) == every c in text.char_list() { is_allowed(c) }
+
+  var at = 0
+  for c in text.char_list() {
+    if not is_allowed(c) { return (at, c) }
+    at += c.utf8_size()
+  }
+
+  none
 }
 
 fn code_of(c: Char) -> Text { "U+{Int(c).hex(4).upper_ascii()}" }
@@ -80,7 +102,7 @@ pub fn read_rule_name(edit input: Scanner) -> Text {
 
 // allow(may-not-terminate): `depth` is limited here, where the error can give a column.
 pub fn read_term(edit input: Scanner, depth: Int = 1) -> Term {
-  claim if succeeds { is_written(result) }
+  claim if succeeds { is_written(result) and has_plain_unknowns(result) }
 
   if depth > max_nesting {
     fail input.error("an expression nests at most {max_nesting} deep")
@@ -97,7 +119,7 @@ pub fn read_term(edit input: Scanner, depth: Int = 1) -> Term {
 
 fn read_terms(edit input: Scanner, depth: Int) -> List<Term> {
   claim if succeeds {
-    every term in result { is_written(term) }
+    every term in result { is_written(term) and has_plain_unknowns(term) }
   }
 
   var terms: List<Term> = [read_term(edit input, depth)]
