@@ -82,6 +82,12 @@ pub fn apply(edit state: State, name: Str, member: Str, goal: GoalId, rule_name:
     before.steps.has(step) and step.choice.goal == goal
   }
 
+  // A goal is only called retracted if it's among those that were counted for a removed step.
+  claim if fails :retracted(_, _) {
+    start.retraction_of(name, goal.step) is some(retraction)
+      and if retraction.goal_count is some(count) { 1 <= goal.premise <= count }
+  }
+
   proof = state.proof(name)
   choice = Choice { number: state.revision(name) + 1, author: member, goal }
   rule = state.rule_for(proof, rule_name) else fail Refusal.missing("rule {rule_name}")
@@ -180,7 +186,8 @@ pub fn publish(edit state: State, name: Str) {
 
 fn why_not_open(state: State, name: Str, proof: Proof, goal: GoalId) -> Refusal {
   if proof.steps.first_where(step => step.choice.goal == goal) is some(step) { return :taken(step) }
-  if state.retraction_of(name, goal.step)?.goal_count is some(count) and goal.premise > count {
+  if state.retraction_of(name, goal.step)?.goal_count is some(count)
+      and not (1 <= goal.premise <= count) {
     return :missing("goal {goal}")
   }
 

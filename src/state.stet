@@ -52,6 +52,7 @@ pub State is saved_state.Stored {
     // These are proved of every change that the server makes, and never run.
     proved require if before.is_valid() { after.is_valid() }
     proved require if before.is_valid() { after.announces_changes(before) }
+    proved require if before.is_valid() { after.records_real_steps(before) }
     proved require if before.is_founded() { after.is_founded() }
   }
 }
@@ -353,6 +354,7 @@ pub fn State.save_retraction(
   proved require retraction.revision == @saved_revision(name) + 1
   claim @differs_only_in(old self, name) and identical(@feed, old @feed)
   claim if (old self).has_proof(name) { @saved_revision(name) == retraction.revision }
+  claim if (old self).holds(name, whole) { @records_real_steps(old self) }
   claim every before: Proof {
     if (old self).holds(name, before)
         and rest.has_aim_of(before)
@@ -392,6 +394,12 @@ fn remember(
   gone: [Step],
   retraction: Retraction,
 ) {
+  claim every key: (Text, Int) {
+    if retractions.row(key) is some(row) and (old retractions).row(key) != row {
+      key.0 == name and counts_goals(row, key.1, gone)
+    }
+  }
+
   excess = retractions.count_under(name) + gone.size - max_remembered_steps
   if excess > 0 {
     oldest_first = retractions.all().under(name).to_list().sorted_by(((_, row)) => row.revision)

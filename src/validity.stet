@@ -120,6 +120,23 @@ spec fn State.announces(self, before: State, name: Text, was: Proof) -> Bool {
     and any now: Proof { @holds(name, now) and is_update(text, was, now) }
 }
 
+// A step is only recorded as removed if the proof had it, and with the number of goals that it had.
+pub spec fn State.records_real_steps(self, before: State) -> Bool {
+  every key: (Text, Int) {
+    if @retractions.row(key) is some(row) and before.retractions.row(key) != row {
+      any was: Proof {
+        before.holds(key.0, was) and counts_goals(row, key.1, was.steps)
+      }
+    }
+  }
+}
+
+spec fn counts_goals(row: Retraction, number: Int, steps: [Step]) -> Bool {
+  any step in steps {
+    step.choice.number == number and row.goal_count == step.rule.premises.size
+  }
+}
+
 // ## Lemmas
 
 pub proof fn new_state_is_valid() { claim State {}.is_valid() }
