@@ -65,7 +65,7 @@ To restore, unpack the archive into a new folder, and start the server with `--d
 Back up before an upgrade too, since an older version may refuse what a newer one has saved.
 
 ## The protocol
-A request is one line of UTF-8. An expression is an unknown (`?x`), a constant (`z`) or a symbol with arguments (`≤(?x, s(z))`). A name may have any printable characters except spaces and `( ) , ? .`
+A request is one line of UTF-8. An expression is an unknown (`?x`), a constant (`z`) or a symbol with arguments (`≤(?x, s(z))`). A name may have any printable characters except spaces, invisible ones and `( ) , ? .`, so a symbol, a rule or a proof may be called `n<n+1`. An unknown's name is stricter, as described below.
 
 | Request | What it does |
 |-|-|
@@ -121,7 +121,11 @@ Every reply ends with one line: `OK …`, `REFUSED word sentence`, or `UNSURE �
 **Limits.** A line has up to 4,096 bytes, a name 32 bytes, and a written expression 100 levels. A group has up to 2,000 rules, counting its lemmas, and 10,000 proofs. A proof has up to 1,000 steps and 10,000 set unknowns, and once it's filled in, 4,000 symbols in one expression and 200,000 in all. Each change checks the whole proof again, which at those limits takes about 0.1 s, or 0.7 s for a refusal, while other requests wait.
 
 ## What's proved
-The proofs are mostly about the code that works out boards, refusals and changes to the data. These jobs around it are only tested: reading a request, passing it to the right command, spelling the answer, and sending it to the right members at the right time. Surviving a crash is only tested too, since the proofs take the store's word for what it does. They say nothing of a call that panics or never ends, except where a line says so.
+The proofs are mostly about the code that works out boards, refusals and changes to the data. These jobs around it are only tested: reading a request (apart from the two rules under Names), passing it to the right command, spelling the answer, and sending it to the right members at the right time. Surviving a crash is only tested too, since the proofs take the store's word for what it does. They say nothing of a call that panics or never ends, except where a line says so.
+
+**Names**
+- No line with an invisible character is read as a RULE, PROVE or THEOREM.
+- Every character of each unknown in one of those has passed the server's test for unknowns. That the test allows just the characters listed above is only tested, on every character.
 
 **Boards**
 - A board is finished exactly when no goal remains. Every step then checks, and the statement follows from the group's rules and the hypotheses shown, with no circular argument.
@@ -135,6 +139,7 @@ The proofs are mostly about the code that works out boards, refusals and changes
 - From valid data, a proof reads back with exactly its saved steps, and has a board. So APPLY, RETRACT, PUBLISH and sending an existing proof's board never reach the panic for damaged data. Nothing checks at startup that the data is valid, so this doesn't cover data that another program wrote.
 - APPLY adds just the member's step. RETRACT takes any step that's there, unless the proof is published, and removes it and those that stand on it, and no others. The remaining steps always have a board within the limits, with just the substitutions that they require. Neither touches a rule or another proof.
 - WITHDRAW removes a rule or lemma exactly when it exists and no step of any proof uses it. RULE, PROVE and THEOREM are refused only for their syntax, a name in use or a limit.
+- RULE is refused as `exists`, `large` or `full`, in that order, and otherwise adds just the rule, whose line in RULES has at most 4,096 bytes. That the line reads back as the same rule is only tested.
 - DROP removes a proof exactly when it exists and isn't published. None of its steps, retractions or updates is left, and every rule, lemma and other proof's statement and steps are as they were, so no other board changes.
 - A change that's refused for what it asks leaves the data as it was. Any change may also fail to be saved, and whether that's called `down` or `UNSURE` isn't proved.
 
@@ -151,6 +156,7 @@ The proofs are mostly about the code that works out boards, refusals and changes
 - In a `mismatch`, the new step doesn't check with the steps that lead from the root to its goal. The blocker is the nearest of those that it contradicts. If it doesn't even fit the premise that its goal came from, the blocker is the step that opened the goal.
 - A `large` names a blocker exactly when the step would be accepted with the other branches empty. The blocker is on another branch. That it's the step that takes the last of the room is only tested.
 - A hypothesis or one of the group's rules on a closed goal is refused as `taken`, and a `taken` names the step that closed the goal.
+- A step is only recorded as removed if its proof had it, and with the number of goals that it had. A goal is only `retracted` if it's one of those, or its step's record is an old one with no number. That every such goal is `retracted`, and not `missing`, is only tested.
 - The reason on a `BLOCKER` line has at most 2,100 bytes. That it shows the expressions that really clash is only tested.
 
 **What members are sent**
@@ -161,10 +167,10 @@ The proofs are mostly about the code that works out boards, refusals and changes
 - A connection reaches the data only after the library has accepted a member's token on it. A change gets `OK` only after the store has said that it's saved.
 
 ## What's only tested
-- By examples and generated input: parsing, how each line, expression and refusal is spelled, that a name can't break a line, which hypothesis a name such as `given.2` means, that BASIS has the order of RULES, SHOW's tree and its size, who a `retracted` names and for how long, and how much memory the kept updates and drops take.
+- By examples and generated input: parsing, the character and column that a refused name is given, how each line, expression and refusal is spelled, that a name can't break a line, which hypothesis a name such as `given.2` means, that BASIS has the order of RULES, SHOW's tree and its size, who a `retracted` names and for how long, and how much memory the kept updates and drops take.
 - On a simulated network and disk: that each request reaches the right command with the right arguments, that a connection keeps track of the revision it has sent and wakes for news, signing in, members who act at the same time, slow readers, that `DROPPED` is sent once and only to those who had joined, that a request which a drop overtakes never reaches a new proof of that name, that a drop is all or nothing in a crash, and that a step, theorem, lemma or drop which was confirmed, or a step named in a refusal, survives a crash or a power loss.
 - Against a plain model, on random sessions: the commands from their arguments to the text of boards, updates, RULES and BASIS, that a small step which doesn't fit is never called `large`, and that after really retracting all of the blockers, with the steps that stand on them, the step fits, though not if one is kept.
-- On the built server: 100 members at once, 20 who drop and restate one name, that BASIS takes under a second on a chain of 1,999 lemmas, and that the largest proofs within the limits are handled in time, without running out of stack.
+- On the built server: that data from the version before names were restricted still works, backing up and restoring, 100 members at once, 20 who drop and restate one name, that BASIS takes under a second on a chain of 1,999 lemmas, and that the largest proofs within the limits are handled in time, without running out of stack.
 
 Checked as it runs: a saved step that can't be read back, a step number that's already in use, or a step whose goal is missing in the search for a `large` blocker, ends that request with a panic and saves nothing.
 
