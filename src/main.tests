@@ -44,6 +44,37 @@ test "a stranger is turned away, and none of their lines is run" {
   })
 }
 
+test "HELLO has one space before the token and none after, and comes only once" {
+  with_server(() => {
+    for at, line in ["HELLO  {token("ann")}", "HELLO {token("ann")} "] {
+      reply = write_bytes("stranger-{at}", "{line}\n", 1s)
+      expect reply.bytes() == "REFUSED stranger that isn't a member's token\n" and reply.is_closed()
+    }
+
+    expect send("ann", "HELLO {token("bo")}")
+      == "REFUSED syntax there's no such command, at column 1"
+    expect send("ann", "RULES") == "OK"
+  })
+}
+
+test "a member who has left is a stranger, and their step stays until it's retracted" {
+  with_server(() => {
+    carry_out(["RULE pick is(b)", "PROVE late is(?x)"])
+    expect send("bo", "JOIN late").ends_with("\nOK")
+    expect send("bo", "APPLY root pick").ends_with("\nOK 1")
+
+    send_sigterm()
+    start(["MEMBERS=ann:{token("ann")}"])
+    for member in ["ann", "bo"] { close(member) }
+    expect send("bo", "HELLO {token("bo")}") == "REFUSED stranger that isn't a member's token"
+    sign_in("ann")
+    expect send("ann", "JOIN late")
+      == "BOARD late 1\nSTEP 1 bo root pick\nSET ?x b\nFINISHED is(b)\nOK"
+    expect send("ann", "RETRACT 1")
+      == "UPDATE 2 ann\nUNSTEP 1\nUNSET ?x\nGOAL root is(?x)\nOPEN 1\nOK"
+  })
+}
+
 test "a member may be silent for hours" {
   with_server(() => {
     wait(3h, jumps: 3)
@@ -412,6 +443,18 @@ test "a rule can be withdrawn, but not while a step uses it" {
   })
 }
 
+test "a step uses whichever rule has the name when it arrives" {
+  with_server(() => {
+    carry_out(["RULE pick is(a)", "PROVE late is(?x)"])
+    expect send("bo", "JOIN late").ends_with("\nOK")
+    for request in ["WITHDRAW pick", "RULE pick is(b)"] {
+      expect send("ann", request) == "OK" and receive("bo") == ""
+    }
+
+    expect send("bo", "APPLY root pick").ends_with("\nSET ?x b\nUNGOAL root\nFINISHED is(b)\nOK 1")
+  })
+}
+
 test "a rule is either used or withdrawn, when two members try both at once" {
   with_two_branches(() => {
     (step, withdrawal) = simulate(
@@ -578,6 +621,16 @@ test "a hypothesis isn't a rule, and belongs to its own proof" {
 
     carry_out(["PROVE plain le(?a, ?b)", "JOIN plain"])
     expect send("ann", "APPLY root given.1") == "REFUSED missing there's no rule given.1"
+  })
+}
+
+test "a rule called given is told apart from a hypothesis" {
+  with_server(() => {
+    carry_out(["RULE given q IF p", "THEOREM both q IF p", "JOIN both"])
+    expect send("ann", "APPLY root given").ends_with("\nOK 1")
+    expect send("ann", "APPLY 1.1 given.1").ends_with("\nFINISHED q IF p\nOK 2")
+    expect send("ann", "BASIS both") == "RULE given q IF p\nOK"
+    expect send("ann", "WITHDRAW given") == "REFUSED used step 1 of both uses that rule"
   })
 }
 
@@ -1058,6 +1111,32 @@ test "a name with an invisible character is refused" {
     }
 
     expect send("ann", "RULES") == rules and send("ann", "PROOFS") == proofs
+  })
+}
+
+test "an invisible character is reported before any other fault, and a dot doesn't end an unknown" {
+  with_server(() => {
+    for (request, fault) in [
+      (
+        "RULE r p(?n+1, z\u{200b})",
+        "a name can't hold the invisible character U+200B, at column 17",
+      ),
+      ("RULE r p(?n+1, z)", "an unknown can't hold `+`, at column 12"),
+      ("RULE r p(?n.3)", "an unknown can't hold `.`, at column 12"),
+    ] {
+      expect send("ann", request) == "REFUSED syntax {fault}"
+    }
+  })
+}
+
+test "names that only look related are different" {
+  with_server(() => {
+    carry_out(["RULE latin p(a)", "PROVE alike p(\u{430})", "JOIN alike"])
+    expect send("ann", "APPLY root latin") == "REFUSED mismatch \u{430} would have to equal a"
+
+    carry_out(["RULE twice pair(?n, ?2n)", "PROVE apart pair(a, b)", "JOIN apart"])
+    expect send("ann", "APPLY root twice")
+      .ends_with("\nSET ?2n.1 b\nSET ?n.1 a\nUNGOAL root\nFINISHED pair(a, b)\nOK 1")
   })
 }
 

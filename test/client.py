@@ -8,9 +8,9 @@ PORT = int(os.environ["PORT"])
 TOKEN = "0123456789abcdef0123456789abcdef"
 
 
-def launch_server(data):
+def launch_server(data, port=PORT):
     return subprocess.Popen(
-        [os.environ["PROGRAM"], "--listen", f"127.0.0.1:{PORT}", "--data", data],
+        [os.environ["PROGRAM"], "--listen", f"127.0.0.1:{port}", "--data", data],
         env={**os.environ, "MEMBERS": f"ann:{TOKEN}"},
         stdout=subprocess.PIPE,
     )
