@@ -1,18 +1,107 @@
-// The commands that change or publish a proof. Each one checks the whole proof again before it's
-// saved.
+// Decides the requests that change a rule or a step.
 import ./board { Board }
+import ./copies { rule_is_written }
 import ./damage { damaged }
 import ./display
 import ./fillings { Filling }
-import ./lemmas
+import ./lemmas { Listed }
 import ./limits { has_board }
 import ./obstacles
 import ./proofs { all_check, Choice, GoalId, Proof, Step }
 import ./refusal { Refusal, Retraction }
-import ./state { is_announced, lemma_is_finished, spares_lemmas, State, stays_valid }
+import ./state {
+  is_announced, keeps_proofs, lemma_is_finished, max_rules, spares_lemmas, State, stays_founded,
+  stays_valid,
+}
+import ./terms { Rule }
 
 // This server's choice.
 const max_steps = 1_000
+
+// ## RULE, PUBLISH and WITHDRAW
+// A rule is never edited, or withdrawn while in use, since steps rely on what it said.
+
+pub fn add_rule(edit state: State, rule: Rule) {
+  proved require rule_is_written(rule)
+  spec start = old state
+  claim if start.is_valid() { state.is_valid() and state.announces_changes(start) }
+  claim if start.is_founded() { state.is_founded() }
+  claim if fails { identical(state, start) }
+
+  // The refusals come in this order, and without one, it adds just the rule.
+  claim if start.group_rule(rule.name) is not none {
+    fails :name_in_use(_)
+  } else if Listed { rule, is_lemma: false }.text().size > 4_096 {
+    fails :rule_too_long
+  } else if start.rule_count() >= 2_000 {
+    fails :full(_, _)
+  } else {
+    succeeds and state.gains_rule(start, rule)
+  }
+
+  // What RULES prints for it is never too long to send back.
+  claim if succeeds and start.is_founded() { state.listed(rule).text().size <= 4_096 }
+
+  if state.has_rule(rule.name) { fail Refusal.name_in_use(rule.name) }
+  if Listed { rule, is_lemma: false }.is_too_long() { fail Refusal.rule_too_long }
+  if not state.has_room_for_rule() { fail Refusal.full("rules", max_rules) }
+
+  state.save_rule(rule)
+  proof stays_founded(start, state)
+}
+
+pub fn publish(edit state: State, name: Str) {
+  spec start = old state
+  claim if start.is_valid() { state.is_valid() and state.announces_changes(start) }
+  claim if start.is_founded() { state.is_founded() }
+  claim before damaged(_) { not start.is_valid() }
+  claim if fails { identical(state, start) }
+  claim if not start.has_proof(name) { fails :missing(_) }
+
+  // The other refusals come in this order, and without one, it adds just the proof's lemma.
+  claim if start.is_valid() and start.proof(name) returns saved and Board.of(saved) returns shown {
+    if lemmas.lemma_of(name, shown) is some(lemma) {
+      if start.group_rule(name) is not none {
+        fails :name_in_use(_)
+      } else if not lemmas.fits_a_line(lemma) {
+        fails :lemma_too_large
+      } else if start.rule_count() >= 2_000 {
+        fails :full(_, _)
+      } else {
+        succeeds and lemma.name == name and state.gains_lemma(start, lemma)
+      }
+    } else {
+      fails :unfinished(_)
+    }
+  }
+
+  proof = state.proof(name)
+  lemma = lemmas.lemma_of(name, Board.of_checked(proof)) else fail Refusal.unfinished(name)
+  if state.has_rule(name) { fail Refusal.name_in_use(name) }
+  if not lemmas.fits_a_line(lemma) { fail Refusal.lemma_too_large }
+  if not state.has_room_for_rule() { fail Refusal.full("rules", max_rules) }
+
+  state.save_lemma(lemma)
+}
+
+pub fn withdraw_rule(edit state: State, name: Str) {
+  spec start = old state
+  claim if start.is_valid() { state.is_valid() and state.announces_changes(start) }
+  claim if start.is_founded() { state.is_founded() }
+  claim succeeds == (start.group_rule(name) is not none and not start.uses_rule(name))
+  claim if fails { identical(state, start) }
+  claim if succeeds { state.loses_rule(start, name) }
+
+  if not state.has_rule(name) { fail Refusal.missing("rule {name}") }
+  if state.step_using(name) is some((proof, step)) { fail Refusal.rule_in_use(proof, step) }
+
+  state.remove_rule(name)
+  proof keeps_proofs(start, state)
+  proof stays_founded(start, state)
+}
+
+// ## APPLY and RETRACT
+// Each checks the whole proof again before it's saved.
 
 // Returns the new step's number.
 pub fn apply(edit state: State, name: Str, member: Str, goal: GoalId, rule_name: Str) -> Int {
@@ -150,38 +239,6 @@ pub fn retract(edit state: State, name: Str, member: Str, number: Int) {
   proof stays_valid(start, state, name, rest)
   proof is_announced(start, state, name, proof, rest)
   proof spares_lemmas(start, state, name)
-}
-
-pub fn publish(edit state: State, name: Str) {
-  spec start = old state
-  claim if start.is_valid() { state.is_valid() and state.announces_changes(start) }
-  claim if start.is_founded() { state.is_founded() }
-  claim before damaged(_) { not start.is_valid() }
-  claim if fails { identical(state, start) }
-  claim if not start.has_proof(name) { fails :missing(_) }
-
-  // The other refusals come in this order, and without one, it adds just the proof's lemma.
-  claim if start.is_valid() and start.proof(name) returns saved and Board.of(saved) returns shown {
-    if lemmas.lemma_of(name, shown) is some(lemma) {
-      if start.group_rule(name) is not none {
-        fails :name_in_use(_)
-      } else if not lemmas.fits_a_line(lemma) {
-        fails :lemma_too_large
-      } else if start.rule_count() >= 2_000 {
-        fails :full(_, _)
-      } else {
-        succeeds and lemma.name == name and state.gains_lemma(start, lemma)
-      }
-    } else {
-      fails :unfinished(_)
-    }
-  }
-
-  proof = state.proof(name)
-  lemma = lemmas.lemma_of(name, Board.of_checked(proof)) else fail Refusal.unfinished(name)
-  if state.has_rule(name) { fail Refusal.name_in_use(name) }
-  if not lemmas.fits_a_line(lemma) { fail Refusal.lemma_too_large }
-  state.add_lemma(lemma)
 }
 
 fn why_not_open(state: State, name: Str, proof: Proof, goal: GoalId) -> Refusal {

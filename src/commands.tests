@@ -6,7 +6,7 @@ import ./protocol
 
 test "only so many retracted steps are remembered" {
   var state = State.new()
-  state.add_rule(rule("axiom true"))
+  add_rule(edit state, rule("axiom true"))
   state.add_proof("demo", term("true"))
   for _ in 0..2_001 {
     retract(edit state, "demo", "bo", apply(edit state, "demo", "ann", proofs.root, "axiom"))
@@ -23,7 +23,7 @@ test "only so many retracted steps are remembered" {
 
 test "a member whose old branch was just retracted is told who did it, however many went before" {
   var state = State.new()
-  for text in ["axiom a", "again a IF a", "split both IF a, a"] { state.add_rule(rule(text)) }
+  for text in ["axiom a", "again a IF a", "split both IF a, a"] { add_rule(edit state, rule(text)) }
   state.add_proof("demo", term("both"))
   _ = apply(edit state, "demo", "ann", proofs.root, "split")
   branch = apply(edit state, "demo", "ann", GoalId { step: 1, premise: 1 }, "again")
@@ -42,7 +42,7 @@ test "a member whose old branch was just retracted is told who did it, however m
 test "in whatever order steps are retracted, it's the last 2,000 to go that are remembered" {
   set_time_limit(120s)
   var rng = random.new(u64(each(0..3))), state = State.new()
-  for text in ["axiom a", "fan all IF a, a, a, a"] { state.add_rule(rule(text)) }
+  for text in ["axiom a", "fan all IF a, a, a, a"] { add_rule(edit state, rule(text)) }
   state.add_proof("demo", term("all"))
 
   var gone = List<Int>()  // In the order that they went.
@@ -77,16 +77,16 @@ test "a statement that's too large for a board isn't saved, whatever a line may 
 
 test "RULE's refusals come in order" {
   var state = State.new()
-  for at in 0..2_000 { state.add_rule(rule("r{at} ?p")) }
+  for at in 0..2_000 { add_rule(edit state, rule("r{at} ?p")) }
   long = "f({"a,".repeat(1_500)}a)"
-  expect state.add_rule(rule("r1 {long}")) fails Refusal.name_in_use("r1")
-  expect state.add_rule(rule("more {long}")) fails Refusal.rule_too_long
-  expect state.add_rule(rule("more p")) fails Refusal.full("rules", 2_000)
+  expect add_rule(edit state, rule("r1 {long}")) fails Refusal.name_in_use("r1")
+  expect add_rule(edit state, rule("more {long}")) fails Refusal.rule_too_long
+  expect add_rule(edit state, rule("more p")) fails Refusal.full("rules", 2_000)
 }
 
 test "PUBLISH's refusals come in order, and lemmas count among the 2,000 rules" {
   var state = State.new()
-  for at in 0..1_998 { state.add_rule(rule("r{at} ?p")) }
+  for at in 0..1_998 { add_rule(edit state, rule("r{at} ?p")) }
   long = "f({"a,".repeat(1_500)}a)"
   for (name, statement) in [
     ("r1", long[..]),
@@ -105,15 +105,15 @@ test "PUBLISH's refusals come in order, and lemmas count among the 2,000 rules" 
   expect publish(edit state, "r1") fails Refusal.name_in_use("r1")
   expect reply_to(() => publish(edit state, "long")).starts_with("REFUSED large ")
   expect publish(edit state, "c") fails Refusal.full("rules", 2_000)
-  expect state.add_rule(rule("more p")) fails Refusal.full("rules", 2_000)
+  expect add_rule(edit state, rule("more p")) fails Refusal.full("rules", 2_000)
 
-  state.withdraw_rule("a")
+  withdraw_rule(edit state, "a")
   expect publish(edit state, "c") succeeds
 }
 
 test "a dropped proof leaves nothing to the next of its name, and takes nothing from another" {
   var state = State.new()
-  state.add_rule(rule("axiom ?p"))
+  add_rule(edit state, rule("axiom ?p"))
   for name in ["dem", "demo", "demo2"] {
     state.add_proof(name, term("old"))
     retract(edit state, name, "bo", apply(edit state, name, "ann", proofs.root, "axiom"))
@@ -215,7 +215,7 @@ fn try_a_move(edit rng: random.Rng, edit state: State, edit model: Model, rule_n
     "IF {premises.map(it => it.written()).join(", ")}"
   }
 
-  state.add_rule(rule("{rule_name} {conclusion.written()} {condition}"))
+  add_rule(edit state, rule("{rule_name} {conclusion.written()} {condition}"))
   :apply(goal_id, _) = protocol.parse("APPLY {goal} {rule_name}") else panic("it's an APPLY")
   move = Move { number: state.revision("demo") + 1, goal, rule: rule_name, conclusion, premises }
   number = apply(edit state, "demo", "ann", goal_id, rule_name) catch refusal {
@@ -251,7 +251,7 @@ fn play_a_session(seed: u64) {
 test "a member who is any number of updates behind catches up to the same board" {
   var state = State.new()
   for text in ["split and(?p, ?q) IF ?p, ?q", "pa p(a)", "qb q(?x, b)"] {
-    state.add_rule(rule(text))
+    add_rule(edit state, rule(text))
   }
 
   state.add_proof("demo", term("and(p(?x), q(?x, ?y))"))
@@ -317,7 +317,7 @@ fn Trial.start_proof(edit self, name: Str) {
 }
 
 fn Trial.try_to_supply(edit self, name: Str, supplied: Inference) {
-  expect word_for(() => @state.add_rule(rule("{name} {supplied.written()}")))
+  expect word_for(() => add_rule(edit @state, rule("{name} {supplied.written()}")))
     == @group.supply(name, supplied)
 }
 
@@ -360,7 +360,7 @@ fn Trial.try_to_drop(edit self, name: Str) {
 fn Trial.try_a_command(edit self, name: Str) {
   match @rng.below(33) {
     0 => @try_to_supply(name, @random_rule())
-    1..=3 => expect word_for(() => @state.withdraw_rule(name)) == @group.withdraw(name)
+    1..=3 => expect word_for(() => withdraw_rule(edit @state, name)) == @group.withdraw(name)
     4..=13 => expect word_for(() => publish(edit @state, name)) == @group.publish(name)
     14..=17 => {
       number = @rng.choice(@group.proofs[name].moves)?.number else return
@@ -459,7 +459,7 @@ fn listing_after(request: Str) -> Text {
   expect request.size <= 4_096
   :add_rule(parsed) = protocol.parse(request) else panic("it's a RULE")
   var state = State.new()
-  word = word_for(() => state.add_rule(parsed))
+  word = word_for(() => add_rule(edit state, parsed))
   if word == "OK" { state.all_rules().map(listed => "{listed}").join("\n") } else { word }
 }
 

@@ -27,12 +27,28 @@ pub spec fn State.is_lemma(self, name: Text) -> Bool { @published.row(name) is n
 
 pub spec fn State.rule_count(self) -> Int { @rules.size() }
 
+// The only change is that there's now this supplied rule.
+pub spec fn State.gains_rule(self, before: State, rule: Rule) -> Bool {
+  @rules.row(rule.name) == rule
+    and @rules.differs_only_at(before.rules, rule.name)
+    and identical(self, State { ..before, rules: @rules })
+}
+
 // The only change is that there's now this lemma.
 pub spec fn State.gains_lemma(self, before: State, lemma: Rule) -> Bool {
   @rules.row(lemma.name) == lemma
     and @rules.differs_only_at(before.rules, lemma.name)
     and @is_lemma(lemma.name)
     and @published.differs_only_at(before.published, lemma.name)
+    and identical(self, State { ..before, rules: @rules, published: @published })
+}
+
+// The only change is that there's now no rule or lemma of this name.
+pub spec fn State.loses_rule(self, before: State, name: Text) -> Bool {
+  @rules.row(name) is none
+    and @rules.differs_only_at(before.rules, name)
+    and not @is_lemma(name)
+    and @published.differs_only_at(before.published, name)
     and identical(self, State { ..before, rules: @rules, published: @published })
 }
 
@@ -173,7 +189,7 @@ spec fn State.keeps_lemmas(self, before: State) -> Bool {
   }
 }
 
-proof fn stays_founded(before: State, after: State) {
+pub proof fn stays_founded(before: State, after: State) {
   claim if before.is_founded() and after.is_valid() and after.keeps_lemmas(before) {
     after.is_founded()
   }

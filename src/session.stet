@@ -56,11 +56,11 @@ fn Session.run(edit self, request: Request) -> Text {
 
   match request {
     :add_rule(rule) => {
-      change(state => state.add_rule(rule))
+      change(state => commands.add_rule(edit state, rule))
       "OK\n"
     }
     :withdraw_rule(name) => {
-      change(state => state.withdraw_rule(name))
+      change(state => commands.withdraw_rule(edit state, name))
       "OK\n"
     }
     :list_rules => listing(database.state().all_rules().map(listed => "{listed}"))

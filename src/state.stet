@@ -17,7 +17,7 @@ import ./terms { Rule, Term }
 import ./unify { max_term_size }
 
 // These limits are this server's choices.
-const max_rules = 2_000
+pub const max_rules = 2_000
 const max_proofs = 10_000
 const max_remembered_steps = 2_000  // For each proof, of the steps that were retracted.
 
@@ -63,48 +63,11 @@ pub fn State.new() -> State { State {} }
 
 // ## Rules
 
-// A rule is never edited, or withdrawn while in use, since steps rely on what it said.
-pub fn State.add_rule(edit self, rule: Rule) {
-  proved require rule_is_written(rule)
-  claim if (old self).is_valid() { @is_valid() and @announces_changes(old self) }
-  claim if (old self).is_founded() { @is_founded() }
-
-  // The refusals come in this order, and there are no others.
-  claim if (old self).group_rule(rule.name) is not none {
-    fails :name_in_use(_)
-  } else if Listed { rule, is_lemma: false }.text().size > 4_096 {
-    fails :rule_too_long
-  } else if old @rules.size() >= max_rules {
-    fails :full(_, _)
-  } else {
-    succeeds
-  }
-
-  claim if fails { identical(self, old self) }
-  claim if succeeds {
-    @group_rule(rule.name) == rule and @rules.differs_only_at(old @rules, rule.name)
-  }
-
-  claim identical(self, State { ..old self, rules: @rules })
-
-  // What RULES prints for it is never too long to send back.
-  claim if succeeds and (old self).is_founded() { @listed(rule).text().size <= 4_096 }
-
-  spec before = self
-  if @rules.has(rule.name) { fail Refusal.name_in_use(rule.name) }
-  if Listed { rule, is_lemma: false }.is_too_long() { fail Refusal.rule_too_long }
-  @insert_rule(rule)
-  proof stays_founded(before, self)
-}
-
-fn State.insert_rule(edit self, rule: Rule) {
-  if @rules.has(rule.name) { fail Refusal.name_in_use(rule.name) }
-  if @rules.size() >= max_rules { fail Refusal.full("rules", max_rules) }
-  @rules.insert(rule.name, rule)
-}
+pub fn State.save_rule(edit self, rule: Rule) { @rules.insert(rule.name, rule) }
 
 // The lemma has the name of its proof.
-pub fn State.add_lemma(edit self, lemma: Rule) {
+pub fn State.save_lemma(edit self, lemma: Rule) {
+  proved require @group_rule(lemma.name) is none
   claim if (old self).is_valid() and rule_is_written(lemma) {
     @is_valid() and @announces_changes(old self)
   }
@@ -118,12 +81,10 @@ pub fn State.add_lemma(edit self, lemma: Rule) {
     }
   }
 
-  claim succeeds == ((old self).group_rule(lemma.name) is none and old @rules.size() < max_rules)
-  claim if fails { identical(self, old self) }
-  claim if succeeds { @gains_lemma(old self, lemma) }
+  claim @gains_lemma(old self, lemma)
 
   spec before = self
-  @insert_rule(lemma)
+  @save_rule(lemma)
   @published.insert(lemma.name, ())
   prove every proof: Proof {
     if before.is_founded()
@@ -137,41 +98,28 @@ pub fn State.add_lemma(edit self, lemma: Rule) {
   }
 }
 
-pub fn State.withdraw_rule(edit self, name: Str) {
-  claim if (old self).is_valid() { @is_valid() and @announces_changes(old self) }
-  claim if (old self).is_founded() { @is_founded() }
-  claim succeeds == ((old self).group_rule(name) is not none and not (old self).uses_rule(name))
-  claim if fails { identical(self, old self) }
-  claim if succeeds {
-    @group_rule(name) is none and @rules.differs_only_at(old @rules, name)
-  }
-
-  claim if succeeds {
-    not @is_lemma(name) and @published.differs_only_at(old @published, name)
-  }
-
-  claim identical(self, State { ..old self, rules: @rules, published: @published })
-
-  spec before = self
-  if not @rules.has(name) { fail Refusal.missing("rule {name}") }
-  if @steps.all_with_key(it => it.rule, name).limit(1).keys() is [(proof, step)] {
-    fail Refusal.rule_in_use(proof, step)
-  }
-
+pub fn State.remove_rule(edit self, name: Str) {
   @rules.remove(name)
   @published.remove(name)
-  proof keeps_proofs(before, self)
-  proof stays_founded(before, self)
 }
 
 pub fn State.has_rule(self, name: Str) -> Bool { @rules.has(name) }
+
+pub fn State.has_room_for_rule(self) -> Bool { @rules.size() < max_rules }
+
+// Returns the proof and the number of a step that uses the rule, or none if no step does.
+pub fn State.step_using(self, rule: Str) -> (Text, Int)? {
+  @steps.all_with_key(it => it.rule, rule).limit(1).keys().first()
+}
 
 // Whether the rule of this name is the lemma of the proof of this name.
 pub fn State.is_published(self, name: Str) -> Bool { @published.has(name) }
 
 pub fn State.all_rules(self) -> List<Listed> { @rules.all().values().map(rule => @listed(rule)) }
 
-fn State.listed(self, rule: Rule) -> Listed { Listed { rule, is_lemma: @is_published(rule.name) } }
+pub fn State.listed(self, rule: Rule) -> Listed {
+  Listed { rule, is_lemma: @is_published(rule.name) }
+}
 
 // What a step of this proof means by the name.
 pub fn State.rule_for(self, proof: Proof, name: Str) -> Rule? {

@@ -69,7 +69,7 @@ pub spec fn State.group_rule(self, name: Text) -> Rule? { @rules.row(name) }
 
 pub spec fn State.saved_revision(self, name: Text) -> Int { @proofs.row(name)?.revision else 0 }
 
-spec fn State.uses_rule(self, name: Text) -> Bool {
+pub spec fn State.uses_rule(self, name: Text) -> Bool {
   any key: (Text, Int) { @steps.row(key)?.rule == name }
 }
 
@@ -171,7 +171,7 @@ proof fn stays_valid_without(before: State, after: State, name: Text) {
 }
 
 // A change to the rules that no step uses changes no proof.
-proof fn keeps_proofs(before: State, after: State) {
+pub proof fn keeps_proofs(before: State, after: State) {
   require identical(after.proofs, before.proofs), identical(after.steps, before.steps)
   claim if every key: (Text, Int) {
     if before.steps.row(key) is some(step) and before.rules.row(step.rule) is some(rule) {
