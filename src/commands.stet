@@ -1,19 +1,21 @@
-// Decides the requests that change a rule or a step.
+// Decides the requests that change the saved data.
 import ./board { Board }
-import ./copies { rule_is_written }
+import ./copies { is_written, rule_is_written }
 import ./damage { damaged }
 import ./display
-import ./fillings { Filling }
+import ./feed { DropId }
+import ./fillings { Filling, weight }
 import ./lemmas { Listed }
 import ./limits { has_board }
 import ./obstacles
 import ./proofs { all_check, Choice, GoalId, Proof, Step }
 import ./refusal { Refusal, Retraction }
 import ./state {
-  is_announced, keeps_proofs, lemma_is_finished, max_rules, spares_lemmas, State, stays_founded,
-  stays_valid,
+  is_announced, keeps_proofs, lemma_is_finished, max_proofs, max_rules, Premises, spares_lemmas,
+  State, stays_founded, stays_valid, stays_valid_without, without_steps,
 }
-import ./terms { Rule }
+import ./terms { Rule, Term }
+import ./unify { max_term_size }
 
 // This server's choice.
 const max_steps = 1_000
@@ -98,6 +100,82 @@ pub fn withdraw_rule(edit state: State, name: Str) {
   state.remove_rule(name)
   proof keeps_proofs(start, state)
   proof stays_founded(start, state)
+}
+
+// ## PROVE, THEOREM and DROP
+
+pub fn add_proof(edit state: State, name: Str, statement: Term, premises: Premises? = none) {
+  proved require is_written(statement)
+  proved require if premises is some(given) {
+    every premise in given { is_written(premise) }
+  }
+
+  spec start = old state
+  claim if start.is_valid() { state.is_valid() and state.announces_changes(start) }
+  claim if start.is_founded() { state.is_founded() }
+  claim succeeds
+    == (not start.has_proof(name) and start.proof_count() < 10_000 and weight(statement) <= 4_000)
+  claim if fails { identical(state, start) }
+  claim if succeeds and start.is_valid() {
+    state.holds(name, without_steps(name, statement, premises))
+      and state.differs_only_in(start, name)
+  }
+
+  if state.has_proof(name) { fail Refusal.name_in_use(name) }
+  if not state.has_room_for_proof() { fail Refusal.full("proofs", max_proofs) }
+  if statement.size() > max_term_size { fail Refusal.too_large(none) }
+
+  state.save_proof(name, statement, premises)
+  spec added = without_steps(name, statement, premises)
+  proof limits.statement_has_board(added.statement)
+  proof stays_valid(start, state, name, added)
+  proof spares_lemmas(start, state, name)
+}
+
+pub fn add_theorem(edit state: State, theorem: Rule) {
+  proved require rule_is_written(theorem)
+  spec start = old state
+  claim if start.is_valid() { state.is_valid() and state.announces_changes(start) }
+  claim if start.is_founded() { state.is_founded() }
+  claim succeeds
+    == (not start.has_proof(theorem.name)
+      and start.proof_count() < 10_000
+      and weight(theorem.conclusion) <= 4_000)
+  claim if fails { identical(state, start) }
+  claim if succeeds and start.is_valid() {
+    state.differs_only_in(start, theorem.name) and any proof: Proof {
+      state.holds(theorem.name, proof) and proof.theorem == theorem and proof.steps.is_empty()
+    }
+  }
+
+  add_proof(edit state, theorem.name, theorem.conclusion, Frozen.of(theorem.premises))
+}
+
+// A lemma always has a proof, so it has to be withdrawn before its proof can go.
+pub fn drop_proof(edit state: State, name: Str, member: Str, stale: [DropId] = []) {
+  spec start = old state
+  claim if start.is_valid() { state.is_valid() and state.announces_changes(start) }
+  claim if start.is_founded() { state.is_founded() }
+  claim succeeds == (start.has_proof(name) and not start.is_lemma(name))
+  claim if fails { identical(state, start) }
+  claim if succeeds {
+    state.has_nothing_of(name) and state.feed.gains_drop(start.feed, name, member)
+  }
+
+  claim state.differs_only_in(start, name)
+
+  // Nobody's work on another proof is touched.
+  claim every other: Text, proof: Proof {
+    if other != name and start.holds(other, proof) { state.holds(other, proof) }
+  }
+
+  if not state.has_proof(name) { fail Refusal.missing("proof {name}") }
+  if state.is_published(name) { fail Refusal.proves_lemma(name) }
+
+  state.remove_proof(name)
+  state.feed.drop_proof(name, member, stale)
+  proof stays_valid_without(start, state, name)
+  proof spares_lemmas(start, state, name)
 }
 
 // ## APPLY and RETRACT

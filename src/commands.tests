@@ -7,7 +7,7 @@ import ./protocol
 test "only so many retracted steps are remembered" {
   var state = State.new()
   add_rule(edit state, rule("axiom true"))
-  state.add_proof("demo", term("true"))
+  add_proof(edit state, "demo", term("true"))
   for _ in 0..2_001 {
     retract(edit state, "demo", "bo", apply(edit state, "demo", "ann", proofs.root, "axiom"))
   }
@@ -24,7 +24,7 @@ test "only so many retracted steps are remembered" {
 test "a member whose old branch was just retracted is told who did it, however many went before" {
   var state = State.new()
   for text in ["axiom a", "again a IF a", "split both IF a, a"] { add_rule(edit state, rule(text)) }
-  state.add_proof("demo", term("both"))
+  add_proof(edit state, "demo", term("both"))
   _ = apply(edit state, "demo", "ann", proofs.root, "split")
   branch = apply(edit state, "demo", "ann", GoalId { step: 1, premise: 1 }, "again")
 
@@ -43,7 +43,7 @@ test "in whatever order steps are retracted, it's the last 2,000 to go that are 
   set_time_limit(120s)
   var rng = random.new(u64(each(0..3))), state = State.new()
   for text in ["axiom a", "fan all IF a, a, a, a"] { add_rule(edit state, rule(text)) }
-  state.add_proof("demo", term("all"))
+  add_proof(edit state, "demo", term("all"))
 
   var gone = List<Int>()  // In the order that they went.
   while gone.size < 2_500 {
@@ -70,9 +70,11 @@ fn reply_to(command: fn() fails Refusal) -> Text {
 
 test "a statement that's too large for a board isn't saved, whatever a line may hold" {
   var state = State.new()
-  state.add_proof("largest", term("f({"a, ".repeat(3_998)}a)"))
+  add_proof(edit state, "largest", term("f({"a, ".repeat(3_998)}a)"))
   expect Board.of(state.proof("largest")) succeeds
-  expect state.add_proof("larger", term("f({"a, ".repeat(3_999)}a)")) fails Refusal.too_large(none)
+  expect add_proof(edit state, "larger", term("f({"a, ".repeat(3_999)}a)")) fails Refusal.too_large(
+    none
+  )
 }
 
 test "RULE's refusals come in order" {
@@ -95,7 +97,7 @@ test "PUBLISH's refusals come in order, and lemmas count among the 2,000 rules" 
     ("b", "p"),
     ("c", "p"),
   ] {
-    state.add_proof(name, term(statement))
+    add_proof(edit state, name, term(statement))
     expect publish(edit state, name) fails :unfinished(_)
     _ = apply(edit state, name, "ann", proofs.root, "r0")
   }
@@ -115,20 +117,20 @@ test "a dropped proof leaves nothing to the next of its name, and takes nothing 
   var state = State.new()
   add_rule(edit state, rule("axiom ?p"))
   for name in ["dem", "demo", "demo2"] {
-    state.add_proof(name, term("old"))
+    add_proof(edit state, name, term("old"))
     retract(edit state, name, "bo", apply(edit state, name, "ann", proofs.root, "axiom"))
     _ = apply(edit state, name, "ann", proofs.root, "axiom")
   }
 
   before = copy state
-  state.drop_proof("demo", "bo")
+  drop_proof(edit state, "demo", "bo")
   for name in ["dem", "demo2"] {
     expect news.since(state, name, none) == news.since(before, name, none)
     expect news.since(state, name, 0) == news.since(before, name, 0)
     expect retract(edit state, name, "bo", 1) fails :retracted(_, _)
   }
 
-  state.add_proof("demo", term("new"))
+  add_proof(edit state, "demo", term("new"))
   expect whole_board(state) == "BOARD demo 0\nGOAL root new\nOPEN 1\n"
   expect retract(edit state, "demo", "bo", 1) fails Refusal.missing("step 1")
   expect apply(edit state, "demo", "cy", proofs.root, "axiom") == 1
@@ -138,11 +140,11 @@ test "a dropped proof leaves nothing to the next of its name, and takes nothing 
 
 test "a dropped proof no longer counts among the 10,000" {
   var state = State.new()
-  for at in 0..10_000 { state.add_proof("p{at}", term("p")) }
-  expect state.add_proof("more", term("p")) fails Refusal.full("proofs", 10_000)
-  state.drop_proof("p7", "bo")
-  expect state.add_proof("more", term("p")) succeeds
-  expect state.add_proof("p7", term("p")) fails Refusal.full("proofs", 10_000)
+  for at in 0..10_000 { add_proof(edit state, "p{at}", term("p")) }
+  expect add_proof(edit state, "more", term("p")) fails Refusal.full("proofs", 10_000)
+  drop_proof(edit state, "p7", "bo")
+  expect add_proof(edit state, "more", term("p")) succeeds
+  expect add_proof(edit state, "p7", term("p")) fails Refusal.full("proofs", 10_000)
 }
 
 // ## Against the model
@@ -229,7 +231,7 @@ fn try_a_move(edit rng: random.Rng, edit state: State, edit model: Model, rule_n
 fn play_a_session(seed: u64) {
   var rng = random.new(seed), state = State.new(), mirror = Mirror {}
   var model = Model { statement: random_call(edit rng, "p", 2, 1) }
-  state.add_proof("demo", term(model.statement.written()))
+  add_proof(edit state, "demo", term(model.statement.written()))
   mirror.read(whole_board(state))
 
   for turn in 0..40 {
@@ -254,7 +256,7 @@ test "a member who is any number of updates behind catches up to the same board"
     add_rule(edit state, rule(text))
   }
 
-  state.add_proof("demo", term("and(p(?x), q(?x, ?y))"))
+  add_proof(edit state, "demo", term("and(p(?x), q(?x, ?y))"))
 
   var boards: List<Text> = [whole_board(state)]
   for _ in 0..20 {
@@ -306,10 +308,10 @@ fn Trial.start_proof(edit self, name: Str) {
   stated = @random_rule()
   written = rule("{name} {stated.written()}")
   if @rng.below(2) == 0 {
-    @state.add_proof(name, written.conclusion)
+    add_proof(edit @state, name, written.conclusion)
     @group.proofs[name] = Model { statement: stated.conclusion }
   } else {
-    @state.add_theorem(written)
+    add_theorem(edit @state, written)
     @group.proofs[name] = Model.of_theorem(stated)
   }
 
@@ -345,7 +347,7 @@ fn Trial.try_a_step(edit self, name: Str) {
 // If the proof goes, a new one takes its name.
 fn Trial.try_to_drop(edit self, name: Str) {
   for _ in 0..2 {
-    expect word_for(() => @state.drop_proof(name, "bo")) == @group.drop_proof(name)
+    expect word_for(() => drop_proof(edit @state, name, "bo")) == @group.drop_proof(name)
   }
 
   expect @state.proof_names() == @group.proofs.keys().sorted()

@@ -65,17 +65,17 @@ fn Session.run(edit self, request: Request) -> Text {
     }
     :list_rules => listing(database.state().all_rules().map(listed => "{listed}"))
     :add_proof(name, statement) => {
-      change(state => state.add_proof(name, statement))
+      change(state => commands.add_proof(edit state, name, statement))
       "OK\n"
     }
     :add_theorem(theorem) => {
-      change(state => state.add_theorem(theorem))
+      change(state => commands.add_theorem(edit state, theorem))
       "OK\n"
     }
     :drop_proof(name) => {
       // Only a drop that's on disk can be stale, since until then its proof can still be joined.
       stale = database.state().feed.stale_drops(Seats.proofs())
-      change(state => state.drop_proof(name, @member, stale))
+      change(state => commands.drop_proof(edit state, name, @member, stale))
       "OK\n"
     }
     :list_proofs => listing(database.state().proof_names().map(name => "PROOF {name}"))

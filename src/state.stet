@@ -4,25 +4,23 @@ part basis, foundations, validity
 import server/saved_state
 import server/store
 import ./clients { is_update }
-import ./copies { belongs_to, hypothesis_of, is_copy, is_written, rule_is_written }
+import ./copies { belongs_to, hypothesis_of, is_copy, rule_is_written }
 import ./damage { damaged }
-import ./feed { DropId, Feed }
-import ./fillings { weight }
+import ./feed { Feed }
 import ./instances { establishes, is_justified, respects }
 import ./lemmas { Listed }
 import ./limits { has_board }
 import ./proofs { Choice, GoalId, Proof, Step }
 import ./refusal { Refusal, Retraction }
 import ./terms { Rule, Term }
-import ./unify { max_term_size }
 
 // These limits are this server's choices.
 pub const max_rules = 2_000
-const max_proofs = 10_000
+pub const max_proofs = 10_000
 const max_remembered_steps = 2_000  // For each proof, of the steps that were retracted.
 
 // A theorem has these, even if the list is empty, and a PROVE doesn't.
-type Premises = Frozen<List<Term>>
+pub type Premises = Frozen<List<Term>>
 
 // `revision` counts the changes to a proof. A step's number is the revision that it made.
 // The statement and the premises are as they were written.
@@ -130,7 +128,7 @@ pub fn State.rule_for(self, proof: Proof, name: Str) -> Rule? {
 
 // ## Proofs
 
-fn without_steps(name: Str, statement: Term, premises: Premises?) -> Proof {
+pub fn without_steps(name: Str, statement: Term, premises: Premises?) -> Proof {
   given = premises else return Proof(statement)
   Proof(statement.with_unknowns_fixed(), Rule {
     name,
@@ -139,82 +137,19 @@ fn without_steps(name: Str, statement: Term, premises: Premises?) -> Proof {
   })
 }
 
-pub fn State.add_proof(edit self, name: Str, statement: Term, premises: Premises? = none) {
-  proved require is_written(statement)
-  proved require if premises is some(given) {
-    every premise in given { is_written(premise) }
-  }
-
-  claim if (old self).is_valid() { @is_valid() and @announces_changes(old self) }
-  claim if (old self).is_founded() { @is_founded() }
-  claim succeeds
-    == (not (old self).has_proof(name)
-      and old @proofs.size() < max_proofs
-      and weight(statement) <= 4_000)
-  claim if fails { identical(self, old self) }
-  claim if succeeds and (old self).is_valid() {
-    @holds(name, without_steps(name, statement, premises)) and @differs_only_in(old self, name)
-  }
-
-  spec before = self
-  if @proofs.has(name) { fail Refusal.name_in_use(name) }
-  if @proofs.size() >= max_proofs { fail Refusal.full("proofs", max_proofs) }
-  if statement.size() > max_term_size { fail Refusal.too_large(none) }
+pub fn State.save_proof(edit self, name: Str, statement: Term, premises: Premises?) {
   @proofs.insert(name, SavedProof { statement, premises })
-  spec start = without_steps(name, statement, premises)
-  proof limits.statement_has_board(start.statement)
-  proof stays_valid(before, self, name, start)
-  proof spares_lemmas(before, self, name)
 }
 
-pub fn State.add_theorem(edit self, theorem: Rule) {
-  proved require rule_is_written(theorem)
-  claim if (old self).is_valid() { @is_valid() and @announces_changes(old self) }
-  claim if (old self).is_founded() { @is_founded() }
-  claim succeeds
-    == (not (old self).has_proof(theorem.name)
-      and old @proofs.size() < max_proofs
-      and weight(theorem.conclusion) <= 4_000)
-  claim if fails { identical(self, old self) }
-  claim if succeeds and (old self).is_valid() {
-    @differs_only_in(old self, theorem.name) and any proof: Proof {
-      @holds(theorem.name, proof) and proof.theorem == theorem and proof.steps.is_empty()
-    }
-  }
-
-  @add_proof(theorem.name, theorem.conclusion, Frozen.of(theorem.premises))
-}
-
-// A lemma always has a proof, so it has to be withdrawn before its proof can go.
-pub fn State.drop_proof(edit self, name: Str, member: Str, stale: [DropId] = []) {
-  claim if (old self).is_valid() { @is_valid() and @announces_changes(old self) }
-  claim if (old self).is_founded() { @is_founded() }
-  claim succeeds == ((old self).has_proof(name) and not (old self).is_lemma(name))
-  claim if fails { identical(self, old self) }
-  claim if succeeds {
-    @has_nothing_of(name) and @feed.gains_drop(old @feed, name, member)
-  }
-
-  claim @differs_only_in(old self, name)
-
-  // Nobody's work on another proof is touched.
-  claim every other: Text, proof: Proof {
-    if other != name and (old self).holds(other, proof) { @holds(other, proof) }
-  }
-
-  spec before = self
-  if not @proofs.has(name) { fail Refusal.missing("proof {name}") }
-  if @is_published(name) { fail Refusal.proves_lemma(name) }
-
+pub fn State.remove_proof(edit self, name: Str) {
   @proofs.remove(name)
   _ = @steps.remove_range(:under(name))
   _ = @retractions.remove_range(:under(name))
-  @feed.drop_proof(name, member, stale)
-  proof stays_valid_without(before, self, name)
-  proof spares_lemmas(before, self, name)
 }
 
 pub fn State.has_proof(self, name: Str) -> Bool { @proofs.has(name) }
+
+pub fn State.has_room_for_proof(self) -> Bool { @proofs.size() < max_proofs }
 
 pub fn State.proof_names(self) -> List<Text> { @proofs.all().keys() }
 

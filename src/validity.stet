@@ -67,13 +67,15 @@ pub spec fn State.usable_rule(self, theorem: Rule?, name: Text) -> Rule? {
 
 pub spec fn State.group_rule(self, name: Text) -> Rule? { @rules.row(name) }
 
+pub spec fn State.proof_count(self) -> Int { @proofs.size() }
+
 pub spec fn State.saved_revision(self, name: Text) -> Int { @proofs.row(name)?.revision else 0 }
 
 pub spec fn State.uses_rule(self, name: Text) -> Bool {
   any key: (Text, Int) { @steps.row(key)?.rule == name }
 }
 
-spec fn State.has_nothing_of(self, name: Text) -> Bool {
+pub spec fn State.has_nothing_of(self, name: Text) -> Bool {
   @proofs.row(name) is none and every number: Int {
     @steps.row((name, number)) is none
       and @retractions.row((name, number)) is none
@@ -156,7 +158,7 @@ pub proof fn stays_valid(before: State, after: State, name: Text, proof: Proof) 
   }
 }
 
-proof fn stays_valid_without(before: State, after: State, name: Text) {
+pub proof fn stays_valid_without(before: State, after: State, name: Text) {
   claim if before.is_valid()
       and after.differs_only_in(before, name)
       and after.has_nothing_of(name) {
