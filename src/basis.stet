@@ -2,20 +2,18 @@
 part of state
 
 pub fn State.basis(self, name: Str) -> List<Listed> {
-  claim succeeds == @has_proof(name)
-  claim if succeeds and @is_valid() { @is_basis(name, result) }
+  claim if @is_valid() { @is_basis(name, result) }
 
   // Nothing else is listed, and each comes once, in order.
-  claim if succeeds and @is_founded() {
+  claim if @is_founded() {
     every listed in result {
       @cites(name, listed.rule.name)
         or any user in result { user.is_lemma and @cites(user.rule.name, listed.rule.name) }
     }
   }
 
-  claim if succeeds and @is_valid() { is_in_order(result) }
+  claim if @is_valid() { is_in_order(result) }
 
-  if not @proofs.has(name) { fail Refusal.missing("proof {name}") }
   used = @names_used(name)
   basis = @rules_among(used)
   prove every proof: Text {

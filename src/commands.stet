@@ -1,4 +1,5 @@
-// Decides the requests that change the saved data.
+// Decides every request that changes the saved data, and BASIS. Each has one function, with all of
+// its refusals in order. session.stet answers the rest, and knows which proof a member has joined.
 import ./board { Board }
 import ./copies { is_written, rule_is_written }
 import ./damage { damaged }
@@ -61,7 +62,7 @@ pub fn publish(edit state: State, name: Str) {
   claim if not start.has_proof(name) { fails :missing(_) }
 
   // The other refusals come in this order, and without one, it adds just the proof's lemma.
-  claim if start.is_valid() and start.proof(name) returns saved and Board.of(saved) returns shown {
+  claim if start.is_valid() and start.proof(name) is some(saved) and Board.of(saved) returns shown {
     if lemmas.lemma_of(name, shown) is some(lemma) {
       if start.group_rule(name) is not none {
         fails :name_in_use(_)
@@ -77,7 +78,7 @@ pub fn publish(edit state: State, name: Str) {
     }
   }
 
-  proof = state.proof(name)
+  proof = state.proof(name) else fail Refusal.missing("proof {name}")
   lemma = lemmas.lemma_of(name, Board.of_checked(proof)) else fail Refusal.unfinished(name)
   if state.has_rule(name) { fail Refusal.name_in_use(name) }
   if not lemmas.fits_a_line(lemma) { fail Refusal.lemma_too_large }
@@ -197,8 +198,8 @@ pub fn apply(edit state: State, name: Str, member: Str, goal: GoalId, rule_name:
   // What's read back is the same proof with one more step: this member's use of the group's rule.
   claim if succeeds
       and start.is_valid()
-      and start.proof(name) returns before
-      and state.proof(name) returns after {
+      and start.proof(name) is some(before)
+      and state.proof(name) is some(after) {
     after.has_aim_of(before)
       and after.steps.size <= 1_000
       and after.steps.last() is some(step)
@@ -212,7 +213,7 @@ pub fn apply(edit state: State, name: Str, member: Str, goal: GoalId, rule_name:
   // It's only called a conflict if they can't check at any size, and only too large if it is.
   claim every step: Step {
     if start.is_valid()
-        and start.proof(name) returns before
+        and start.proof(name) is some(before)
         and start.usable_rule(before.theorem, rule_name) is some(rule)
         and step.choice.number == start.saved_revision(name) + 1
         and step.choice.author == member
@@ -237,7 +238,7 @@ pub fn apply(edit state: State, name: Str, member: Str, goal: GoalId, rule_name:
   }
 
   // If the goal is closed, the step that closed it is named.
-  claim if start.proof(name) returns before
+  claim if start.proof(name) is some(before)
       and start.usable_rule(before.theorem, rule_name) is not none {
     every step in before.steps {
       if step.choice.goal == goal { fails refusal and refusal == :taken(step) }
@@ -245,7 +246,7 @@ pub fn apply(edit state: State, name: Str, member: Str, goal: GoalId, rule_name:
   }
 
   // Nobody else is said to have taken it.
-  claim if start.proof(name) returns before and fails refusal and refusal is :taken(step) {
+  claim if start.proof(name) is some(before) and fails refusal and refusal is :taken(step) {
     before.steps.has(step) and step.choice.goal == goal
   }
 
@@ -255,7 +256,7 @@ pub fn apply(edit state: State, name: Str, member: Str, goal: GoalId, rule_name:
       and if retraction.goal_count is some(count) { 1 <= goal.premise <= count }
   }
 
-  proof = state.proof(name)
+  proof = state.proof(name) else fail Refusal.missing("proof {name}")
   choice = Choice { number: state.revision(name) + 1, author: member, goal }
   rule = state.rule_for(proof, rule_name) else fail Refusal.missing("rule {rule_name}")
   step = proof.step_for(choice, rule) else fail why_not_open(state, name, proof, goal)
@@ -293,19 +294,19 @@ pub fn retract(edit state: State, name: Str, member: Str, number: Int) {
 
   // Any step can be retracted unless the proof is published, and what's read back is the proof
   // without it.
-  claim if start.proof(name) returns before {
+  claim if start.proof(name) is some(before) {
     succeeds
       == (not start.is_lemma(name) and any step in before.steps { step.choice.number == number })
   }
 
   claim if succeeds
       and start.is_valid()
-      and start.proof(name) returns before
-      and state.proof(name) returns after {
+      and start.proof(name) is some(before)
+      and state.proof(name) is some(after) {
     after.has_aim_of(before) and after.steps == before.without(number).steps
   }
 
-  proof = state.proof(name)
+  proof = state.proof(name) else fail Refusal.missing("proof {name}")
   if proof.step(number) is none { fail why_gone(state, name, number, "step {number}") }
   if state.is_published(name) { fail Refusal.published(name) }
 
@@ -333,4 +334,14 @@ fn why_not_open(state: State, name: Str, proof: Proof, goal: GoalId) -> Refusal 
 fn why_gone(state: State, name: Str, number: Int, what: Text) -> Refusal {
   retraction = state.retraction_of(name, number) else return :missing(what)
   :retracted(what, retraction)
+}
+
+// ## BASIS
+
+pub fn basis(state: State, name: Str) -> List<Listed> {
+  claim succeeds == state.has_proof(name)
+  claim if succeeds { result == state.basis(name) }
+
+  if not state.has_proof(name) { fail Refusal.missing("proof {name}") }
+  state.basis(name)
 }

@@ -47,7 +47,7 @@ test "in whatever order steps are retracted, it's the last 2,000 to go that are 
 
   var gone = List<Int>()  // In the order that they went.
   while gone.size < 2_500 {
-    proof = state.proof("demo")
+    proof = state.proof("demo") else panic("it was stated")
     if not proof.open.is_empty() and (proof.steps.is_empty() or rng.below(3) > 0) {
       goal = proof.open.keys()[rng.below(proof.open.size)]
       _ = apply(edit state, "demo", "ann", goal, if goal == proofs.root { "fan" } else { "axiom" })
@@ -71,7 +71,7 @@ fn reply_to(command: fn() fails Refusal) -> Text {
 test "a statement that's too large for a board isn't saved, whatever a line may hold" {
   var state = State.new()
   add_proof(edit state, "largest", term("f({"a, ".repeat(3_998)}a)"))
-  expect Board.of(state.proof("largest")) succeeds
+  expect Board.of(state.proof("largest") else panic("it was stated")) succeeds
   expect add_proof(edit state, "larger", term("f({"a, ".repeat(3_999)}a)")) fails Refusal.too_large(
     none
   )
@@ -392,11 +392,11 @@ test "theorems, lemmas and what they rest on agree with the model" {
 
       Trial { state, group, mirrors, .. } = trial
       rules = group.rules.keys().sorted()
-      basis = rules.filter(used => group.rests_on(name, used))
+      rested_on = rules.filter(used => group.rests_on(name, used))
       expect mirrors[name].lines.values().sorted() == group.proofs[name].lines(name)
       expect state.all_rules().map(listed => "{listed}") == rules.map(it => group.line(it))
-      expect state.basis(name).map(listed => "{listed}") == basis.map(it => group.line(it))
-      if basis.count(used => group.lemmas.has(used)) > 1 { towers += 1 }
+      expect basis(state, name).map(listed => "{listed}") == rested_on.map(it => group.line(it))
+      if rested_on.count(used => group.lemmas.has(used)) > 1 { towers += 1 }
     }
   }
 

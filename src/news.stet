@@ -45,7 +45,7 @@ pub fn board_of(state: State, name: Str) -> Board {
     any proof: Proof { state.holds(name, proof) and result.is_of(proof) }
   }
 
-  proof = state.proof(name) catch _ { damaged("a proof has gone") }
+  proof = state.proof(name) else damaged("a proof has gone")
   Board.of_checked(proof)
 }
 

@@ -105,7 +105,7 @@ fn Session.run(edit self, request: Request) -> Text {
       change(state => commands.publish(edit state, proof))
       "OK\n"
     }
-    :basis(proof) => listing(database.state().basis(proof).map(listed => "{listed}"))
+    :basis(proof) => listing(commands.basis(database.state(), proof).map(listed => "{listed}"))
   }
 }
 

@@ -1,4 +1,5 @@
-// The group's saved data. A change edits a draft, which is discarded if the change is refused.
+// The group's saved tables, and how their rows are read and written. Nothing here refuses a
+// request: commands.stet decides, and then calls these.
 part basis, foundations, validity
 
 import server/saved_state
@@ -11,7 +12,7 @@ import ./instances { establishes, is_justified, respects }
 import ./lemmas { Listed }
 import ./limits { has_board }
 import ./proofs { Choice, GoalId, Proof, Step }
-import ./refusal { Refusal, Retraction }
+import ./refusal { Retraction }
 import ./terms { Rule, Term }
 
 // These limits are this server's choices.
@@ -153,12 +154,12 @@ pub fn State.has_room_for_proof(self) -> Bool { @proofs.size() < max_proofs }
 
 pub fn State.proof_names(self) -> List<Text> { @proofs.all().keys() }
 
-pub fn State.proof(self, name: Str) -> Proof {
-  claim fails == (@proofs.row(name) is none)
-  claim if @is_valid() and succeeds { @holds(name, result) and is_sound(result) }
+pub fn State.proof(self, name: Str) -> Proof? {
+  claim (result is none) == (@proofs.row(name) is none)
+  claim if @is_valid() and result is some(found) { @holds(name, found) and is_sound(found) }
   claim every saved: Proof {
     if @holds(name, saved) {
-      succeeds and result.has_aim_of(saved) and result.steps == saved.steps
+      result is some(found) and found.has_aim_of(saved) and found.steps == saved.steps
     }
   }
 
@@ -166,7 +167,7 @@ pub fn State.proof(self, name: Str) -> Proof {
   claim before damaged(_) { not @is_valid() }
   claim before Proof.add(so_far, step) { so_far.can_add(step) or not @is_valid() }
 
-  stated = @proofs.get(name) else fail Refusal.missing("proof {name}")
+  stated = try @proofs.get(name)
   rows = @step_rows(name)
   prove every saved: Proof {
     if @holds(name, saved) {
