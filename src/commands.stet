@@ -10,7 +10,8 @@ import ./lemmas { Listed }
 import ./limits { has_board }
 import ./obstacles
 import ./proofs { all_check, Choice, GoalId, Proof, Step }
-import ./refusal { Refusal, Retraction }
+import ./refusal { Refusal }
+import ./retractions { Retraction }
 import ./state {
   is_announced, keeps_proofs, lemma_is_finished, max_proofs, max_rules, Premises, spares_lemmas,
   State, stays_founded, stays_valid, stays_valid_without, without_steps,
@@ -252,8 +253,8 @@ pub fn apply(edit state: State, name: Str, member: Str, goal: GoalId, rule_name:
 
   // A goal is only called retracted if it's among those that were counted for a removed step.
   claim if fails :retracted(_, _) {
-    start.retraction_of(name, goal.step) is some(retraction)
-      and if retraction.goal_count is some(count) { 1 <= goal.premise <= count }
+    start.removed_step(name, goal.step) is some(removed)
+      and if removed.goal_count is some(count) { 1 <= goal.premise <= count }
   }
 
   proof = state.proof(name) else fail Refusal.missing("proof {name}")
@@ -279,6 +280,15 @@ pub fn apply(edit state: State, name: Str, member: Str, goal: GoalId, rule_name:
   proof lemma_is_finished(start, name, proof)
   proof spares_lemmas(start, state, name)
   choice.number
+}
+
+fn why_not_open(state: State, name: Str, proof: Proof, goal: GoalId) -> Refusal {
+  if proof.steps.first_where(step => step.choice.goal == goal) is some(step) { return :taken(step) }
+  if state.removed_step(name, goal.step) is some(removed) and removed.may_have_had(goal.premise) {
+    return :retracted("goal {goal}", removed.retraction())
+  }
+
+  :missing("goal {goal}")
 }
 
 pub fn retract(edit state: State, name: Str, member: Str, number: Int) {
@@ -307,7 +317,7 @@ pub fn retract(edit state: State, name: Str, member: Str, number: Int) {
   }
 
   proof = state.proof(name) else fail Refusal.missing("proof {name}")
-  if proof.step(number) is none { fail why_gone(state, name, number, "step {number}") }
+  if proof.step(number) is none { fail why_no_step(state, name, number) }
   if state.is_published(name) { fail Refusal.published(name) }
 
   rest = proof.without(number)
@@ -320,20 +330,9 @@ pub fn retract(edit state: State, name: Str, member: Str, number: Int) {
   proof spares_lemmas(start, state, name)
 }
 
-fn why_not_open(state: State, name: Str, proof: Proof, goal: GoalId) -> Refusal {
-  if proof.steps.first_where(step => step.choice.goal == goal) is some(step) { return :taken(step) }
-  if state.retraction_of(name, goal.step)?.goal_count is some(count)
-      and not (1 <= goal.premise <= count) {
-    return :missing("goal {goal}")
-  }
-
-  why_gone(state, name, goal.step, "goal {goal}")
-}
-
-// `what` is the step with this number, or one of its goals.
-fn why_gone(state: State, name: Str, number: Int, what: Text) -> Refusal {
-  retraction = state.retraction_of(name, number) else return :missing(what)
-  :retracted(what, retraction)
+fn why_no_step(state: State, name: Str, number: Int) -> Refusal {
+  removed = state.removed_step(name, number) else return :missing("step {number}")
+  :retracted("step {number}", removed.retraction())
 }
 
 // ## BASIS

@@ -17,8 +17,9 @@ test "only so many retracted steps are remembered" {
     member: "bo",
     step: 3,
     revision: 4,
-    goal_count: 0,
   })
+
+  expect state.removed_step("demo", 3)?.goal_count == 0
 }
 
 test "a member whose old branch was just retracted is told who did it, however many went before" {
@@ -58,8 +59,8 @@ test "in whatever order steps are retracted, it's the last 2,000 to go that are 
     at = rng.below(numbers.size)
     retract(edit state, "demo", "bo", numbers[at])
     gone.extend(if at == 0 { numbers[..] } else { numbers[at..at + 1] })
-    expect state.retraction_of("demo", gone[max(gone.size - 2_000, 0)]) is not none
-    expect gone.size <= 2_000 or state.retraction_of("demo", gone[gone.size - 2_001]) is none
+    expect state.removed_step("demo", gone[max(gone.size - 2_000, 0)]) is not none
+    expect gone.size <= 2_000 or state.removed_step("demo", gone[gone.size - 2_001]) is none
   }
 }
 

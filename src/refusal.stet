@@ -1,14 +1,9 @@
 // Why a request was refused. A refused request changes nothing.
 import ./obstacles { Obstacle }
 import ./proofs { Step }
+import ./retractions { Retraction }
 import ./syntax { max_line_size }
 import ./unify { Conflict }
-
-// A member retracted this step, and so removed it and those that stood on it. `revision` is the one
-// that this made, or 0 if it was saved before that was recorded.
-// Each removed step has its own copy, with the number of goals that it had opened. That's none if
-// it was saved before those were counted.
-pub data Retraction { member: Text, step: Int, revision: Int = 0, goal_count: Int? = none }
 
 pub type Refusal =
   | name_in_use(Text)

@@ -12,13 +12,12 @@ import ./instances { establishes, is_justified, respects }
 import ./lemmas { Listed }
 import ./limits { has_board }
 import ./proofs { Choice, GoalId, Proof, Step }
-import ./refusal { Retraction }
+import ./retractions { counts_goals, RemovedStep, Retraction }
 import ./terms { Rule, Term }
 
 // These limits are this server's choices.
 pub const max_rules = 2_000
 pub const max_proofs = 10_000
-const max_remembered_steps = 2_000  // For each proof, of the steps that were retracted.
 
 // A theorem has these, even if the list is empty, and a PROVE doesn't.
 pub type Premises = Frozen<List<Term>>
@@ -40,7 +39,7 @@ pub type State {
   published: store.Table<Text, ()> = store.Table(),  // The rules that are lemmas.
   proofs: store.Table<Text, SavedProof> = store.Table(max_rows: max_proofs),
   steps: store.Table<(Text, Int), SavedStep, store.InMemory, StepIndexes> = store.Table(),
-  retractions: store.Table<(Text, Int), Retraction> = store.Table(),
+  retractions: store.Table<(Text, Int), RemovedStep> = store.Table(),
   pub feed: Feed = Feed.new(),
 }
 
@@ -239,63 +238,31 @@ pub fn State.save_retraction(
   claim @differs_only_in(old self, name) and identical(@feed, old @feed)
   claim if (old self).has_proof(name) { @saved_revision(name) == retraction.revision }
   claim if (old self).holds(name, whole) { @records_real_steps(old self) }
-  claim every before: Proof {
-    if (old self).holds(name, before)
-        and rest.has_aim_of(before)
-        and every step in rest.steps { before.steps.has(step) } {
-      @holds(name, rest)
-    }
+  claim if (old self).holds(name, whole)
+      and rest.has_aim_of(whole)
+      and every step in rest.steps { whole.steps.has(step) } {
+    @holds(name, rest)
   }
 
   removed = whole.steps.filter(step => rest.step(step.choice.number) is none)
-  remember(edit @retractions, name, removed, retraction)
-
-  gone = @steps.all().under(name).keys().filter(((_, number)) => rest.step(number) is none)
-  for at, key in gone {
-    invariant every other: (Text, Int) {
-      @steps.row(other) == if gone[..at].has(other) { none } else { (old @steps).row(other) }
+  retractions.remember(edit @retractions, name, removed, retraction)
+  for at, step in removed {
+    invariant every key: (Text, Int) {
+      @steps.row(key)
+        == if key.0 == name and removed[..at].any(done => done.choice.number == key.1) {
+          none
+        } else {
+          (old @steps).row(key)
+        }
     }
 
-    @steps.remove(key)
-  }
-
-  prove every other: (Text, Int) {
-    @steps.row(other)
-      == if other.0 == name and not rest.steps.any(step => step.choice.number == other.1) {
-        none
-      } else {
-        (old @steps).row(other)
-      }
+    @steps.remove((name, step.choice.number))
   }
 
   _ = @proofs.update(name, proof => { proof.revision = retraction.revision })
 }
 
-// The steps that went first are forgotten first, since a member may yet ask for one that just went.
-fn remember(
-  edit retractions: store.Table<(Text, Int), Retraction>,
-  name: Str,
-  gone: [Step],
-  retraction: Retraction,
-) {
-  claim every key: (Text, Int) {
-    if retractions.row(key) is some(row) and (old retractions).row(key) != row {
-      key.0 == name and counts_goals(row, key.1, gone)
-    }
-  }
-
-  excess = retractions.count_under(name) + gone.size - max_remembered_steps
-  if excess > 0 {
-    oldest_first = retractions.all().under(name).to_list().sorted_by(((_, row)) => row.revision)
-    for (key, _) in oldest_first.first_items(excess) { retractions.remove(key) }
-  }
-
-  for step in gone {
-    row = Retraction { ..retraction, goal_count: step.rule.premises.size }
-    retractions.insert((name, step.choice.number), row)
-  }
-}
-
-pub fn State.retraction_of(self, name: Str, step: Int) -> Retraction? {
-  @retractions.get((name, step))
+// Returns none if the proof never lost a step with that number, or has forgotten it.
+pub fn State.removed_step(self, name: Str, number: Int) -> RemovedStep? {
+  @retractions.get((name, number))
 }

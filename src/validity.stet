@@ -133,12 +133,6 @@ pub spec fn State.records_real_steps(self, before: State) -> Bool {
   }
 }
 
-spec fn counts_goals(row: Retraction, number: Int, steps: [Step]) -> Bool {
-  any step in steps {
-    step.choice.number == number and row.goal_count == step.rule.premises.size
-  }
-}
-
 // ## Lemmas
 
 pub proof fn new_state_is_valid() { claim State {}.is_valid() }
