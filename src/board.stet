@@ -2,8 +2,8 @@
 import ./damage { damaged }
 import ./fillings { equates, extends, filled, Filling, occurs }
 import ./limits {
-  board_fits, checks_within_limits, filled_size, has_board, keeps_older, set_by, sets_few,
-  term_fits, values_size,
+  board_fits, checks_within_limits, filled_size, has_board, keeps_older, set_by, term_fits,
+  values_size,
 }
 import ./proofs { all_check, Choice, follows, GoalId, open_size, Proof, Step, targets_size }
 import ./terms { Rule, Term, Unknown }

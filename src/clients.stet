@@ -95,7 +95,7 @@ pub spec fn is_update(text: Text, before: Proof, after: Proof) -> Bool {
   }
 }
 
-// ## Lemmas
+// ## Facts for the prover
 
 pub spec fn are_true_of(lines: [Line], board: Board) -> Bool {
   every line in lines {

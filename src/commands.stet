@@ -67,7 +67,7 @@ pub fn publish(edit state: State, name: Str) {
     if lemmas.lemma_of(name, shown) is some(lemma) {
       if start.group_rule(name) is not none {
         fails :name_in_use(_)
-      } else if not lemmas.fits_a_line(lemma) {
+      } else if not lemmas.fits_length_and_depth(lemma) {
         fails :lemma_too_large
       } else if start.rule_count() >= 2_000 {
         fails :full(_, _)
@@ -82,7 +82,7 @@ pub fn publish(edit state: State, name: Str) {
   proof = state.proof(name) else fail Refusal.missing("proof {name}")
   lemma = lemmas.lemma_of(name, Board.of_checked(proof)) else fail Refusal.unfinished(name)
   if state.has_rule(name) { fail Refusal.name_in_use(name) }
-  if not lemmas.fits_a_line(lemma) { fail Refusal.lemma_too_large }
+  if not lemmas.fits_length_and_depth(lemma) { fail Refusal.lemma_too_large }
   if not state.has_room_for_rule() { fail Refusal.full("rules", max_rules) }
 
   state.save_lemma(lemma)
@@ -172,7 +172,7 @@ pub fn drop_proof(edit state: State, name: Str, member: Str, stale: [DropId] = [
   }
 
   if not state.has_proof(name) { fail Refusal.missing("proof {name}") }
-  if state.is_published(name) { fail Refusal.proves_lemma(name) }
+  if state.is_published(name) { fail Refusal.cannot_drop_published(name) }
 
   state.remove_proof(name)
   state.feed.drop_proof(name, member, stale)
@@ -273,7 +273,7 @@ pub fn apply(edit state: State, name: Str, member: Str, goal: GoalId, rule_name:
 
   before = Board.of_checked(proof)
   state.save_step(name, step)
-  state.feed.publish(name, choice.number, display.update(choice.number, member, before, after))
+  state.feed.add_update(name, choice.number, display.update(choice.number, member, before, after))
   prove if start.is_valid() { state.holds(name, extended) }
   proof stays_valid(start, state, name, extended)
   proof is_announced(start, state, name, proof, extended)
@@ -318,13 +318,13 @@ pub fn retract(edit state: State, name: Str, member: Str, number: Int) {
 
   proof = state.proof(name) else fail Refusal.missing("proof {name}")
   if proof.step(number) is none { fail why_no_step(state, name, number) }
-  if state.is_published(name) { fail Refusal.published(name) }
+  if state.is_published(name) { fail Refusal.cannot_retract_published(name) }
 
   rest = proof.without(number)
   revision = state.revision(name) + 1
   state.save_retraction(name, proof, rest, Retraction { member, step: number, revision })
   update = display.update(revision, member, Board.of_checked(proof), Board.of_checked(rest))
-  state.feed.publish(name, revision, update)
+  state.feed.add_update(name, revision, update)
   proof stays_valid(start, state, name, rest)
   proof is_announced(start, state, name, proof, rest)
   proof spares_lemmas(start, state, name)

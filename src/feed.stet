@@ -9,7 +9,7 @@ data Budget { updates: Int, bytes: Int }
 const each_proof = Budget { updates: 64, bytes: 256 << 10 }
 const all_proofs = Budget { updates: 1_024, bytes: 32 << 20 }  // A few times the largest update.
 
-// `turn` says in which order the updates of all the proofs were published.
+// `turn` says in which order the updates of all the proofs were added.
 data Update { text: Frozen<Text>, turn: Int }
 
 // A proof's name, and the drop's number among those of all the proofs.
@@ -32,7 +32,7 @@ pub spec fn Feed.update(self, proof: Text, revision: Int) -> Text? {
   @updates.row((proof, revision))?.text.value
 }
 
-pub fn Feed.publish(edit self, proof: Str, revision: Int, update: Text) {
+pub fn Feed.add_update(edit self, proof: Str, revision: Int, update: Text) {
   claim @update(proof, revision) == update
 
   // Another update may be dropped, but is never changed.

@@ -1,14 +1,14 @@
 test "only a proof's latest updates are kept, and never with a gap" {
   var feed = Feed.new()
-  feed.publish("other", 1, "o")
-  for revision in 1..=70 { feed.publish("demo", revision, "{revision} ") }
+  feed.add_update("other", 1, "o")
+  for revision in 1..=70 { feed.add_update("demo", revision, "{revision} ") }
   expect feed.between("demo", 70, 70) == ""
   expect feed.between("demo", 67, 70) == "68 69 70 "
   expect feed.between("demo", 6, 70) is not none
   expect feed.between("demo", 5, 70) is none
 
   large = "x".repeat(each_proof.bytes + 1)
-  feed.publish("demo", 71, large)
+  feed.add_update("demo", 71, large)
   expect feed.between("demo", 70, 71) == large
   expect feed.between("demo", 69, 71) is none
   expect feed.between("other", 0, 1) == "o"
@@ -17,7 +17,7 @@ test "only a proof's latest updates are kept, and never with a gap" {
 test "the updates of proofs that nobody is working on don't fill the memory" {
   var feed = Feed.new()
   large = "x".repeat(5 << 20)
-  for proof in 0..20 { feed.publish("p{proof}", 1, large) }
+  for proof in 0..20 { feed.add_update("p{proof}", 1, large) }
   expect feed.between("p19", 0, 1) is not none
   expect feed.between("p0", 0, 1) is none
 }
@@ -32,14 +32,14 @@ table Length | size: Int {
 data Round { first: u8, proofs: u8, length: Length }
 type Rounds = List<Round> where it.size <= 8
 
-test "whatever is published, the latest update is kept, and at most 32 MB in all" (rounds: Rounds) {
+test "whatever is added, the latest update is kept, and at most 32 MB in all" (rounds: Rounds) {
   var feed = Feed.new(), revisions = Map<Text, Int>()
   for Round { first, proofs, length } in rounds {
     update = "x".repeat(length.size)
     for at in 0..min(Int(proofs), 50_000_000 / length.size) {
       proof = "p{Int(first) + at}"
       revisions.increment(proof)
-      feed.publish(proof, revisions[proof], update)
+      feed.add_update(proof, revisions[proof], update)
       expect feed.between(proof, revisions[proof] - 1, revisions[proof])?.size == update.size
     }
 
@@ -54,7 +54,7 @@ test "whatever is published, the latest update is kept, and at most 32 MB in all
 
 test "only so many updates are kept, however short they are" {
   var feed = Feed.new()
-  for proof in 0..=1_024 { feed.publish("p{proof}", 1, "x") }
+  for proof in 0..=1_024 { feed.add_update("p{proof}", 1, "x") }
   expect feed.between("p0", 0, 1) is none and feed.between("p1", 0, 1) == "x"
 }
 

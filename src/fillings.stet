@@ -41,7 +41,7 @@ pub spec fn occurs(unknown: Unknown, term: Term) -> Bool {
   }
 }
 
-// ## Lemmas
+// ## Facts for the prover
 
 // Filling in a term keeps its symbol, and fills in each of its parts. A fixed unknown stays.
 pub proof fn fills_parts(term: Term, filling: Filling) {

@@ -67,7 +67,7 @@ pub spec fn is_justified(is_true: fn(Term) -> Bool, proof: Proof, step: Step) ->
   }
 }
 
-// ## Proofs
+// ## Facts for the prover
 
 // Neither a step's copying nor any substitution changes a theorem's conclusion or hypotheses.
 pub proof fn fixed_is_never_set(term: Term, filling: Filling, step: Int) {

@@ -38,7 +38,7 @@ pub fn lemma_of(name: Str, board: Board) -> Rule? {
 }
 
 // Whether it's within the limits on what a member may write.
-pub fn fits_a_line(lemma: Rule) -> Bool {
+pub fn fits_length_and_depth(lemma: Rule) -> Bool {
   not Listed { rule: lemma, is_lemma: true }.is_too_long()
     and ([lemma.conclusion] + lemma.premises).all(term => nesting(term) <= max_nesting)
 }

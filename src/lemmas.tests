@@ -20,14 +20,14 @@ test "a PROVE's lemma has the unknowns that remain, numbered from the left" {
 test "a lemma's line has at most 4,096 bytes, as RULES spells it" {
   wide = "f({"≤,".repeat(816)}abcde)"
   expect "{Listed { rule: rule("r {wide}"), is_lemma: true }}".size == 4_096
-  expect fits_a_line(rule("r {wide}"))
-  expect not fits_a_line(rule("rr {wide}"))
-  expect not fits_a_line(rule("r a IF {wide}"))
+  expect fits_length_and_depth(rule("r {wide}"))
+  expect not fits_length_and_depth(rule("rr {wide}"))
+  expect not fits_length_and_depth(rule("r a IF {wide}"))
 }
 
 test "a lemma nests at most 100 deep" {
   (depth, leaf) = (each(100, 101), each("z", "?n"))
   inner = "{"s(".repeat(depth - 3)}{leaf}{")".repeat(depth - 3)}"
   deep = lemma("p(?x, s(?x), a)", ["root r p({inner}, ?y, ?z)"]) else panic("it's finished")
-  expect fits_a_line(deep) == (depth == 100)
+  expect fits_length_and_depth(deep) == (depth == 100)
 }

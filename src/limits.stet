@@ -72,7 +72,7 @@ pub spec fn displaces(value: Term, unknown: Unknown) -> Bool {
   if value is :unknown(other) { other < unknown } else { true }
 }
 
-// ## Lemmas
+// ## Facts for the prover
 
 pub proof fn leaves_the_unset(filling: Filling, unknown: Unknown) {
   claim set_by(filling).has(unknown) or filled(:unknown(unknown), filling) == :unknown(unknown)

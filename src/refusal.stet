@@ -8,8 +8,8 @@ import ./unify { Conflict }
 pub type Refusal =
   | name_in_use(Text)
   | rule_in_use(proof: Text, step: Int)
-  | published(lemma: Text)
-  | proves_lemma(Text)
+  | cannot_retract_published(lemma: Text)
+  | cannot_drop_published(lemma: Text)
   | unfinished(proof: Text)
   | rule_too_long
   | lemma_too_large
@@ -37,8 +37,8 @@ pub fn Refusal.reply(self) -> Text {
   match self {
     :name_in_use(name) => "REFUSED exists the name {name} is in use\n"
     :rule_in_use(proof, step) => "REFUSED used step {step} of {proof} uses that rule\n"
-    :published(lemma) => "REFUSED used the lemma {lemma} rests on that step\n"
-    :proves_lemma(lemma) => "REFUSED used the lemma {lemma} rests on that proof\n"
+    :cannot_retract_published(lemma) => "REFUSED used the lemma {lemma} rests on that step\n"
+    :cannot_drop_published(lemma) => "REFUSED used the lemma {lemma} rests on that proof\n"
     :unfinished(proof) => "REFUSED unfinished the proof {proof} still has an open goal\n"
     :rule_too_long => "REFUSED large the rule's line in RULES would be over {max_line_size} bytes\n"
     :lemma_too_large => "REFUSED large the lemma would be too long or too deep for a rule\n"

@@ -12,7 +12,8 @@ pub const max_line_size = 4_096
 
 const digits = ascii_set("0123456789")
 
-// Every character but these may be part of a name, so `≤` and `+` are symbols like any other.
+// A name runs up to one of these, so `≤` and `+` are symbols like any other. An invisible character
+// passes, since older data has names with them. `check_visible` keeps those out of a new name.
 fn is_in_name(c: Char) -> Bool {
   not (c is '(' | ')' | ',' | '?' | '.' or c.is_space() or c.is_unsafe_to_print())
 }

@@ -133,7 +133,7 @@ pub spec fn State.records_real_steps(self, before: State) -> Bool {
   }
 }
 
-// ## Lemmas
+// ## Facts for the prover
 
 pub proof fn new_state_is_valid() { claim State {}.is_valid() }
 
