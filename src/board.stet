@@ -46,7 +46,8 @@ spec fn lists_goals(shown: Map<GoalId, Term>, open: Map<GoalId, Term>, filling: 
     and every goal, statement in shown { statement == filled(open[goal], filling) }
 }
 
-// It has the proof's steps and open goals, filled in with just the choices that the steps require.
+// It has the proof's steps and open goals, filled in so that every step checks, and with just the
+// choices that the steps require.
 pub spec fn Board.is_of(self, proof: Proof) -> Bool {
   @theorem == proof.theorem
     and lists_steps(@steps, proof.steps, @filling)
@@ -57,6 +58,7 @@ pub spec fn Board.is_of(self, proof: Proof) -> Bool {
 }
 
 pub fn Board.of(proof: Proof) -> Board {
+  // This is the main claim. Each of the others is about something that `is_of` doesn't mention.
   claim if succeeds { result.is_of(proof) }
 
   // It's finished exactly when no goal remains, and then its statement follows from the rules.
@@ -66,8 +68,7 @@ pub fn Board.of(proof: Proof) -> Board {
       and follows(statement, proof.steps, 0, result.filling)
   }
 
-  // The substitutions make every step check, and the steps require each one of them.
-  claim if succeeds { all_check(result.filling, proof.steps) }
+  // The steps require each of the values that members are shown.
   claim if succeeds {
     every other: Filling {
       if all_check(other, proof.steps) {
@@ -84,15 +85,6 @@ pub fn Board.of(proof: Proof) -> Board {
   // There's a board exactly when the steps can check together within the limits.
   claim succeeds == has_board(proof.statement, proof.steps)
   claim if succeeds { board_fits(result.filling, proof.statement, proof.steps) }
-
-  // The substitutions reach every open goal.
-  claim if succeeds {
-    every goal: GoalId { result.open.has(goal) == proof.open.has(goal) }
-  }
-
-  claim if succeeds {
-    every goal, statement in result.open { statement == filled(proof.open[goal], result.filling) }
-  }
 
   var solution = solve(proof.steps), room = max_board_size
   spec filling = solution.filling

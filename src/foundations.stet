@@ -203,11 +203,7 @@ pub proof fn spares_lemmas(before: State, after: State, name: Text) {
     after.is_founded()
   }
 
-  prove every other: Text, saved: Proof {
-    if after.differs_only_in(before, name) and other != name and before.holds(other, saved) {
-      after.holds(other, saved)
-    }
-  }
+  keeps_other_proofs(before, after, name)
 }
 
 pub proof fn lemma_is_finished(state: State, name: Text, proof: Proof) {

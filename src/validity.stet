@@ -137,6 +137,15 @@ pub spec fn State.records_real_steps(self, before: State) -> Bool {
 
 pub proof fn new_state_is_valid() { claim State {}.is_valid() }
 
+// A change to one proof changes no other.
+proof fn keeps_other_proofs(before: State, after: State, name: Text) {
+  claim every other: Text, saved: Proof {
+    if after.differs_only_in(before, name) and other != name and before.holds(other, saved) {
+      after.holds(other, saved)
+    }
+  }
+}
+
 pub proof fn stays_valid(before: State, after: State, name: Text, proof: Proof) {
   claim if before.is_valid()
       and after.differs_only_in(before, name)
@@ -145,11 +154,7 @@ pub proof fn stays_valid(before: State, after: State, name: Text, proof: Proof) 
     after.is_valid()
   }
 
-  prove every other: Text, saved: Proof {
-    if after.differs_only_in(before, name) and other != name and before.holds(other, saved) {
-      after.holds(other, saved)
-    }
-  }
+  keeps_other_proofs(before, after, name)
 }
 
 pub proof fn stays_valid_without(before: State, after: State, name: Text) {
@@ -159,11 +164,7 @@ pub proof fn stays_valid_without(before: State, after: State, name: Text) {
     after.is_valid()
   }
 
-  prove every other: Text, saved: Proof {
-    if after.differs_only_in(before, name) and other != name and before.holds(other, saved) {
-      after.holds(other, saved)
-    }
-  }
+  keeps_other_proofs(before, after, name)
 }
 
 // A change to the rules that no step uses changes no proof.
