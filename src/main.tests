@@ -31,6 +31,45 @@ fn receive(connection: Str) -> Text {
   write_bytes(connection, "", 1s).bytes().utf8_lossy().trim_end()
 }
 
+// Ann sends each request, and none is refused.
+fn carry_out(requests: List<Text>) {
+  for request in requests {
+    expect send("ann", request).lines().last() is some(line) and line.starts_with("OK")
+  }
+}
+
+// Ann sends each request, and is sent nothing but OK.
+fn carry_out_quietly(requests: List<Text>) {
+  for request in requests { expect send("ann", request) == "OK" }
+}
+
+// The power fails, and then Ann and Bo sign in again.
+fn restart() {
+  power_loss()
+  start([])
+  for member in ["ann", "bo"] {
+    close(member)
+    sign_in(member)
+  }
+}
+
+// Ann and Bo each send a request at the same moment.
+fn send_together(first: Str, second: Str) -> (Text, Text) {
+  tasks.all(() => send("ann", first), () => send("bo", second))
+}
+
+// A test that calls this runs many times, with the two requests' work in different orders.
+fn race(first: Str, second: Str) -> (Text, Text) {
+  simulate(only: [], () => send_together(first, second))
+}
+
+// Signs in once the saves have ended. A save goes on when its connection is cut, so one may
+// still be under way when `simulate` returns.
+fn sign_in_after_faults(member: Str) {
+  wait(30s)
+  sign_in(member)
+}
+
 test "a stranger is turned away, and none of their lines is run" {
   with_server(() => {
     for at, first_line in ["RULES", "HELLO", "HELLO ", "HELLO ann", "HELLO {token("eve")}"] {
@@ -115,8 +154,7 @@ test "the deepest rule survives a power failure" {
   with_server(() => {
     deep = "{"s(".repeat(99)}?n{")".repeat(99)}"
     expect send("ann", "RULE deep {deep} IF {deep}") == "OK"
-    power_loss()
-    start([])
+    restart()
     sign_in("cy")
     expect send("cy", "RULES") == "RULE deep {deep} IF {deep}\nOK"
   })
@@ -153,15 +191,13 @@ test "a shutdown doesn't wait for an idle client" {
 // Ann and Bo join a proof whose two branches, 1.1 and 1.2, share the unknown ?x.
 fn with_two_branches(scenario: fn()) {
   with_server(() => {
-    for request in [
+    carry_out_quietly([
       "RULE split and(?p, ?q) IF ?p, ?q",
       "RULE even0 even(z)",
       "RULE even2 even(s(s(?n))) IF even(?n)",
       "RULE positive positive(s(?n))",
       "PROVE demo and(even(?x), positive(?x))",
-    ] {
-      expect send("ann", request) == "OK"
-    }
+    ])
 
     expect send("ann", "JOIN demo")
       == "BOARD demo 0\nGOAL root and(even(?x), positive(?x))\nOPEN 1\nOK"
@@ -178,8 +214,7 @@ test "two members finish a proof, which is still there after a power failure" {
     expect receive("bo").ends_with("GOAL 3.1 even(?n.3)\nOPEN 1")
     expect send("ann", "APPLY 3.1 even0").ends_with("OK 4")
 
-    power_loss()
-    start([])
+    restart()
     sign_in("cy")
     expect send("cy", "PROOFS") == "PROOF demo\nOK"
     expect send("cy", "JOIN demo") == """
@@ -254,20 +289,26 @@ test "everyone at a proof is sent a step's goals and substitutions, and nobody e
 
 test "of two members who take one goal at once, one is refused, after being sent the other's step" {
   with_two_branches(() => {
-    members = ["ann", "bo"]
-    replies =
-      simulate(only: [], () => tasks.map(members, member => send(member, "APPLY 1.1 even0")))
-    winner = replies.find_where(reply => reply.ends_with("\nOK 2")) else panic("nobody won")
-    expect replies[1 - winner]
-      == replies[winner].trim_suffix("OK 2")
-        + "BLOCKER 2 {members[winner]} 1.1 even0 it closed that goal\nREFUSED taken the goal is closed"
+    (first, second) = race("APPLY 1.1 even0", "APPLY 1.1 even0")
+    (winner, won, lost) = if first.ends_with("OK 2") {
+      ("ann", first, second)
+    } else {
+      ("bo", second, first)
+    }
+
+    expect won.ends_with("\nOK 2")
+    expect lost
+      == won.trim_suffix("OK 2")
+        + "BLOCKER 2 {winner} 1.1 even0 it closed that goal\nREFUSED taken the goal is closed"
   })
 }
 
 test "a member who stops reading holds nobody up, and then gets the whole board" {
   with_server(() => {
-    expect send("ann", "RULE again ?p IF ?p") == "OK"
-    expect send("ann", "PROVE long f({"abcdefghijklmnopqrstuvwxyz, ".repeat(140)}z)") == "OK"
+    carry_out_quietly([
+      "RULE again ?p IF ?p",
+      "PROVE long f({"abcdefghijklmnopqrstuvwxyz, ".repeat(140)}z)",
+    ])
     for member in ["ann", "bo"] { expect send(member, "JOIN long").ends_with("OK") }
     expect send("ann", "APPLY root again").ends_with("OK 1")
     for step in 1..60 {
@@ -280,20 +321,13 @@ test "a member who stops reading holds nobody up, and then gets the whole board"
   })
 }
 
-// What a newcomer is shown once the saves have ended. A save goes on when its connection is cut,
-// so one may still be under way when `simulate` returns.
-fn board_after_faults() -> Text {
-  wait(30s)
-  sign_in("cy")
-  send("cy", "JOIN demo")
-}
-
 // This runs many times, with a crash, a power loss or a disk fault at each write in turn.
 test "whatever fails, a step that anyone was told of is kept, and a refused one isn't" {
   with_two_branches(() => {
     (reply, news) = simulate(() => (send("ann", "APPLY 1.1 even0"), receive("bo")))
 
-    board = board_after_faults()
+    sign_in_after_faults("cy")
+    board = send("cy", "JOIN demo")
     was_saved = board.starts_with("BOARD demo 2\n") and board.contains("SET ?x z\n")
     was_dropped = board.starts_with("BOARD demo 1\n") and not board.contains("SET ?x")
     was_told = reply.contains("STEP 2") or reply.contains("OK") or news.contains("STEP 2")
@@ -303,11 +337,10 @@ test "whatever fails, a step that anyone was told of is kept, and a refused one 
 
 test "whatever fails, a step that a refusal names is kept" {
   with_two_branches(() => {
-    (zero, positive) = simulate(
-      () => tasks.all(() => send("ann", "APPLY 1.1 even0"), () => send("bo", "APPLY 1.2 positive"))
-    )
+    (zero, positive) = simulate(() => send_together("APPLY 1.1 even0", "APPLY 1.2 positive"))
 
-    board = board_after_faults()
+    sign_in_after_faults("cy")
+    board = send("cy", "JOIN demo")
     expect board.ends_with("\nOK") and not board.contains("STEP 3")
     expect not zero.contains("BLOCKER") or board.contains("STEP 2 bo 1.2 positive\n")
     expect not positive.contains("BLOCKER") or board.contains("STEP 2 ann 1.1 even0\n")
@@ -369,8 +402,7 @@ test "a retraction takes the steps that stood on it, and the substitutions that 
     expect send("ann", "RETRACT 5") == "REFUSED missing there's no step 5"
 
     board = send("ann", "JOIN demo")
-    power_loss()
-    start([])
+    restart()
     sign_in("cy")
     expect send("cy", "JOIN demo") == board
     expect send("cy", "APPLY 1.1 even2").ends_with("OK 6")
@@ -379,10 +411,7 @@ test "a retraction takes the steps that stood on it, and the substitutions that 
 
 test "a step that races with the retraction of its branch is never left behind" {
   with_two_branches(() => {
-    (step, retraction) = simulate(
-      only: [],
-      () => tasks.all(() => send("ann", "APPLY 1.1 even0"), () => send("bo", "RETRACT 1")),
-    )
+    (step, retraction) = race("APPLY 1.1 even0", "RETRACT 1")
     expect retraction.ends_with("\nOK")
     expect step.contains("\nOK 2") or step.ends_with("went when bo retracted step 1")
     revision = if step.contains("\nOK 2") { 3 } else { 2 }
@@ -393,10 +422,7 @@ test "a step that races with the retraction of its branch is never left behind" 
 
 test "of two steps in flight that can't both stand, the second is refused and names the first" {
   with_two_branches(() => {
-    (zero, positive) = simulate(
-      only: [],
-      () => tasks.all(() => send("ann", "APPLY 1.1 even0"), () => send("bo", "APPLY 1.2 positive")),
-    )
+    (zero, positive) = race("APPLY 1.1 even0", "APPLY 1.2 positive")
     (accepted, refused, blocker) = if zero.ends_with("OK 2") {
       (zero, positive, "2 ann 1.1 even0 s(_) would have to equal z")
     } else {
@@ -412,8 +438,7 @@ test "of two steps in flight that can't both stand, the second is refused and na
 
 test "a step that would set an unknown to an expression containing itself is refused" {
   with_server(() => {
-    expect send("ann", "RULE refl eq(?a, ?a)") == "OK"
-    expect send("ann", "PROVE loop eq(?x, s(?x))") == "OK"
+    carry_out_quietly(["RULE refl eq(?a, ?a)", "PROVE loop eq(?x, s(?x))"])
     expect send("ann", "JOIN loop").ends_with("OK")
     expect send("ann", "APPLY root refl")
       == "REFUSED mismatch ?x would have to equal s(?x), which contains it"
@@ -457,10 +482,7 @@ test "a step uses whichever rule has the name when it arrives" {
 
 test "a rule is either used or withdrawn, when two members try both at once" {
   with_two_branches(() => {
-    (step, withdrawal) = simulate(
-      only: [],
-      () => tasks.all(() => send("ann", "APPLY 1.1 even0"), () => send("bo", "WITHDRAW even0")),
-    )
+    (step, withdrawal) = race("APPLY 1.1 even0", "WITHDRAW even0")
     if step.ends_with("OK 2") {
       expect withdrawal.ends_with("REFUSED used step 2 of demo uses that rule")
     } else {
@@ -474,15 +496,13 @@ test "a step that's only too large because of another branch is told whose step 
   hundred = "f({"?u, ".repeat(99)}?u)"
   (first, second) = each(("1.1 p", "1.2 q"), ("1.2 q", "1.1 p"))
   with_server(() => {
-    for request in [
+    carry_out_quietly([
       "RULE split all(?a, ?b, ?c) IF ?a, ?b, ?c",
       "RULE p p({hundred})",
       "RULE q q(?u, {hundred})",
       "RULE r r",
       "PROVE demo all(p(?x), q(?x, ?y), r)",
-    ] {
-      expect send("ann", request) == "OK"
-    }
+    ])
 
     for member in ["ann", "bo"] { expect send(member, "JOIN demo").ends_with("OK") }
     expect send("ann", "APPLY root split").ends_with("OK 1")
@@ -500,19 +520,17 @@ test "a step that's only too large because of another branch is told whose step 
 test "a step that clashes with another branch is told of it, even if it's also too large" {
   hundred = "f({"?u, ".repeat(99)}?u)"
   with_server(() => {
-    for request in [
+    carry_out_quietly([
       "RULE split all(?a, ?b, ?c) IF ?a, ?b, ?c",
       "RULE p p({hundred})",
       "RULE q q(?u, {hundred}, b)",
       "RULE r r(a)",
       "PROVE demo all(p(?x), q(?x, ?y, ?z), r(?z))",
-    ] {
-      expect send("ann", request) == "OK"
-    }
+    ])
 
     expect send("ann", "JOIN demo").ends_with("OK")
-    for move in ["root split", "1.3 r", "1.1 p"] {
-      expect send("ann", "APPLY {move}").contains("\nOK")
+    for at, move in ["root split", "1.3 r", "1.1 p"] {
+      expect send("ann", "APPLY {move}").ends_with("\nOK {at + 1}")
     }
 
     expect send("ann", "APPLY 1.2 q") == """
@@ -523,22 +541,6 @@ test "a step that clashes with another branch is told of it, even if it's also t
 }
 
 // ## Theorems and lemmas
-
-// Ann sends each request, and none is refused.
-fn carry_out(requests: List<Text>) {
-  for request in requests {
-    expect send("ann", request).lines().last() is some(line) and line.starts_with("OK")
-  }
-}
-
-fn restart() {
-  power_loss()
-  start([])
-  for member in ["ann", "bo"] {
-    close(member)
-    sign_in(member)
-  }
-}
 
 const trans = "trans le(?x, ?z) IF le(?x, ?y), le(?y, ?z)"
 const up = "up le(?n, s(?n))"
@@ -782,11 +784,6 @@ test "BASIS has the order that RULES has" {
   })
 }
 
-// Ann and Bo each send a request at the same moment.
-fn race(first: Str, second: Str) -> (Text, Text) {
-  simulate(only: [], () => tasks.all(() => send("ann", first), () => send("bo", second)))
-}
-
 test "a proof is either published or reopened, when two members try both at once" {
   with_finished_theorem(() => {
     (retraction, publication) = race("RETRACT 5", "PUBLISH weak")
@@ -828,8 +825,7 @@ test "whatever fails, a lemma and its lock come and go together, and a confirmed
     if not publishes { carry_out(["PUBLISH weak"]) }
     reply = simulate(() => send("ann", if publishes { "PUBLISH weak" } else { "WITHDRAW weak" }))
 
-    wait(30s)  // A save goes on when its connection is cut.
-    sign_in("cy")
+    sign_in_after_faults("cy")
     rules = send("cy", "RULES")
     is_lemma = rules.contains("\nLEMMA {weak}\n")
     expect rules.ends_with("\nOK") and not rules.contains("RULE weak")
@@ -1039,8 +1035,7 @@ test "whatever fails, a drop is all or nothing, and one that anyone was told of 
     board = send("ann", "JOIN try")
     (reply, news) = simulate(() => (send("bo", "DROP try"), receive("ann")))
 
-    wait(30s)  // A save goes on when its connection is cut.
-    sign_in("cy")
+    sign_in_after_faults("cy")
     if send("cy", "PROOFS") == "PROOF weak\nOK" {
       expect not reply.contains("REFUSED")
       expect send("cy", "WITHDRAW trans") == "OK" and send("cy", "PROVE try p") == "OK"
