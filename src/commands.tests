@@ -204,29 +204,36 @@ fn expect_fair(refusal: Refusal, model: Model, move: Move) {
   }
 }
 
+// Sends the move's APPLY. The model makes the move too, or else agrees with the refusal.
+fn try_on_both(edit state: State, proof: Str, edit model: Model, move: Move) {
+  number = send_apply(edit state, proof, move.goal, move.rule) catch refusal {
+    return expect_fair(refusal, model, move)
+  }
+
+  expect number == move.number
+  model = model.with_move(move)
+}
+
+fn send_apply(edit state: State, proof: Str, goal: Str, rule_name: Str) -> Int {
+  request = protocol.parse("APPLY {goal} {rule_name}") catch e {
+    panic("a test has a bad APPLY: {e}")
+  }
+
+  :apply(goal_id, parsed_name) = request else panic("it's an APPLY")
+  apply(edit state, proof, "ann", goal_id, parsed_name)
+}
+
 // Makes up a rule, and applies it to one of the open goals.
-fn try_a_move(edit rng: random.Rng, edit state: State, edit model: Model, rule_name: Text) {
+fn try_a_new_rule(edit rng: random.Rng, edit state: State, edit model: Model, rule_name: Text) {
   open = model.open_goals()
   goal = open[rng.below(open.size)]
   conclusion = random_call(edit rng, "p", 2, 2)
   var premises = List<Expression>()
   for _ in 0..rng.below(4) { premises.push(random_call(edit rng, "p", 2, rng.below(2))) }
 
-  condition: Text = if premises.is_empty() {
-    ""
-  } else {
-    "IF {premises.map(it => it.written()).join(", ")}"
-  }
-
-  add_rule(edit state, rule("{rule_name} {conclusion.written()} {condition}"))
-  :apply(goal_id, _) = protocol.parse("APPLY {goal} {rule_name}") else panic("it's an APPLY")
+  add_rule(edit state, rule("{rule_name} {Inference { conclusion, premises }.written()}"))
   move = Move { number: state.revision("demo") + 1, goal, rule: rule_name, conclusion, premises }
-  number = apply(edit state, "demo", "ann", goal_id, rule_name) catch refusal {
-    return expect_fair(refusal, model, move)
-  }
-
-  expect number == move.number
-  model = model.with_move(move)
+  try_on_both(edit state, "demo", edit model, move)
 }
 
 fn play_a_session(seed: u64) {
@@ -242,7 +249,7 @@ fn play_a_session(seed: u64) {
       retract(edit state, "demo", "bo", number)
       model = model.without([number])
     } else {
-      try_a_move(edit rng, edit state, edit model, "rule{turn}")
+      try_a_new_rule(edit rng, edit state, edit model, "rule{turn}")
     }
 
     mirror.read(state.feed.between("demo", seen, state.revision("demo")) else panic("no update"))
@@ -325,24 +332,18 @@ fn Trial.try_to_supply(edit self, name: Str, supplied: Inference) {
 }
 
 fn Trial.try_a_step(edit self, name: Str) {
-  model = copy @group.proofs[name]
-  open = model.open_goals()
+  open = @group.proofs[name].open_goals()
   goal = @rng.choice(open) else return
   names = @group.rules.keys() + ["given.1", "given.2"]
-  :apply(goal_id, rule_name) =
-    protocol.parse("APPLY {goal} {names[@rng.below(names.size)]}") else panic("it's an APPLY")
+  rule_name = names[@rng.below(names.size)]
   usable = @group.usable(name)
   Inference { conclusion, premises } = usable.get(rule_name) else {
-    expect apply(edit @state, name, "ann", goal_id, rule_name) fails :missing(_)
+    expect send_apply(edit @state, name, goal, rule_name) fails :missing(_)
     return
   }
 
   move = Move { number: @state.revision(name) + 1, goal, rule: rule_name, conclusion, premises }
-  _ = apply(edit @state, name, "ann", goal_id, rule_name) catch refusal {
-    return expect_fair(refusal, model, move)
-  }
-
-  @group.proofs[name] = model.with_move(move)
+  try_on_both(edit @state, name, edit @group.proofs[name], move)
 }
 
 // If the proof goes, a new one takes its name.
