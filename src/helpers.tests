@@ -1,6 +1,9 @@
-// Short ways to write terms, rules and proofs in tests.
+// Short ways to write terms, rules and proofs in tests, and to read what members are sent.
 import scan
+import ./news
 import ./proofs { Choice, GoalId, Proof, Step }
+import ./refusal { Refusal }
+import ./state { State }
 import ./syntax
 import ./terms { Rule, Term }
 
@@ -26,4 +29,30 @@ pub fn proof_of(statement: Str, moves: [Text]) -> Proof {
   var proof = Proof(term(statement))
   for move in moves { proof.add(next_step(proof, move)) }
   proof
+}
+
+pub fn reply_to(command: fn() fails Refusal) -> Text {
+  command() catch refusal { return refusal.reply() }
+  "OK\n"
+}
+
+pub fn word_for(command: fn() fails Refusal) -> Text { reply_to(command).words().get(1) else "OK" }
+
+pub fn demo_board(state: State) -> Text { news.since(state, "demo", none) }
+
+// What a client knows from the lines that it has been sent, by each line's first two words.
+pub data Mirror { lines: Map<Text, Text> = Map() }
+
+pub fn Mirror.read(edit self, text: Str) {
+  for line in text.lines() {
+    match line.words().list() {
+      ["BOARD", ..] => @lines.clear()
+      ["UPDATE", ..] => {}
+      ["OPEN" | "FINISHED", ..] => @lines["status"] = line
+      [word, key] if word.starts_with("UN") =>
+        expect @lines.swap_remove("{word[2..]} {key}") is not none
+      [word, key, ..] => @lines["{word} {key}"] = line
+      else => panic("a line has one word")
+    }
+  }
 }
