@@ -4,7 +4,7 @@ import os
 import pathlib
 import subprocess
 
-from client import Member, launch_server, start_server
+from client import Member, Server
 
 
 def answers():
@@ -20,13 +20,7 @@ def restore(folder):
     subprocess.run(f"mkdir {folder} && tar -xzf backup.tar.gz -C {folder}", shell=True, check=True)
 
 
-def stop(server):
-    server.terminate()
-    assert server.wait(timeout=30) == 0, "the server didn't stop cleanly"
-
-
-server = start_server()
-try:
+with Server() as server:
     ann = Member()
     for n in range(300):
         ann.ok(f"PROVE p{n} p")
@@ -36,25 +30,20 @@ try:
         ann.ok(request)
     expected = answers()
 
-    server.kill()
-    server.wait()
-    server = start_server()
-    stop(server)
-    back_up()
+    server.kill_and_restart()
+    server.stop()
 
-    restore("restored")
-    server = start_server("restored")
+back_up()
+restore("restored")
+with Server("restored") as server:
     assert answers() == expected, "the restored server answers differently"
-    stop(server)
+    server.stop()
 
-    # After a clean stop, a file that's cut short stops the server. The data is in one of two files,
-    # and the other is nearly empty.
-    for eighths in range(8):
-        folder = pathlib.Path(f"cut{eighths}")
-        restore(folder)
-        file = max(folder.glob("state.[01]"), key=os.path.getsize)
-        os.truncate(file, len(file.read_bytes().rstrip(b"\0")) * eighths // 8)
-        server = launch_server(folder)
-        assert server.wait(timeout=30) == 4, f"{eighths}/8 of a file wasn't called damaged"
-finally:
-    server.kill()
+# After a clean stop, a file that's cut short stops the server. The data is in one of two files, and
+# the other is nearly empty.
+for eighths in range(8):
+    folder = pathlib.Path(f"cut{eighths}")
+    restore(folder)
+    file = max(folder.glob("state.[01]"), key=os.path.getsize)
+    os.truncate(file, len(file.read_bytes().rstrip(b"\0")) * eighths // 8)
+    assert Server(folder).fail_to_start() == 4, f"{eighths}/8 of a file wasn't called damaged"

@@ -8,18 +8,46 @@ PORT = int(os.environ["PORT"])
 TOKEN = "0123456789abcdef0123456789abcdef"
 
 
-def launch_server(data, port=PORT):
-    return subprocess.Popen(
-        [os.environ["PROGRAM"], "--listen", f"127.0.0.1:{port}", "--data", data],
-        env={**os.environ, "MEMBERS": f"ann:{TOKEN}"},
-        stdout=subprocess.PIPE,
-    )
+class Server:
+    # It runs for the length of a `with` block.
+    def __init__(self, data="data", port=PORT, members=f"ann:{TOKEN}"):
+        self.command = [os.environ["PROGRAM"], "--listen", f"127.0.0.1:{port}", "--data", data]
+        self.environment = {**os.environ, "MEMBERS": members}
 
+    def __enter__(self):
+        self.start()
+        return self
 
-def start_server(data="data"):
-    server = launch_server(data)
-    assert server.stdout.readline().startswith(b"listening"), "the server didn't start"
-    return server
+    def __exit__(self, *_):
+        self.kill()
+
+    def launch(self):
+        # Returns whether it's listening.
+        self.process = subprocess.Popen(self.command, env=self.environment, stdout=subprocess.PIPE)
+        return self.process.stdout.readline().startswith(b"listening")
+
+    def start(self):
+        assert self.launch(), "the server didn't start"
+
+    def fail_to_start(self):
+        # Returns the exit code.
+        try:
+            assert not self.launch(), "the server started"
+            return self.process.wait(timeout=30)
+        finally:
+            self.kill()
+
+    def stop(self):
+        self.process.terminate()
+        assert self.process.wait(timeout=30) == 0, "the server didn't stop cleanly"
+
+    def kill(self):
+        self.process.kill()
+        self.process.wait()
+
+    def kill_and_restart(self):
+        self.kill()
+        self.start()
 
 
 class Member:

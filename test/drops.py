@@ -2,7 +2,7 @@
 # Runs the built server with the largest drop, members who drop each other's proofs, and a kill.
 from concurrent.futures import ThreadPoolExecutor
 
-from client import Member, start_server
+from client import Member, Server
 
 
 def largest_drop(ann):
@@ -49,17 +49,12 @@ def one_name(ann):
         assert sum(pool.map(work, range(20))) > 0
 
 
-server = start_server()
-try:
+with Server() as server:
     ann = Member()
     for check in [one_name, largest_drop]:
         ann.run(check)
 
-    server.kill()
-    server.wait()
-    server = start_server()
+    server.kill_and_restart()
     again = Member()
     assert again.ok("PROOFS") == ["OK"], "a kill brought a proof back"
     again.ok("WITHDRAW leaf")
-finally:
-    server.kill()

@@ -2,7 +2,7 @@
 # Runs the built server with the largest theorems and lemmas, the longest chain of them, and a kill.
 import time
 
-from client import Member, start_server
+from client import Member, Server
 
 
 def most_hypotheses(ann):
@@ -52,18 +52,13 @@ def basis_of_the_chain(ann):
         assert lines[:-1] == [f"{'LEMMA' if n else 'RULE'} l{n:04} p(?x) IF p(?x)" for n in range(top)]
 
 
-server = start_server()
-try:
+with Server() as server:
     ann = Member()
     for check in [most_hypotheses, largest_statements, longest_chain, basis_of_the_chain]:
         ann.run(check)
 
-    server.kill()
-    server.wait()
-    server = start_server()
+    server.kill_and_restart()
     again = Member()
     again.run(basis_of_the_chain)
     again.ok("JOIN l1999")
     again.refused("RETRACT 3", "used")
-finally:
-    server.kill()

@@ -14,7 +14,7 @@
 import pathlib
 import tarfile
 
-from client import Member, start_server
+from client import Member, Server
 
 RULES = ["RULE r\u200b p", "RULE succ lt(?n, ?n+1)", "RULE w a IF " + ", ".join(["a"] * 1500)]
 
@@ -62,10 +62,7 @@ def removed(ann):
 with tarfile.open(pathlib.Path(__file__).with_name("old_data.tar.gz")) as archive:
     archive.extractall()
 
-server = start_server()
-try:
+with Server():
     ann = Member()
     for check in [listed, retracted, applied, published, removed]:
         ann.run(check)
-finally:
-    server.kill()

@@ -4,7 +4,7 @@
 import time
 from concurrent.futures import ThreadPoolExecutor
 
-from client import Member, start_server
+from client import Member, Server
 
 
 def many_members(ann):
@@ -78,20 +78,13 @@ def longest_chain(ann):
     assert ann.known["GOAL", "49.1"] == "c(?x)"
 
 
-server = start_server()
-try:
+with Server() as server:
     ann = Member()
     for check in [many_members, most_steps, deepest_term, longest_chain]:
         ann.run(check)
 
-    server.kill()
-    server.wait()
-    server = start_server()
+    server.kill_and_restart()
     again = Member()
     again.ok("JOIN chain")
     assert again.known == ann.known, "a kill changed the board"
-
-    server.terminate()
-    assert server.wait(timeout=30) == 0, "the server didn't stop cleanly"
-finally:
-    server.kill()
+    server.stop()
