@@ -19,7 +19,7 @@
 ### Members and connections
 - A server is one group, with one set of members and rules. The members are read at startup, so removing one takes a restart.
 - Any member may supply or withdraw a rule, publish or drop a proof, or retract anyone's step. Their share isn't limited, so one member can use up the 10,000 proofs, until some are dropped.
-- A new connection has a minute to begin its `HELLO`, which has exactly one space before the token and none after.
+- `HELLO` has exactly one space before the token and none after.
 - A member may be silent for any length of time between requests, and may have several connections. Their mistakes don't close the connection, apart from a line that's too long or takes over a minute to arrive.
 
 ### Names

@@ -1,31 +1,45 @@
 # Shared Proof Blackboard
 
-A TCP server where mathematicians work on different branches of one proof. Members apply the group's inference rules to open goals, and the server matches them by unification. Filling in an unknown on one branch updates all the others, and a step that no longer fits is told whose choice got in its way. A finished proof can be published as a lemma, for other proofs to use. Rules and proofs are saved to disk.
+This is a TCP server on which a group of mathematicians work on different branches of one proof. The group supplies inference rules, and members apply them to open goals. The server matches a rule to a goal by unification, which finds the values for unknowns that make two expressions equal. Filling in an unknown on one branch updates all the others, and a member whose step no longer fits is told whose choice got in the way. A finished proof can be published as a lemma, for other proofs to use. Rules and proofs are saved to disk.
+
+The server checks that a proof follows from the group's rules, and that check is [proved](#whats-proved). Reading requests, delivering replies and surviving a crash are [only tested](#whats-only-tested). Nothing judges whether a supplied rule is true.
 
 ## Running it
+Build the server, and start it with its members, an address and a folder for its data.
+
     stet build
     MEMBERS=ann:ann-0123456789abcdef,bo:bo-0123456789abcdef tmp/main --listen 127.0.0.1:7000 --data data
 
 `MEMBERS` is the group, as `name:token` pairs. For real use, give each a random token, as from `openssl rand -hex 16`. Nothing is encrypted, so reach it from other machines through a tunnel such as SSH's.
 
-Connect with a line client, such as `nc 127.0.0.1 7000`. Here `>` marks what Ann types:
+## A first proof
+Start a new server as above, and connect from two terminals, one for Ann and one for Bo, with a line client such as `nc 127.0.0.1 7000`. Type what follows `ann>` in hers, and what follows `bo>` in his. The lines below each request are its reply. While both are at one proof, each `UPDATE` also appears on the other's terminal, without the `OK`.
 
-    > HELLO ann-0123456789abcdef
+A new connection has a minute to begin signing in. Once both have, Ann supplies four rules about numbers, in which `z` is zero and `s(?n)` is the number after `?n`. She then starts a proof that some number, the unknown `?x`, is both even and positive.
+
+    ann> HELLO ann-0123456789abcdef
     OK ann
-    > RULE split and(?p, ?q) IF ?p, ?q
+    bo> HELLO bo-0123456789abcdef
+    OK bo
+    ann> RULE split and(?p, ?q) IF ?p, ?q
     OK
-    > RULE even0 even(z)
+    ann> RULE even0 even(z)
     OK
-    > RULE positive positive(s(?n))
+    ann> RULE even2 even(s(s(?n))) IF even(?n)
     OK
-    > PROVE demo and(even(?x), positive(?x))
+    ann> RULE positive positive(s(?n))
     OK
-    > JOIN demo
+    ann> PROVE demo and(even(?x), positive(?x))
+    OK
+    ann> JOIN demo
     BOARD demo 0
     GOAL root and(even(?x), positive(?x))
     OPEN 1
     OK
-    > APPLY root split
+
+Her first step closes the goal `root`, and opens two branches that share `?x`. Bo joins and takes the second, which changes the goal on the first.
+
+    ann> APPLY root split
     UPDATE 1 ann
     STEP 1 ann root split
     SET ?p.1 even(?x)
@@ -35,10 +49,16 @@ Connect with a line client, such as `nc 127.0.0.1 7000`. Here `>` marks what Ann
     GOAL 1.2 positive(?x)
     OPEN 2
     OK 1
-
-Bo joins and sends `APPLY 1.2 positive`, just before Ann takes the other branch:
-
-    > APPLY 1.1 even0
+    bo> JOIN demo
+    BOARD demo 1
+    STEP 1 ann root split
+    SET ?p.1 even(?x)
+    SET ?q.1 positive(?x)
+    GOAL 1.1 even(?x)
+    GOAL 1.2 positive(?x)
+    OPEN 2
+    OK
+    bo> APPLY 1.2 positive
     UPDATE 2 bo
     STEP 2 bo 1.2 positive
     SET ?x s(?n.2)
@@ -47,8 +67,62 @@ Bo joins and sends `APPLY 1.2 positive`, just before Ann takes the other branch:
     UNGOAL 1.2
     GOAL 1.1 even(s(?n.2))
     OPEN 1
+    OK 2
+
+Ann tries zero, and is told that Bo's step is in the way. She could remove it with `RETRACT 2`, but she finishes the proof with two instead.
+
+    ann> APPLY 1.1 even0
     BLOCKER 2 bo 1.2 positive z would have to equal s(_)
     REFUSED conflict the rule doesn't fit what was chosen on another branch
+    ann> APPLY 1.1 even2
+    UPDATE 3 ann
+    STEP 3 ann 1.1 even2
+    SET ?x s(s(?n.3))
+    SET ?p.1 even(s(s(?n.3)))
+    SET ?q.1 positive(s(s(?n.3)))
+    SET ?n.2 s(?n.3)
+    UNGOAL 1.1
+    GOAL 3.1 even(?n.3)
+    OPEN 1
+    OK 3
+    ann> APPLY 3.1 even0
+    UPDATE 4 ann
+    STEP 4 ann 3.1 even0
+    SET ?x s(s(z))
+    SET ?p.1 even(s(s(z)))
+    SET ?q.1 positive(s(s(z)))
+    SET ?n.2 s(z)
+    SET ?n.3 z
+    UNGOAL 3.1
+    FINISHED and(even(s(s(z))), positive(s(s(z))))
+    OK 4
+
+She publishes the proof as a lemma. Bo applies it like a rule in a proof of his own, and asks what that proof rests on.
+
+    ann> PUBLISH demo
+    OK
+    bo> PROVE reuse and(even(?y), positive(s(?w)))
+    OK
+    bo> JOIN reuse
+    BOARD reuse 0
+    GOAL root and(even(?y), positive(s(?w)))
+    OPEN 1
+    OK
+    bo> APPLY root demo
+    UPDATE 1 bo
+    STEP 1 bo root demo
+    SET ?w s(z)
+    SET ?y s(s(z))
+    UNGOAL root
+    FINISHED and(even(s(s(z))), positive(s(s(z))))
+    OK 1
+    bo> BASIS reuse
+    LEMMA demo and(even(s(s(z))), positive(s(s(z))))
+    RULE even0 even(z)
+    RULE even2 even(s(s(?n))) IF even(?n)
+    RULE positive positive(s(?n))
+    RULE split and(?p, ?q) IF ?p, ?q
+    OK
 
 ## Backing up
 A damaged data file stops the server, with exit code 4, but there's a limit. A file that's cut short after a crash or a kill, or in a copy of a running server's folder, can't be told from a write that a crash interrupted. The server then starts without the work that was cut off. So only copy the folder after a clean stop:

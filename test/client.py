@@ -53,11 +53,11 @@ class Server:
 class Member:
     slowest = 0.0
 
-    def __init__(self):
+    def __init__(self, token=TOKEN):
         self.socket = socket.create_connection(("127.0.0.1", PORT), timeout=60)
         self.input = self.socket.makefile(encoding="utf-8")
         self.known = {}  # The board, as far as the lines that have arrived tell.
-        self.ok(f"HELLO {TOKEN}")
+        self.welcome = self.ok(f"HELLO {token}")
 
     def ask(self, request):
         started = time.monotonic()
