@@ -27,7 +27,6 @@
 - An invisible character is reported before any other fault in the syntax of a RULE, PROVE or THEOREM.
 - An unknown runs up to a space, a parenthesis or a comma, so `?n.3` is refused for its `.`. A character that isn't safe to print is given by its code.
 - A hypothesis has just the one name, so `given.0` and `given.01` are `missing`, and plain `given` is a rule's name like any other.
-- What older versions saved is listed, applied, published, withdrawn and dropped by the same names, even if it would now be refused.
 
 ### Rules, proofs and steps
 - A rule can't be edited, or a proof restated, but a withdrawn name can be given to a new rule or lemma.

@@ -124,20 +124,6 @@ She publishes the proof as a lemma. Bo applies it like a rule in a proof of his 
     RULE split and(?p, ?q) IF ?p, ?q
     OK
 
-## Backing up
-A damaged data file stops the server, with exit code 4, but there's a limit. A file that's cut short after a crash or a kill, or in a copy of a running server's folder, can't be told from a write that a crash interrupted. The server then starts without the work that was cut off. So only copy the folder after a clean stop:
-
-1. Stop the server with SIGTERM, and wait for it to exit with 0. If it crashed or was killed, start it and stop it again.
-2. Archive the whole folder, and keep the archive on another machine. The server can then be started again.
-
-       (umask 077; tar -czf backup.tar.gz -C data .)
-
-To restore, unpack the archive into a new folder, and start the server with `--data restored` and the same `MEMBERS`, which aren't in the backup. If the archive is damaged or cut short, `tar` fails, and that folder mustn't be used.
-
-    mkdir restored && tar -xzf backup.tar.gz -C restored
-
-Back up before an upgrade too, since an older version may refuse what a newer one has saved.
-
 ## The protocol
 A request is one line of UTF-8. An expression is an unknown (`?x`), a constant (`z`) or a symbol with arguments (`≤(?x, s(z))`). A name may have any printable characters except spaces, invisible ones and `( ) , ? .`, so a symbol, a rule or a proof may be called `n<n+1`. An unknown's name is stricter, as described below.
 
@@ -146,7 +132,7 @@ A request is one line of UTF-8. An expression is an unknown (`?x`), a constant (
 | `HELLO token` | Signs in. It has to come first. |
 | `RULE name conclusion [IF premise, …]` | Adds a rule. |
 | `WITHDRAW name` | Removes a rule or lemma that no step uses. |
-| `RULES`, `PROOFS` | Lists them, in `RULE`, `LEMMA` or `PROOF` lines. A `RULE` line can be sent to another server as it is, unless an older version saved a rule that would now be refused. `LEMMA` isn't a request. |
+| `RULES`, `PROOFS` | Lists them, in `RULE`, `LEMMA` or `PROOF` lines. A `RULE` line can be sent to another server as it is, unless it's from [older data](#older-data). `LEMMA` isn't a request. |
 | `PROVE name statement` | Starts a proof. |
 | `THEOREM name conclusion [IF premise, …]` | Starts a proof of that rule. |
 | `DROP name` | Removes a proof that isn't published, with all its steps. It can't be undone. It needs no `JOIN`. |
@@ -169,7 +155,7 @@ The first goal is `root`. Goal `3.1` is the first premise of step 3, and `?n.3` 
 
 **Dropping a proof.** A drop can't be undone. The name is free at once, and a new proof of that name remembers nothing of the old one. Each connection that had joined the proof is sent one line, `DROPPED name member`, which says who dropped it, and is then joined to nothing. Like an update, that line arrives unasked, and a member who is behind may get it in place of the updates that they missed. A drop never changes what `RULES` lists, so a published proof's lemma has to be withdrawn first. `DROP` takes whichever proof has the name when it arrives. So after `UNSURE` or a lost connection, look with `JOIN` before you repeat one, since someone may have used the name again.
 
-A board begins with `BOARD proof revision`, and replaces all that the client knew. A theorem's next line is `THEOREM` and the rule. An update begins with `UPDATE revision member`. Either may arrive at any time between replies, and ends with `OPEN count` or `FINISHED statement [IF hypothesis, …]`. The lines in between add, replace or remove one thing each:
+**Boards and updates.** A board begins with `BOARD proof revision`, and replaces all that the client knew. A theorem's next line is `THEOREM` and the rule. An update begins with `UPDATE revision member`. Either may arrive at any time between replies, and ends with `OPEN count` or `FINISHED statement [IF hypothesis, …]`. The lines in between add, replace or remove one thing each:
 
 | Adds or replaces | Removes |
 |-|-|
@@ -177,22 +163,46 @@ A board begins with `BOARD proof revision`, and replaces all that the client kne
 | `SET unknown value` | `UNSET unknown` |
 | `GOAL goal statement` | `UNGOAL goal` |
 
-Every reply ends with one line: `OK …`, `REFUSED word sentence`, or `UNSURE …` if the disk failed and the change may have been saved. Before a refusal, `BLOCKER number member goal rule reason` lines name the steps that got in the way. An expression in a reason is cut to 1,000 bytes, and then ends in `…`. `BYE …` says why the server is closing the connection.
+**Replies and refusals.** Every reply ends with one line: `OK …`, `REFUSED word sentence`, or `UNSURE …` if the disk failed and the change may have been saved. Before a refusal, `BLOCKER number member goal rule reason` lines name the steps that got in the way. An expression in a reason is cut to 1,000 bytes, and then ends in `…`. `BYE …` says why the server is closing the connection.
 
 | Word | Why |
 |-|-|
 | `conflict` | Steps on other branches are in the way. Retracting all of the blockers removes the conflict. |
 | `mismatch` | The rule wouldn't fit even with the other branches empty. The blocker is on the goal's own branch, and `root` has none. |
 | `taken` | The blocker has already closed the goal. |
-| `retracted` | The goal or step is gone. The sentence says who retracted what. A goal that the removed step never had is `missing`, unless a version that didn't count goals removed the step. |
+| `retracted` | The goal or step is gone. The sentence says who retracted what. A goal that the removed step never had is `missing`, except in [older data](#older-data). |
 | `large` | The proof would be over a limit on its size. If the step would fit with the other branches empty, the blocker is the step that takes the last of its room. It names one blocker at a time, so later steps may be in the way too. For `RULE`, the rule's line in `RULES`, which has a space after each comma, would be over 4,096 bytes, not counting its end. For `PUBLISH`, the lemma's line in `RULES` would be longer or deeper than a request may be. |
 | `full` | There are too many steps, rules or proofs. |
 | `used` | A step uses the rule that was to be withdrawn, the step that was to be retracted is in a lemma's proof, or the proof that was to be dropped is a lemma's. |
 | `syntax`, `missing`, `exists`, `unfinished`, `unjoined` | The request is malformed, names nothing, reuses a name, publishes a proof with an open goal, or needs a `JOIN`. |
-| `down` | The change couldn't be saved. |
+| `down` | The change couldn't be saved, as when the disk or the memory is full. |
 | `stranger`, `later` | The token is wrong, or too many were. The connection is closed. |
 
-**Limits.** A line has up to 4,096 bytes, a name 32 bytes, and a written expression 100 levels. A group has up to 2,000 rules, counting its lemmas, and 10,000 proofs. A proof has up to 1,000 steps and 10,000 set unknowns, and once it's filled in, 4,000 symbols in one expression and 200,000 in all. Each change checks the whole proof again, which at those limits takes about 0.1 s, or 0.7 s for a refusal, while other requests wait.
+## Limits and memory
+A line has up to 4,096 bytes, a name 32 bytes, and a written expression 100 levels. A group has up to 2,000 rules, counting its lemmas, and 10,000 proofs. A proof has up to 1,000 steps and 10,000 set unknowns, and once it's filled in, 4,000 symbols in one expression and 200,000 in all.
+
+Each change checks the whole proof again, while other requests wait. With the most steps, that takes about 0.1 s, or 0.7 s for a refusal. With nearly 200,000 open goals, it takes up to 1 s, or 3 s for a refusal.
+
+All of the data is kept in memory. The server uses about 15 MB for 2,000 short rules and 10,000 short theorems, and 187 MB for 1,000 theorems of 4 KB each. The setting `STET_MEMORY` limits that. With `STET_MEMORY=256M`, about the 1,090th of those long theorems is refused as `down`, and `DROP` still works.
+
+## Backing up
+A damaged data file stops the server, with exit code 4, but there's a limit. A file that's cut short after a crash or a kill, or in a copy of a running server's folder, can't be told from a write that a crash interrupted. The server then starts without the work that was cut off. So only copy the folder after a clean stop:
+
+1. Stop the server with SIGTERM, and wait for it to exit with 0. If it crashed or was killed, start it and stop it again.
+2. Archive the whole folder, and keep the archive on another machine. The server can then be started again.
+
+       (umask 077; tar -czf backup.tar.gz -C data .)
+
+To restore, unpack the archive into a new folder, and start the server with `--data restored` and the same `MEMBERS`, which aren't in the backup. If the archive is damaged or cut short, `tar` fails, and that folder mustn't be used.
+
+    mkdir restored && tar -xzf backup.tar.gz -C restored
+
+## Older data
+Back up before an upgrade, since an older version may refuse what a newer one has saved. What an older version saved is listed, applied, published, withdrawn and dropped by the same names, even if it would now be refused.
+
+- **A saved rule such as `lt(?n, ?n+1)` still proves false things,** such as `lt(5, 0)`, because `?n+1` is one unknown, which matches anything. To find such rules, look through `RULES` for an unknown that holds an operator. Then send `BASIS` for each name in `PROOFS`. A proof, and its lemma if it has one, rests on the rule if the rule is listed there.
+- A saved rule that would now be refused, for its characters or its length, can't be sent to another server as `RULES` prints it.
+- Older versions didn't count the goals of a step that they removed. Any goal of such a step is called `retracted`, even one that it never had.
 
 ## What's proved
 The proofs are mostly about the code that works out boards, refusals and changes to the data. These jobs around it are only tested: reading a request (apart from the two rules under Names), passing it to the right command, spelling the answer, and sending it to the right members at the right time. Surviving a crash is only tested too, since the proofs take the store's word for what it does. They say nothing of a call that panics or never ends, except where a line says so.
