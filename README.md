@@ -205,58 +205,71 @@ Back up before an upgrade, since an older version may refuse what a newer one ha
 - Older versions didn't count the goals of a step that they removed. Any goal of such a step is called `retracted`, even one that it never had.
 
 ## What's proved
-The proofs are mostly about the code that works out boards, refusals and changes to the data. These jobs around it are only tested: reading a request (apart from the two rules under Names), passing it to the right command, spelling the answer, and sending it to the right members at the right time. Surviving a crash is only tested too, since the proofs take the store's word for what it does. They say nothing of a call that panics or never ends, except where a line says so.
+Everything in this section is proved, of the code that works out boards, refusals and changes to the data. The proofs take the store's word for what it does, and say nothing of a call that panics or never ends, except where a line says so. Nothing checks at startup that the data is valid, so they don't cover data that another program wrote.
 
-**Names**
-- No line with an invisible character is read as a RULE, PROVE or THEOREM.
-- Every character of each unknown in one of those has passed the server's test for unknowns. That the test allows just the characters listed above is only tested, on every character.
+**The mathematics**
+- **Finished means proved.** A board is finished exactly when no goal remains. Every step then checks, and the statement follows from the group's rules and the hypotheses shown, with no circular argument.
+- **No unknown is set to an expression that contains itself,** or any other unknown that's set.
+- **A board has just the substitutions that its steps require,** also after a retraction. They reach every open goal, and of two equal unknowns the newer is set to the older. The same statement and steps always give the same board.
+- **A theorem is finished exactly as stated,** since its fixed unknowns are never set.
+- **A step uses a real rule,** with new unknowns of its own and none merged, or else one of its theorem's hypotheses, unchanged.
+- **A lemma always has a finished proof,** which doesn't rest on that lemma. Every instance of it follows from the supplied rules that BASIS lists.
+- **BASIS lists exactly what a proof rests on.** Each rule comes once, in the order of their names, and is called a lemma exactly if it is one.
 
-**Boards**
-- A board is finished exactly when no goal remains. Every step then checks, and the statement follows from the group's rules and the hypotheses shown, with no circular argument.
-- A theorem's fixed unknowns are never set, and its `FINISHED` has exactly the conclusion and hypotheses that were stated.
-- A step uses one of its own theorem's hypotheses, unchanged, or else a copy of the group's rule of that name. The copy only renames the rule's unknowns, and merges none. Its unknowns are in neither the statement nor any other step's rule.
-- No unknown is set to an expression that contains itself, or that contains any other unknown that's set.
-- A board's substitutions make every step check, and each one is required: any other way of making the steps check agrees with it. They're applied to every open goal, and of two equal unknowns the newer is set to the older. The same statement and steps always give the same board.
-
-**What's saved**
-- A new server's data is valid, and every change keeps it so. That is, each saved step stands on a goal that exists and that no other step closes, and names a rule or hypothesis that exists, and each proof's steps check together within the limits.
-- From valid data, a proof reads back with exactly its saved steps, and has a board. So APPLY, RETRACT, PUBLISH and sending an existing proof's board never reach the panic for damaged data. Nothing checks at startup that the data is valid, so this doesn't cover data that another program wrote.
-- APPLY adds just the member's step. RETRACT takes any step that's there, unless the proof is published, and removes it and those that stand on it, and no others. The remaining steps always have a board within the limits, with just the substitutions that they require. Neither touches a rule or another proof.
-- WITHDRAW removes a rule or lemma exactly when it exists and no step of any proof uses it. RULE, PROVE and THEOREM are refused only for their syntax, a name in use or a limit.
-- RULE is refused as `exists`, `large` or `full`, in that order, and otherwise adds just the rule, whose line in RULES has at most 4,096 bytes. That the line reads back as the same rule is only tested.
-- DROP removes a proof exactly when it exists and isn't published. None of its steps, retractions or updates is left, and every rule, lemma and other proof's statement and steps are as they were, so no other board changes.
-- A change that's refused for what it asks leaves the data as it was. Any change may also fail to be saved, and whether that's called `down` or `UNSURE` isn't proved.
-
-**Lemmas**
-- After every change, each lemma has a finished proof, which uses only its own hypotheses, supplied rules and lemmas that don't rest on it.
-- Every instance of a lemma follows from the supplied rules that BASIS lists for it. That is, however statements are called true or false, if every instance of those rules leads from true premises to a true conclusion, so does every instance of the lemma.
-- BASIS lists each rule that the proof's steps use, or that a listed lemma's do, and no others. Each comes once, in the order of their names, and is called a lemma exactly if it is one.
-- PUBLISH is refused as `missing`, `unfinished`, `exists`, `large` or `full`, in that order, and otherwise adds just the lemma. A theorem's is the rule as written, and a PROVE's is an instance of its finished statement. That it's the whole statement, with its unknowns only renamed, is only tested. So is what counts as `large`.
+**Changes**
+- **Only members reach the data,** once the library has accepted their token. A change gets `OK` only after the store has said that it's saved.
+- **The data stays valid.** Each saved step has a rule and a goal of its own, and each proof reads back as saved, with a board within the limits. So valid data never causes the panic for damaged data.
+- **No RULE, PROVE or THEOREM has an invisible character,** or an unknown that fails the server's test of its characters. They're refused only for their syntax, a name in use or a limit.
+- **RULE adds just the rule,** whose line in RULES has at most 4,096 bytes, or is refused as `exists`, `large` or `full`, in that order.
+- **PUBLISH adds just the lemma,** or is refused as `missing`, `unfinished`, `exists`, `large` or `full`, in that order. The lemma is the theorem as written, or an instance of a PROVE's finished statement.
+- **APPLY adds just the member's step, and RETRACT removes just a step and those that stand on it.** Any step can be retracted, unless its proof is published.
+- **WITHDRAW removes a rule or lemma exactly when it exists and no step uses it.**
+- **DROP removes a proof exactly when it exists and isn't published.** Nothing of it is left, who dropped it is recorded, and no rule, lemma or other board changes.
 
 **Refusals**
-- In a proof with fewer than 1,000 steps, a rule on an open goal is accepted exactly when the steps can then check within the limits of 10,000 set unknowns, 4,000 symbols in an expression and 200,000 in all. It's only a `conflict` or a `mismatch` if they can't check at any size. That a small step which doesn't fit is never called `large` is only tested.
-- If such a rule is refused, but would be accepted with the other branches empty, a step on another branch is named.
-- In a `conflict`, the new step checks together with all the steps but the blockers. With any one blocker put back, they clash or go over a limit. No step that leads from the root to its goal is a blocker.
-- In a `mismatch`, the new step doesn't check with the steps that lead from the root to its goal. The blocker is the nearest of those that it contradicts. If it doesn't even fit the premise that its goal came from, the blocker is the step that opened the goal.
-- A `large` names a blocker exactly when the step would be accepted with the other branches empty. The blocker is on another branch. That it's the step that takes the last of the room is only tested.
-- A hypothesis or one of the group's rules on a closed goal is refused as `taken`, and a `taken` names the step that closed the goal.
-- A step is only recorded as removed if its proof had it, and with the number of goals that it had. A goal is only `retracted` if it's one of those, or its step's record is an old one with no number. That every such goal is `retracted`, and not `missing`, is only tested.
-- The reason on a `BLOCKER` line has at most 2,100 bytes. That it shows the expressions that really clash is only tested.
+- **A change that's refused for what it asks changes nothing.**
+- **A step that fits is accepted.** Below 1,000 steps, a rule on an open goal is accepted exactly when the steps can then check within the limits. It's only a `conflict` or a `mismatch` if they can't at any size. If only other branches are in the way, a step on one is named.
+- **A `conflict` names real blockers,** none of them on the goal's own branch. The step checks with all the other steps, and with any one blocker put back, they clash or go over a limit.
+- **A `mismatch` names the nearest step on its own branch that it contradicts,** or the goal's opener if it doesn't even fit that step's premise.
+- **A `large` names a blocker exactly when** the step would be accepted with the other branches empty.
+- **A rule or hypothesis on a closed goal is `taken`,** and the step that closed it is named.
+- **A goal is only `retracted` if its removed step had it,** except in [older data](#older-data).
+- **A blocker's reason has at most 2,100 bytes.**
 
-**What members are sent**
-- A client that reads a whole board's lines has that board, whatever it had before. One that has the board before an update, and reads the update, has the board after it. `FINISHED` is among those lines only if that board is finished, and no other kind of line in them begins with that word.
-- Whenever a proof's board changes, its revision goes up by one, and the update from the old board to the new one is recorded. An old update may be forgotten, but is never changed.
-- Whenever a proof is dropped, who dropped it is recorded. That just those who had joined it are sent `DROPPED`, with that member's name, is only tested. So is keeping their later requests from a new proof of the same name.
-- What's prepared for a member who is behind is every update since a given revision, once and in order, or else the whole board. That it's the revision they last saw, and that they're sent it without asking, are only tested.
-- A connection reaches the data only after the library has accepted a member's token on it. A change gets `OK` only after the store has said that it's saved.
+**Updates**
+- **A client that reads a board's lines, or the next update's, has that board.** A line begins with `FINISHED` only if the board is finished.
+- **Each change to a board raises its revision by one, and records the update.** An old update may be forgotten, but is never changed.
+- **Catching up skips nothing.** It gives every update since a given revision, once and in order, or else the whole board.
 
 ## What's only tested
-- By examples and generated input: parsing, the character and column that a refused name is given, how each line, expression and refusal is spelled, that a name can't break a line, which hypothesis a name such as `given.2` means, that BASIS has the order of RULES, SHOW's tree and its size, who a `retracted` names and for how long, and how much memory the kept updates and drops take.
-- On a simulated network and disk: that each request reaches the right command with the right arguments, that a connection keeps track of the revision it has sent and wakes for news, signing in, members who act at the same time, slow readers, that `DROPPED` is sent once and only to those who had joined, that a request which a drop overtakes never reaches a new proof of that name, that a drop is all or nothing in a crash, and that a step, theorem, lemma or drop which was confirmed, or a step named in a refusal, survives a crash or a power loss.
-- Against a plain model, on random sessions: the commands from their arguments to the text of boards, updates, RULES and BASIS, that a small step which doesn't fit is never called `large`, and that after really retracting all of the blockers, with the steps that stand on them, the step fits, though not if one is kept.
-- On the built server: that data from the version before names were restricted still works, backing up and restoring, 100 members at once, 20 who drop and restate one name, that BASIS takes under a second on a chain of 1,999 lemmas, and that the largest proofs within the limits are handled in time, without running out of stack.
+| Subject | These are tested, and not proved |
+|-|-|
+| Reading requests | A line is parsed, and reaches the right command with the right arguments. A refused name is given the right character and column. The test for unknowns allows just the listed characters. `given.2` means the second hypothesis. |
+| Spelling replies | Lines, expressions, refusals and SHOW's tree are spelled as described, and the tree's size is bounded. No name can break a line. A blocker's reason shows the expressions that really clash. BASIS has the order of RULES. |
+| Rules and lemmas | A line of RULES reads back as the same rule. A PROVE's lemma is its whole statement, with the unknowns only renamed. A lemma is `large` just when it's too long or too deep. |
+| Refusals | A small step that doesn't fit is never called `large`. A `large` names the step that takes the last of the room. After really retracting all of the blockers the step fits, though not if one is kept. Every goal of the last 2,000 steps to be removed is `retracted`, and not `missing`, and the right member is named. |
+| Connections | Members can sign in, act at the same time and read slowly. Each is sent news unasked, from the revision that they last saw. The kept updates and drops take bounded memory. |
+| Drops | `DROPPED` is sent once, with the right name, to just those who had joined. A request that a drop overtakes never reaches a new proof of that name. |
+| Crashes | A confirmed step, theorem, lemma or drop survives a crash or a power loss, and so does a step that a refusal named. A drop is all or nothing. A change that fails to be saved is rightly called `down` or `UNSURE`. |
+| The built server | The example above, backups and older data work. It handles 100 members at once, and 20 who drop and restate one name. The largest proofs are handled in time, without running out of stack, and BASIS takes under a second on a chain of 1,999 lemmas. |
 
-Checked as it runs: a saved step that can't be read back, a step number that's already in use, or a step whose goal is missing in the search for a `large` blocker, ends that request with a panic and saves nothing.
+Three things are checked as the server runs. A saved step that can't be read back, a step number that's already in use, or a step whose goal is missing in the search for a `large` blocker ends that request with a panic, and saves nothing.
 
 ## The code
-`unify`, `proofs`, `board`, `obstacles` and `lemmas` in src/ are the logic. `commands` and `state` apply it to the saved data, `feed` holds the updates and drops, `seats` knows which proofs are joined, and `display`, `lines` and `news` work out what members are sent. `talk`, `session`, `protocol`, `syntax` and `refusal` speak the protocol. `fillings`, `copies`, `instances`, `limits`, `validity`, `foundations` and `clients` define what the claims mean, and are never run.
+To check a change, run `stet prove --thorough`, and then `stet test --thorough --scripts`.
+
+| Where | What it does |
+|-|-|
+| `main`, `talk`, `session` | These start the server, sign a member in, and pass each request on. `session` answers RULES, PROOFS, JOIN and SHOW itself. |
+| `protocol`, `syntax`, `refusal` | These read a request, and spell a refusal. |
+| `commands` | This decides every change, and BASIS, with one function for each request. |
+| `terms`, `unify`, `proofs`, `board`, `obstacles`, `lemmas` | These are the logic, and know nothing of saving or sending. |
+| `state`, `basis`, `retractions`, `damage` | These hold the saved tables, search for what a proof rests on, remember removed steps, and panic at damaged data. |
+| `feed`, `seats`, `news`, `display`, `lines` | These hold the updates and drops, know which proofs are joined, and work out what members are sent. |
+| `fillings`, `copies`, `instances`, `limits`, `validity`, `foundations`, `clients` | These define what the claims mean, and are never run. |
+
+Those files are in src/, with examples and generated inputs in the .tests files beside them. The other tests are of three kinds.
+
+- src/scenes/ runs the whole server on a simulated network and disk, with a file for each subject. The helpers are in src/main.tests.
+- src/agreement.tests plays random sessions on both the commands and the plain model in src/model.tests, and compares their boards, updates, refusals, RULES and BASIS.
+- The scripts in test/ run the built server. So does slow/most_steps.py, which is run by hand, as its first lines say.
