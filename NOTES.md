@@ -34,6 +34,7 @@
 - A step's number is the revision that it made, so numbers skip after a retraction, and are never used twice. Publishing a proof, or withdrawing its lemma, makes no revision and sends no update.
 - Proofs share no unknowns. When two unknowns of one step or statement are made equal, the name that sorts later is set to the other.
 - A proof may be finished with an unknown left unset, since it then holds for any value. A retraction reopens a finished proof that isn't published.
+- A proof remembers who removed the last 2,000 of its steps to go. A goal of a forgotten step is `missing`.
 - Of steps that are only in the way together, the latest is named.
 - A step that's both too large and in conflict is refused as a `conflict` or a `mismatch`, unless it runs out of room before the clash is reached. Then it's `large`.
 

@@ -171,7 +171,7 @@ The first goal is `root`. Goal `3.1` is the first premise of step 3, and `?n.3` 
 | `mismatch` | The rule wouldn't fit even with the other branches empty. The blocker is on the goal's own branch, and `root` has none. |
 | `taken` | The blocker has already closed the goal. |
 | `retracted` | The goal or step is gone. The sentence says who retracted what. A goal that the removed step never had is `missing`, except in [older data](#older-data). |
-| `large` | The proof would be over a limit on its size. If the step would fit with the other branches empty, the blocker is the step that takes the last of its room. It names one blocker at a time, so later steps may be in the way too. For `RULE`, the rule's line in `RULES`, which has a space after each comma, would be over 4,096 bytes, not counting its end. For `PUBLISH`, the lemma's line in `RULES` would be longer or deeper than a request may be. |
+| `large` | The proof would be over a limit on its size. If the step would fit with the other branches empty, the blocker is the step that takes the last of its room. It names one blocker at a time, so later steps may be in the way too. For `RULE`, the rule's line in `RULES`, which has a space after each comma, would be over 4,096 bytes, not counting its end. For `PUBLISH`, the lemma's line there, with `LEMMA` and its name, would be over that size too, or deeper than a request may be. |
 | `full` | There are too many steps, rules or proofs. |
 | `used` | A step uses the rule that was to be withdrawn, the step that was to be retracted is in a lemma's proof, or the proof that was to be dropped is a lemma's. |
 | `syntax`, `missing`, `exists`, `unfinished`, `unjoined` | The request is malformed, names nothing, reuses a name, publishes a proof with an open goal, or needs a `JOIN`. |
