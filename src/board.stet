@@ -96,6 +96,9 @@ pub fn Board.of(proof: Proof) -> Board {
   open = fill_in_goals(edit solution, proof.open, edit room)
   values = fill_in_values(edit solution, edit room)
 
+  // If any goal is open, the first of them is shown, so the board isn't finished.
+  prove if proof.open.keys().first() is some(goal) { open.has(goal) }
+
   prove every other: Filling {
     if extends(other, solution.filling) {
       every unknown, value in values { equates(other, :unknown(unknown), value) }
