@@ -205,7 +205,7 @@ Back up before an upgrade, since an older version may refuse what a newer one ha
 - Older versions didn't count the goals of a step that they removed. Any goal of such a step is called `retracted`, even one that it never had.
 
 ## What's proved
-Everything in this section is proved, of the code that works out boards, refusals and changes to the data. The proofs take the store's word for what it does, and say nothing of a call that panics or never ends, except where a line says so. Nothing checks at startup that the data is valid, so they don't cover data that another program wrote.
+Everything in this section is proved, of the code that works out boards, refusals and changes to the data. The proofs take the store's word for what it does, and say nothing of a call that panics or never ends, except where a line says so. Nothing checks at startup that the data is valid, so they don't cover data that another program wrote. A change that's accepted may still fail to be saved.
 
 **The mathematics**
 - **Finished means proved.** A board is finished exactly when no goal remains. Every step then checks, and the statement follows from the group's rules and the hypotheses shown, with no circular argument.
@@ -218,7 +218,7 @@ Everything in this section is proved, of the code that works out boards, refusal
 
 **Changes**
 - **Only members reach the data,** once the library has accepted their token. A change gets `OK` only after the store has said that it's saved.
-- **The data stays valid.** Each saved step has a rule and a goal of its own, and each proof reads back as saved, with a board within the limits. So valid data never causes the panic for damaged data.
+- **The data stays valid.** Each saved step has a rule that exists and a goal that no other step closes, and each proof reads back as saved, with a board within the limits. So valid data never causes the panic for damaged data.
 - **No RULE, PROVE or THEOREM has an invisible character,** or an unknown that fails the server's test of its characters. They're refused only for their syntax, a name in use or a limit.
 - **RULE adds just the rule,** whose line in RULES has at most 4,096 bytes, or is refused as `exists`, `large` or `full`, in that order.
 - **PUBLISH adds just the lemma,** or is refused as `missing`, `unfinished`, `exists`, `large` or `full`, in that order. The lemma is the theorem as written, or an instance of a PROVE's finished statement.
@@ -246,7 +246,7 @@ Everything in this section is proved, of the code that works out boards, refusal
 |-|-|
 | Reading requests | A line is parsed, and reaches the right command with the right arguments. A refused name is given the right character and column. The test for unknowns allows just the listed characters. `given.2` means the second hypothesis. |
 | Spelling replies | Lines, expressions, refusals and SHOW's tree are spelled as described, and the tree's size is bounded. No name can break a line. A blocker's reason shows the expressions that really clash. BASIS has the order of RULES. |
-| Rules and lemmas | A line of RULES reads back as the same rule. A PROVE's lemma is its whole statement, with the unknowns only renamed. A lemma is `large` just when it's too long or too deep. |
+| Rules and lemmas | A `RULE` line of RULES reads back as the same rule. A PROVE's lemma is its whole statement, with the unknowns only renamed. A lemma is `large` just when it's too long or too deep. |
 | Refusals | A small step that doesn't fit is never called `large`. A `large` names the step that takes the last of the room. After really retracting all of the blockers the step fits, though not if one is kept. Every goal of the last 2,000 steps to be removed is `retracted`, and not `missing`, and the right member is named. |
 | Connections | Members can sign in, act at the same time and read slowly. Each is sent news unasked, from the revision that they last saw. The kept updates and drops take bounded memory. |
 | Drops | `DROPPED` is sent once, with the right name, to just those who had joined. A request that a drop overtakes never reaches a new proof of that name. |
