@@ -96,8 +96,10 @@ pub fn Board.of(proof: Proof) -> Board {
   open = fill_in_goals(edit solution, proof.open, edit room)
   values = fill_in_values(edit solution, edit room)
 
-  // If any goal is open, the first of them is shown, so the board isn't finished.
+  // The proof and the board each have the other's first open goal, so they finish together.
   prove if proof.open.keys().first() is some(goal) { open.has(goal) }
+  prove if open.keys().first() is some(goal) { proof.open.has(goal) }
+  prove open.is_empty() == proof.open.is_empty()
 
   prove every other: Filling {
     if extends(other, solution.filling) {
